@@ -1,0 +1,18 @@
+# Notes
+
+## Open questions
+- **What is a "character"?** The spec wants exactly what a plain search finds, and also no split
+  characters. The two disagree when a match ends inside what a reader sees as one character, as
+  "cafe" does in a "café" whose accent is a separate code point. We hide the whole character.
+- **Has a reader "reached" the chapter that they're partway through?** We take the spec at its word:
+  a reader at chapter 5 sees chapter 5's phrases. An app that wants to protect the chapter in
+  progress passes the last one that was finished.
+
+## Rules that must always hold
+1. No spoiler gets through. Every occurrence of a phrase from a chapter that I haven't reached is
+   hidden, even if it overlaps another or ends the text.
+2. Nothing else is hidden, apart from the rest of a character that a spoiler is part of.
+3. Moving ahead in the book never hides anything that I could see before.
+4. Blacking out never splits a character.
+5. The stretches come in order, lie inside the text, and never overlap or touch, so my app can draw
+   them in one pass.
