@@ -1,0 +1,63 @@
+// Compares text without regard to capitals.
+//
+// Two characters are alike if Unicode's simple case folding makes them equal, and they're the same
+// size in UTF-8. So a match is always as long as its phrase. That leaves out a few rare forms, such
+// as the Kelvin sign for k.
+
+import unicode
+
+// Each pair of characters that are alike, in both orders, sorted by the first.
+const alike_pairs: List<(Char, Char)> = find_alike_pairs()
+
+fn find_alike_pairs() -> List<(Char, Char)> {
+  chars = unicode.case_pairs().map(code => Char.of(u32(code)) else panic("not a character"))
+  pairs = List.filled_by(chars.size / 2, i => (chars[2 * i], chars[2 * i + 1]))
+  pairs.filter(((a, b)) => a.utf8_size() == b.utf8_size())
+}
+
+// Returns whether `phrase` is written at byte `at` of `text`.
+pub fn is_at(phrase: Str, text: Str, at: Size) -> Bool {
+  found = text.slice(at, at + phrase.size) else return false
+  if found.bytes.equals_no_case_ascii(phrase) { return true }
+  if phrase.bytes.is_ascii() { return false }
+
+  var rest = found
+  for wanted in phrase.chars {
+    written = rest.next_char() else return false
+    if not are_alike(wanted, written) { return false }
+  }
+
+  true
+}
+
+fn are_alike(a: Char, b: Char) -> Bool {
+  a == b or (a.utf8_size() == b.utf8_size() and unicode.fold_char(a) == unicode.fold_char(b))
+}
+
+// Returns each way to write the first `size` bytes of `phrase`, or all of it if it's shorter. ASCII
+// letters are left as they are, since their two cases differ in a bit that's easy to ignore.
+pub fn openings(phrase: Str, size: Size) -> List<List<u8>> {
+  var spellings: List<List<u8>> = [[]], written = 0
+  for char in phrase.chars {
+    if written >= size { break }
+    forms = forms_of(char)
+    spellings = spellings.flat_map(spelling => forms.map(form => concat([spelling, "{form}"])))
+    written += char.utf8_size()
+  }
+
+  for edit spelling in spellings { spelling.truncate(size) }
+  spellings
+}
+
+fn forms_of(char: Char) -> List<Char> {
+  var forms: List<Char> = [char]
+  if char.utf8_size() == 1 { return forms }
+
+  first = alike_pairs.partition_point(pair => pair.0 < char)
+  for (letter, form) in alike_pairs[first..] {
+    if letter != char { break }
+    forms.push(form)
+  }
+
+  forms
+}
