@@ -6,9 +6,11 @@ import unicode
 // The bytes from `start` up to, but not including, `end`.
 pub data Stretch { start: Size, end: Size } where start < end
 
-pub type Blackout { pub readonly stretches: List<Stretch> = [] }
+pub type Blackout { pub readonly stretches: List<Stretch> }
   // Some visible text separates each stretch from the next.
   claim every i in 1..@stretches.size { @stretches[i - 1].end < @stretches[i].start }
+
+pub fn Blackout.new() -> Blackout { Blackout { stretches: [] } }
 
 // Hides a match, along with the rest of any character that it splits. Matches have to arrive in
 // the order of their starts, and all be from the same text.

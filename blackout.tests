@@ -1,5 +1,5 @@
 fn hidden(text: Str, matches: [(Int, Int)]) -> List<(Int, Int)> {
-  var blackout = Blackout {}
+  var blackout = Blackout.new()
   for (start, end) in matches { blackout.hide(text, Stretch { start, end }) }
   blackout.stretches.map(stretch => (Int(stretch.start), Int(stretch.end)))
 }

@@ -1,4 +1,76 @@
 // Finds plot phrases from chapters that a reader hasn't reached, and returns the stretches of text
 // to black out.
+//
+//     screen = spoilers.Screen.new([spoilers.Phrase { text: "the twin", chapter: 9 }])
+//     for stretch in screen.hidden(review, reached: 4) { draw_bar(stretch.start, stretch.end) }
+//
+// A phrase matches anywhere, even inside a word, and capitals are ignored.
 
 pub module
+
+import ./blackout { Blackout }
+import ./buckets { Buckets }
+import ./letter_case
+
+// The bytes of a text from `start` up to, but not including, `end`.
+pub type Stretch = blackout.Stretch
+
+// Some words that give away the plot, and the chapter that reveals them.
+pub data Phrase { text: Text, chapter: Int }
+
+// The phrase at this index has no text. That's refused, since it's a sign that the real one was
+// lost.
+pub data EmptyPhrase { index: Int }
+
+EmptyPhrase is Shown {
+  fn text(self) -> Text { "the phrase at index {@index} is empty" }
+}
+
+// What a search found, and how many of the text's positions needed a closer look.
+pub data Search { hidden: List<Stretch>, candidates: Int }
+
+// One book's phrases. Build it once, and use it for every reader and every text.
+pub type Screen { phrases: List<Phrase>, buckets: Buckets }
+
+pub fn Screen.new(phrases: [Phrase]) -> Screen fails EmptyPhrase {
+  var grouped = Buckets.new()
+  for index, phrase in phrases {
+    if phrase.text.is_empty() { fail EmptyPhrase { index } }
+    grouped.add(index, phrase.text)
+  }
+
+  Screen { phrases: copy phrases, buckets: grouped }
+}
+
+// Returns the stretches that hold a phrase from any chapter after `reached`. They're in order,
+// never overlap or touch, and cover whole characters.
+pub fn Screen.hidden(self, text: Str, reached: Int) -> List<Stretch> {
+  @search(text, reached).hidden
+}
+
+// Like `hidden`, and also counts the candidates.
+pub fn Screen.search(self, text: Str, reached: Int) -> Search {
+  var found = Blackout.new(), candidates = 0
+  for at in 0..text.size {
+    if not @buckets.is_candidate(buckets.window_at(text, at)) { continue }
+    candidates += 1
+    size = @longest_spoiler(text, at, reached)
+    if size > 0 { found.hide(text, Stretch { start: at, end: at + size }) }
+  }
+
+  Search { hidden: found.stretches, candidates }
+}
+
+// Returns the size of the longest phrase to hide that starts at `at`, or 0 if there's none.
+fn Screen.longest_spoiler(self, text: Str, at: Size, reached: Int) -> Size {
+  require at <= text.size
+
+  var longest: Size = 0
+  @buckets.each_phrase(buckets.window_at(text, at), index => {
+    phrase = @phrases[index]
+    is_wanted = phrase.chapter > reached and phrase.text.size > longest
+    if is_wanted and letter_case.is_at(phrase.text, text, at) { longest = phrase.text.size }
+  })
+
+  longest
+}

@@ -1,0 +1,81 @@
+fn screen_of(phrases: [(Str, Int)]) -> Screen {
+  Screen.new(phrases.map(((text, chapter)) => Phrase { text, chapter }))
+}
+
+fn Screen.hidden_texts(self, text: Str, reached: Int = 0) -> List<Text> {
+  @hidden(text, reached).map(stretch => copy text[stretch.start..stretch.end])
+}
+
+test "only the chapters after the reader's are hidden" {
+  screen = screen_of([("the twin", 3), ("Mara drowns", 7)])
+  review = "The Twin was obvious, but MARA DROWNS?"
+  expect screen.hidden_texts(review, 2) == ["The Twin", "MARA DROWNS"]
+  expect screen.hidden_texts(review, 3) == ["MARA DROWNS"]
+  expect screen.hidden_texts(review, 6) == ["MARA DROWNS"]
+  expect screen.hidden_texts(review, 7) == []
+}
+
+test "any number can be a chapter" {
+  screen = screen_of([("first", Int.min_value()), ("prologue", 0), ("last", Int.max_value())])
+  text = "first prologue last"
+  expect screen.hidden_texts(text, Int.min_value()) == ["prologue", "last"]
+  expect screen.hidden_texts(text, 0) == ["last"]
+  expect screen.hidden_texts(text, Int.max_value()) == []
+}
+
+test "a phrase that's listed twice is hidden until the later chapter" {
+  screen = screen_of([("the heir", 2), ("The Heir", 8), ("the heir", 5)])
+  expect screen.hidden_texts("the heir", 7) == ["the heir"]
+  expect screen.hidden_texts("the heir", 8) == []
+}
+
+test "overlapping matches make one stretch" {
+  screen = screen_of([("the king dies", 1), ("dies alone", 1), ("king", 1), ("abab", 1)])
+  expect screen.hidden_texts("so the king dies alone, ababab") == ["the king dies alone", "ababab"]
+}
+
+test "a phrase that's been reached doesn't shelter a spoiler inside it" {
+  screen = screen_of([("the king dies", 1), ("the king", 5), ("dies", 9)])
+  expect screen.hidden_texts("the king dies", 1) == ["the king", "dies"]
+}
+
+test "a phrase matches inside a word, however short it is" {
+  screen = screen_of([("poison", 1), ("Q", 1), ("é", 1), ("死", 1)])
+  expect screen.hidden_texts("poisoned Iraq É 死者") == ["poison", "q", "É", "死"]
+}
+
+test "a phrase of any size is found at any offset, up to the very end" {
+  for size in [1, 2, 3, 4, 6, 7, 8, 9, 33, 41] {
+    phrase = "the ferryman was her father the whole time".first_bytes(size)
+    screen = screen_of([(phrase, 1)])
+    for start in 0..110 {
+      before = ".".repeat(start)
+      expected = Stretch { start, end: start + size }
+      expect screen.hidden(before + phrase, 0) == [expected]
+      expect screen.hidden(before + phrase + ".".repeat(50), 0) == [expected]
+      expect screen.hidden(before + phrase[..size - 1], 0) == []
+    }
+  }
+}
+
+test "the zeros that pad the end of a text match nothing" {
+  expect screen_of([("end\u{0}", 1), ("\u{0}", 1), ("end     ", 1)]).hidden("the end", 0) == []
+}
+
+test "an accent is hidden with its letter" {
+  expect screen_of([("Rene", 1)]).hidden_texts("Rene\u{301}e") == ["Rene\u{301}"]
+}
+
+test "there's nothing to hide without phrases or text" {
+  expect screen_of([]).search("some text", 0) == Search { hidden: [], candidates: 0 }
+  expect screen_of([("a", 1)]).search("", 0) == Search { hidden: [], candidates: 0 }
+}
+
+test "an empty phrase is refused" {
+  expect screen_of([("twin", 1), ("", 2)]) fails EmptyPhrase { index: 1 }
+}
+
+test "only the positions that resemble a phrase are candidates" {
+  screen = screen_of([("the ferryman lies", 1)])
+  expect screen.search("the boat, the ferry and then the ferryman lies", 0).candidates == 2
+}
