@@ -6,23 +6,23 @@ import unicode
 // The bytes from `start` up to, but not including, `end`.
 pub data Stretch { start: Size, end: Size } where start < end
 
-pub type Blackout { pub readonly stretches: List<Stretch> }
+pub type Blackout { text: Str, pub readonly stretches: List<Stretch> }
   // Some visible text separates each stretch from the next.
   claim every i in 1..@stretches.size { @stretches[i - 1].end < @stretches[i].start }
 
-pub fn Blackout.new() -> Blackout { Blackout { stretches: [] } }
+pub fn Blackout.new(text: Str) -> Blackout { Blackout { text, stretches: [] } }
 
 // Hides a match, along with the rest of any character that it splits. Matches have to arrive in
-// the order of their starts, and all be from the same text.
-pub fn Blackout.hide(edit self, text: Str, found: Stretch) {
-  require found.end <= text.size
+// the order of their starts.
+pub fn Blackout.hide(edit self, found: Stretch) {
+  require found.end <= @text.size
   require if @stretches.last() is some(last) { last.start <= found.start }
 
   // Only the text after the last stretch is searched for characters. Otherwise each match in a long
   // run of flags or accents would scan back over the whole run.
   done = @end()
   if found.end <= done { return }
-  rest = text[done..]
+  rest = @text[done..]
   start = done + unicode.grapheme_start(rest, max(found.start - done, 0))
   end = done + character_end(rest, found.end - done)
   @add(Stretch { start, end })

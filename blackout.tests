@@ -1,6 +1,6 @@
 fn hidden(text: Str, matches: [(Int, Int)]) -> List<(Int, Int)> {
-  var blackout = Blackout.new()
-  for (start, end) in matches { blackout.hide(text, Stretch { start, end }) }
+  var blackout = Blackout.new(text)
+  for (start, end) in matches { blackout.hide(Stretch { start, end }) }
   blackout.stretches.map(stretch => (Int(stretch.start), Int(stretch.end)))
 }
 

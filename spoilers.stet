@@ -50,12 +50,12 @@ pub fn Screen.hidden(self, text: Str, reached: Int) -> List<Stretch> {
 
 // Like `hidden`, and also counts the candidates.
 pub fn Screen.search(self, text: Str, reached: Int) -> Search {
-  var found = Blackout.new(), candidates = 0
+  var found = Blackout.new(text), candidates = 0
   for at in 0..text.size {
     if not @buckets.is_candidate(buckets.window_at(text, at)) { continue }
     candidates += 1
     size = @longest_spoiler(text, at, reached)
-    if size > 0 { found.hide(text, Stretch { start: at, end: at + size }) }
+    if size > 0 { found.hide(Stretch { start: at, end: at + size }) }
   }
 
   Search { hidden: found.stretches, candidates }
