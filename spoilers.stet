@@ -8,6 +8,7 @@
 
 pub module
 
+import unicode
 import ./blackout { Blackout }
 import ./buckets { Buckets }
 import ./letter_case
@@ -46,6 +47,19 @@ pub fn Screen.new(phrases: [Phrase]) -> Screen fails EmptyPhrase {
 // never overlap or touch, and cover whole characters.
 pub fn Screen.hidden(self, text: Str, reached: Int) -> List<Stretch> {
   @search(text, reached).hidden
+}
+
+// Returns the text with a █ in place of each hidden character.
+pub fn Screen.blacked_out(self, text: Str, reached: Int) -> Text {
+  var shown = "", at: Size = 0
+  for stretch in @hidden(text, reached) {
+    shown.add(text[at..stretch.start])
+    shown.add("█".repeat(unicode.grapheme_count(text[stretch.start..stretch.end])))
+    at = stretch.end
+  }
+
+  shown.add(text[at..])
+  shown
 }
 
 // Like `hidden`, and also counts the candidates.

@@ -66,6 +66,13 @@ test "an accent is hidden with its letter" {
   expect screen_of([("Rene", 1)]).hidden_texts("Rene\u{301}e") == ["Rene\u{301}"]
 }
 
+test "blacking out puts one block in place of each character" {
+  screen = screen_of([("Rene", 2), ("яд", 1)])
+  expect screen.blacked_out("Rene\u{301}’s ЯД", 0) == "████’s ██"
+  expect screen.blacked_out("Rene\u{301}’s ЯД", 1) == "████’s ЯД"
+  expect screen.blacked_out("Rene\u{301}’s ЯД", 2) == "Rene\u{301}’s ЯД"
+}
+
 test "there's nothing to hide without phrases or text" {
   expect screen_of([]).search("some text", 0) == Search { hidden: [], candidates: 0 }
   expect screen_of([("a", 1)]).search("", 0) == Search { hidden: [], candidates: 0 }
