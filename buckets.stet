@@ -8,6 +8,7 @@
 // the common ones. So a bucket also has 32 marks. The next four letters hash to one of them, and
 // a position is only a candidate if a phrase in its bucket has set that mark.
 
+import cpu/simd
 import ./letter_case
 
 // How many bytes are read at a position.
@@ -18,6 +19,12 @@ const marked_letters = 7
 const bucket_bits = 13
 const bucket_count = 1 << bucket_bits
 const marks_per_bucket = 32
+
+// A block is the positions that are screened together, and a batch is the blocks that are screened
+// before any of their candidates is looked at.
+const block_size = 32
+const block_reach = block_size + window_size
+const batch_size = 128 * block_size
 
 const letter_bits: u64 = 0x1f1f_1f1f_1f1f_1f1f
 const hash_multiplier: u32 = 0x9e37_79b1
@@ -87,10 +94,69 @@ inline fn bucket_of(bytes: u32) -> BucketNumber {
 // Hashes the four bytes that come after those.
 inline fn mark_of(bytes: u32) -> Mark { ((bytes & 0x1f1f_1f1f) *% hash_multiplier) >> 27 }
 
-// Returns whether the position where this window was read needs a closer look.
-pub fn Buckets.is_candidate(self, window: u64) -> Bool {
-  mark = mark_of(u32.wrap(window >> (8 * bucket_letters)))
-  ((@marks[bucket_of(u32.wrap(window))] >> mark) & 1) == 1
+// Visits each position in the text that needs a closer look, in order.
+pub fn Buckets.each_candidate(self, text: [u8], visit: fn(Size)) {
+  var candidates = List<Size>()
+  for start in 0..text.size by batch_size {
+    candidates.clear()
+    screen_batch(@marks, text, start, edit candidates)
+    for at in candidates { visit(at) }
+  }
+}
+
+simd fn screen_batch(marks: [u32], text: [u8], start: Size, edit candidates: List<Size>) {
+  require marks.size == bucket_count, start <= text.size
+
+  simd.enable_gathers()
+  end = min(start + batch_size, text.size)
+  for at in start..end by block_size {
+    var found = if at + block_reach <= text.size {
+      screen_block(marks, text, at)
+    } else {
+      screen_last_block(marks, text[at..])
+    }
+
+    while found != 0 {
+      candidates.push(at + found.trailing_zeros())
+      found &= found - 1
+    }
+  }
+}
+
+// Returns a bit for each of the 32 positions from `at`, which is set for a candidate.
+//
+// A vector has eight lanes of four bytes, so one load reads the start of every fourth position.
+// Four phases, each a byte further on, cover the block without shuffling any bytes.
+inline fn screen_block(marks: [u32], text: [u8], at: Size) -> u32 {
+  require marks.size == bucket_count, at + block_reach <= text.size
+
+  var hits = [u32(0); 8]
+  for phase in 0..4 {
+    var bucket = [u32(0); 8], mark = [u32(0); 8], set = [u32(0); 8]
+    for k in 0..8 {
+      bucket[k] = u32(bucket_of(text.load_le32(at + phase + 4 * k)))
+    }
+
+    for k in 0..8 {
+      mark[k] = u32(mark_of(text.load_le32(at + phase + bucket_letters + 4 * k)))
+    }
+
+    for k in 0..8 { set[k] = marks[bucket[k]] }
+    for k in 0..8 { hits[k] |= ((set[k] >> mark[k]) & 1) << phase }
+  }
+
+  var found: u32 = 0
+  for k in 0..8 { found |= hits[k] <<% (4 * k) }
+  found
+}
+
+// Screens a block whose windows would run past the end of the text, by padding a copy with zeros.
+inline fn screen_last_block(marks: [u32], rest: [u8]) -> u32 {
+  require marks.size == bucket_count, 0 < rest.size < block_reach
+
+  var padded = [u8(0); block_reach]
+  padded[..rest.size].copy_from(rest)
+  screen_block(marks, padded, 0) & (u32.max_value() >> max(block_size - rest.size, 0))
 }
 
 // Visits each phrase whose opening agrees with the window.

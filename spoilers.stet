@@ -65,12 +65,11 @@ pub fn Screen.blacked_out(self, text: Str, reached: Int) -> Text {
 // Like `hidden`, and also counts the candidates.
 pub fn Screen.search(self, text: Str, reached: Int) -> Search {
   var found = Blackout.new(text), candidates = 0
-  for at in 0..text.size {
-    if not @buckets.is_candidate(buckets.window_at(text, at)) { continue }
+  @buckets.each_candidate(text, at => {
     candidates += 1
     size = @longest_spoiler(text, at, reached)
     if size > 0 { found.hide(Stretch { start: at, end: at + size }) }
-  }
+  })
 
   Search { hidden: found.stretches, candidates }
 }
