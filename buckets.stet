@@ -12,7 +12,7 @@ import cpu/simd
 import ./letter_case
 
 // How many bytes are read at a position.
-pub const window_size = 8
+const window_size = 8
 
 const bucket_letters = 3
 const marked_letters = 7
@@ -26,17 +26,17 @@ const block_size = 32
 const block_reach = block_size + window_size
 const batch_size = 128 * block_size
 
-const letter_bits: u64 = 0x1f1f_1f1f_1f1f_1f1f
 const hash_multiplier: u32 = 0x9e37_79b1
 
 type BucketNumber = Int where 0 <= it < bucket_count
 type Mark = Int where 0 <= it < marks_per_bucket
 
-// One way that a phrase can begin. `mask` selects the letters of a window that the phrase covers.
-type Opening { letters: u64, mask: u64, phrase: Size }
+// The phrases in a bucket begin alike, and often with a whole name. So they're told apart by their
+// endings: the window at `offset` has to equal `ending` in the bits that `mask` selects.
+type Entry { phrase: Size, offset: Size, ending: u64, mask: u64 }
 
 // A phrase that's too short to have a mark of its own sets them all, and is kept in `short`.
-type Bucket { short: List<Opening> = [], by_mark: List<List<Opening>> }
+type Bucket { short: List<Entry> = [], by_mark: List<List<Entry>> }
 
 pub type Buckets {
   marks: List<u32>,  // A bit for each mark that's set. It's kept apart so that it stays in cache.
@@ -51,39 +51,48 @@ pub fn Buckets.new() -> Buckets {
 pub fn Buckets.add(edit self, phrase: Size, text: Str) {
   require text.size > 0
 
-  size = min(text.size, window_size)
-  mask = letter_bits >> (8 * (window_size - size))
-  windows = letter_case.openings(text, size).map(bytes => bytes.load_le64_padded() & mask)
-  for letters in Set.of(windows) { @add_opening(Opening { letters, mask, phrase }, size) }
+  offset = max(text.size - window_size, 0)
+  mask = window_at(letter_case.fixed_bits(text), offset)
+  entry = Entry { phrase, offset, ending: window_at(text, offset) & mask, mask }
+
+  var places = Set<(BucketNumber, Mark?)>()
+  for opening in letter_case.openings(text, marked_letters) {
+    mark = if opening.size == marked_letters {
+      mark_of(opening.load_le32(bucket_letters))
+    } else {
+      none
+    }
+
+    for number in buckets_for(opening) { places.add((number, mark)) }
+  }
+
+  for (number, mark) in places { @add_entry(entry, number, mark) }
 }
 
-fn Buckets.add_opening(edit self, opening: Opening, size: Size) {
-  for number in buckets_for(opening.letters, size) {
-    if @buckets[number] is none {
-      @buckets[number] = Bucket { by_mark: List.filled(marks_per_bucket, []) }
-    }
+fn Buckets.add_entry(edit self, entry: Entry, number: BucketNumber, own_mark: Mark?) {
+  if @buckets[number] is none {
+    @buckets[number] = Bucket { by_mark: List.filled(marks_per_bucket, []) }
+  }
 
-    edit bucket = @buckets[number] else panic("the bucket was just made")
-    if size < marked_letters {
-      bucket.short.push(opening)
-      @marks[number] = u32.max_value()
-    } else {
-      mark = mark_of(u32.wrap(opening.letters >> (8 * bucket_letters)))
-      bucket.by_mark[mark].push(opening)
-      @marks[number] |= u32(1) << mark
-    }
+  edit bucket = @buckets[number] else panic("the bucket was just made")
+  if own_mark is some(mark) {
+    bucket.by_mark[mark].push(entry)
+    @marks[number] |= u32(1) << mark
+  } else {
+    bucket.short.push(entry)
+    @marks[number] = u32.max_value()
   }
 }
 
 // A phrase of one or two letters belongs in the bucket for each way that the text could go on.
-fn buckets_for(letters: u64, size: Size) -> Set<BucketNumber> {
-  var starts: List<u32> = [u32.wrap(letters)]
-  for missing in size..bucket_letters {
+fn buckets_for(opening: [u8]) -> List<BucketNumber> {
+  var starts: List<u32> = [u32.wrap(window_at(opening, 0))]
+  for missing in opening.size..bucket_letters {
     starts =
       starts.flat_map(start => List.filled_by(32, next => start | u32(next << (8 * missing))))
   }
 
-  Set.of(starts.map(bucket_of))
+  starts.map(bucket_of)
 }
 
 // Hashes the first three of four bytes.
@@ -159,22 +168,25 @@ inline fn screen_last_block(marks: [u32], rest: [u8]) -> u32 {
   screen_block(marks, padded, 0) & (u32.max_value() >> max(block_size - rest.size, 0))
 }
 
-// Visits each phrase whose opening agrees with the window.
-pub fn Buckets.each_phrase(self, window: u64, visit: fn(Size)) {
+// Visits each phrase that might start at this position, going by how it begins and ends.
+pub fn Buckets.each_phrase(self, text: [u8], at: Size, visit: fn(Size)) {
+  window = window_at(text, at)
   bucket = @buckets[bucket_of(u32.wrap(window))] else return
   mark = mark_of(u32.wrap(window >> (8 * bucket_letters)))
-  for opening in bucket.by_mark[mark] {
-    if (window & opening.mask) == opening.letters { visit(opening.phrase) }
+  for entry in bucket.by_mark[mark] {
+    if entry.ending_fits(text, at) { visit(entry.phrase) }
   }
 
-  for opening in bucket.short {
-    if (window & opening.mask) == opening.letters { visit(opening.phrase) }
+  for entry in bucket.short {
+    if entry.ending_fits(text, at) { visit(entry.phrase) }
   }
 }
 
-// Returns the bytes at a position, with zeros for any that are past the end of the text.
-pub fn window_at(text: [u8], at: Size) -> u64 {
-  require at <= text.size
+inline fn Entry.ending_fits(self, text: [u8], at: Size) -> Bool {
+  (window_at(text, at + @offset) & @mask) == @ending
+}
 
-  text.le64(at) else text[at..].load_le64_padded()
+// Returns the bytes at a position, with zeros for any that are past the end of the text.
+inline fn window_at(text: [u8], at: Int) -> u64 {
+  text.le64(at) else text[min(at, text.size)..].load_le64_padded()
 }

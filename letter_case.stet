@@ -49,6 +49,20 @@ pub fn openings(phrase: Str, size: Size) -> List<List<u8>> {
   spellings
 }
 
+// Returns a mask for each byte of `phrase`, of the bits that no change of case would alter.
+pub fn fixed_bits(phrase: Str) -> List<u8> {
+  var fixed = phrase.bytes.map(byte => if byte.is_letter() { u8(0xdf) } else { u8(0xff) })
+  for (at, char) in unicode.char_indices(phrase) {
+    if char.utf8_size() == 1 { continue }
+    for form in forms_of(char) {
+      written = "{form}"
+      for i, byte in written.bytes { fixed[at + i] &= ~(byte ^ phrase[at + i]) }
+    }
+  }
+
+  fixed
+}
+
 fn forms_of(char: Char) -> List<Char> {
   var forms: List<Char> = [char]
   if char.utf8_size() == 1 { return forms }

@@ -28,6 +28,12 @@ test "an opening can end inside a character" {
   expect openings("aя", 2) == [['a', 0xd1], ['a', 0xd0]]
 }
 
+test "the fixed bits are those that every case of a letter shares" {
+  expect fixed_bits("aZ 1") == [0xdf, 0xdf, 0xff, 0xff]
+  expect fixed_bits("é死") == [0xff, 0xdf, 0xff, 0xff, 0xff]
+  expect fixed_bits("я") == [0xfe, 0xdf]  // я is d1 8f, and Я is d0 af.
+}
+
 // If a form were missing, the screen would pass over a phrase that `is_at` accepts.
 test "every character beyond ASCII has all the forms that are alike" {
   var by_folding = Map<Char, List<Char>>()

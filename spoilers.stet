@@ -76,10 +76,8 @@ pub fn Screen.search(self, text: Str, reached: Int) -> Search {
 
 // Returns the size of the longest phrase to hide that starts at `at`, or 0 if there's none.
 fn Screen.longest_spoiler(self, text: Str, at: Size, reached: Int) -> Size {
-  require at <= text.size
-
   var longest: Size = 0
-  @buckets.each_phrase(buckets.window_at(text, at), index => {
+  @buckets.each_phrase(text, at, index => {
     phrase = @phrases[index]
     is_wanted = phrase.chapter > reached and phrase.text.size > longest
     if is_wanted and letter_case.is_at(phrase.text, text, at) { longest = phrase.text.size }
