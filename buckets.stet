@@ -24,7 +24,8 @@ const marks_per_bucket = 32
 // before any of their candidates is looked at.
 const block_size = 32
 const block_reach = block_size + window_size
-const batch_size = 128 * block_size
+const blocks_per_batch = 128
+const batch_size = blocks_per_batch * block_size
 
 const hash_multiplier: u32 = 0x9e37_79b1
 
@@ -37,6 +38,9 @@ type Entry { phrase: Size, offset: Size, ending: u64, mask: u64 }
 
 // A phrase that's too short to have a mark of its own sets them all, and is kept in `short`.
 type Bucket { short: List<Entry> = [], by_mark: List<List<Entry>> }
+
+// Bit k of `candidates` is set if position `start + k` is one.
+type Block { start: Size, candidates: u32 }
 
 pub type Buckets {
   marks: List<u32>,  // A bit for each mark that's set. It's kept apart so that it stays in cache.
@@ -105,31 +109,38 @@ inline fn mark_of(bytes: u32) -> Mark { ((bytes & 0x1f1f_1f1f) *% hash_multiplie
 
 // Visits each position in the text that needs a closer look, in order.
 pub fn Buckets.each_candidate(self, text: [u8], visit: fn(Size)) {
-  var candidates = List<Size>()
+  var blocks = [Block { start: 0, candidates: 0 }; blocks_per_batch]
   for start in 0..text.size by batch_size {
-    candidates.clear()
-    screen_batch(@marks, text, start, edit candidates)
-    for at in candidates { visit(at) }
+    count = screen_batch(@marks, text, start, edit blocks)
+    for block in blocks[..count] {
+      var left = block.candidates
+      while left != 0 {
+        visit(block.start + left.trailing_zeros())
+        left &= left - 1
+      }
+    }
   }
 }
 
-simd fn screen_batch(marks: [u32], text: [u8], start: Size, edit candidates: List<Size>) {
-  require marks.size == bucket_count, start <= text.size
+// Puts the batch's blocks that have candidates at the front of `blocks`, and returns their count.
+simd fn screen_batch(marks: [u32], text: [u8], start: Size, edit blocks: [Block]) -> Size {
+  require marks.size == bucket_count, start <= text.size, blocks.size == blocks_per_batch
 
   simd.enable_gathers()
-  end = min(start + batch_size, text.size)
-  for at in start..end by block_size {
-    var found = if at + block_reach <= text.size {
+  var count: Size = 0
+  for at in start..min(start + batch_size, text.size) by block_size {
+    candidates = if at + block_reach <= text.size {
       screen_block(marks, text, at)
     } else {
       screen_last_block(marks, text[at..])
     }
 
-    while found != 0 {
-      candidates.push(at + found.trailing_zeros())
-      found &= found - 1
-    }
+    // An `if` here would be hard to predict, and each wrong guess would stall the next gathers.
+    blocks[count] = Block { start: at, candidates }
+    count += Int(candidates != 0)
   }
+
+  count
 }
 
 // Returns a bit for each of the 32 positions from `at`, which is set for a candidate.
