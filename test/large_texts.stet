@@ -1,0 +1,66 @@
+// Runs the built package, with its real vector instructions, on texts of the demo's size.
+
+import random
+import spoilers { Phrase, Screen, Stretch }
+import unicode
+import ../demo/book
+
+const size = 32_000_000
+
+fn main() {
+  check_discussion()
+
+  // In each of these, scanning back from every match to the start of its run would take hours.
+  check_all_hidden("one letter", "a".repeat(size), "aaaaaaaaa")
+  check_all_hidden("flags", "🇫🇷".repeat(size / 8), "🇫")
+  check_all_hidden("one endless character", "e" + "\u{301}".repeat(size / 2), "\u{301}")
+}
+
+fn check_discussion() {
+  var rng = random.new(2)
+  phrases = book.plot_phrases(edit rng)
+  text = book.discussion(edit rng, phrases, size) + phrases[phrases.size - 1].text
+  screen = Screen.new(phrases)
+
+  for reached in [0, book.chapter_count - 5] {
+    start = Clock.monotonic()
+    hidden = screen.hidden(text, reached)
+    middle = Clock.monotonic()
+    expected = plain_hidden(phrases, text, reached)
+    times = "in {middle - start}, and plainly in {Clock.monotonic() - middle}"
+    Console.print("discussion at chapter {reached}: {hidden.size} stretches {times}")
+    if hidden.is_empty() or hidden != expected { panic("the plain search disagrees") }
+  }
+}
+
+// Searches for each phrase in turn. Nothing in the discussion changes size when it's folded, and no
+// match there ends inside a character.
+fn plain_hidden(phrases: [Phrase], text: Str, reached: Int) -> List<Stretch> {
+  folded = unicode.fold_simple(text)
+  var is_hidden = List.filled(text.size, false)
+  for phrase in phrases.filter(each => each.chapter > reached) {
+    wanted = unicode.fold_simple(phrase.text)
+    var from = 0
+    while folded.bytes[from..].find_bytes(wanted) is some(distance) {
+      start = from + distance
+      is_hidden[start..start + wanted.size].fill(true)
+      from = start + 1
+    }
+  }
+
+  var stretches = List<Stretch>(), end = 0
+  while is_hidden[end..].find(true) is some(distance) {
+    start = end + distance
+    end = start + (is_hidden[start..].find(false) else text.size - start)
+    stretches.push(Stretch { start, end })
+  }
+
+  stretches
+}
+
+fn check_all_hidden(name: Str, text: Str, phrase: Str) {
+  start = Clock.monotonic()
+  hidden = Screen.new([Phrase { text: phrase, chapter: 1 }]).hidden(text, 0)
+  Console.print("{name}: {Clock.monotonic() - start}")
+  if hidden != [Stretch { start: 0, end: text.size }] { panic("part of the text is visible") }
+}
