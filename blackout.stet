@@ -6,9 +6,20 @@ import unicode
 // The bytes from `start` up to, but not including, `end`.
 pub data Stretch { start: Size, end: Size } where start < end
 
-pub type Blackout { text: Str, pub readonly stretches: List<Stretch> }
-  // Some visible text separates each stretch from the next.
-  claim every i in 1..@stretches.size { @stretches[i - 1].end < @stretches[i].start }
+pub type Blackout { pub readonly text: Str, pub readonly stretches: List<Stretch> }
+  claim can_be_drawn(@stretches, @text)
+
+// Each stretch is a valid slice of the text, and some visible text separates it from the next.
+pub spec fn can_be_drawn(stretches: [Stretch], text: Str) -> Bool {
+  are_apart = every i in 1..stretches.size { stretches[i - 1].end < stretches[i].start }
+  are_apart and every stretch in stretches {
+    stretch.end <= text.size and text.is_boundary(stretch.start) and text.is_boundary(stretch.end)
+  }
+}
+
+spec fn covers(stretches: [Stretch], at: Int) -> Bool {
+  any stretch in stretches { stretch.start <= at < stretch.end }
+}
 
 pub fn Blackout.new(text: Str) -> Blackout { Blackout { text, stretches: [] } }
 
@@ -17,6 +28,12 @@ pub fn Blackout.new(text: Str) -> Blackout { Blackout { text, stretches: [] } }
 pub fn Blackout.hide(edit self, found: Stretch) {
   require found.end <= @text.size
   require if @stretches.last() is some(last) { last.start <= found.start }
+
+  // All of the match is hidden, and nothing that was hidden is shown again.
+  claim every at in found.start..found.end { covers(@stretches, at) }
+  claim every at in 0..@text.size {
+    if covers(old @stretches, at) { covers(@stretches, at) }
+  }
 
   // Only the text after the last stretch is searched for characters. Otherwise each match in a long
   // run of flags or accents would scan back over the whole run.
@@ -32,7 +49,8 @@ pub fn Blackout.hide(edit self, found: Stretch) {
 fn Blackout.end(self) -> Size { @stretches.last()?.end else 0 }
 
 fn Blackout.add(edit self, stretch: Stretch) {
-  require @end() <= stretch.start
+  require @end() <= stretch.start, stretch.end <= @text.size
+  proved require @text.is_boundary(stretch.start), @text.is_boundary(stretch.end)
 
   if edit @stretches.last() is some(last) and last.end == stretch.start {
     last.end = stretch.end
@@ -45,7 +63,7 @@ fn Blackout.add(edit self, stretch: Stretch) {
 fn character_end(text: Str, at: Size) -> Size {
   require at <= text.size
 
-  start = unicode.grapheme_start(text, at)
-  if start == at { return at }
-  start + unicode.first_graphemes(text[start..], 1).size
+  var end = unicode.grapheme_start(text, at)
+  while end < at { end += unicode.first_graphemes(text[end..], 1).size }
+  end
 }

@@ -34,6 +34,8 @@ pub data Search { hidden: List<Stretch>, candidates: Int }
 pub type Screen { phrases: List<Phrase>, buckets: Buckets }
 
 pub fn Screen.new(phrases: [Phrase]) -> Screen fails EmptyPhrase {
+  claim fails == phrases.any(phrase => phrase.text.is_empty())
+
   var grouped = Buckets.new()
   for index, phrase in phrases {
     if phrase.text.is_empty() { fail EmptyPhrase { index } }
@@ -46,6 +48,8 @@ pub fn Screen.new(phrases: [Phrase]) -> Screen fails EmptyPhrase {
 // Returns the stretches that hold a phrase from any chapter after `reached`. They're in order,
 // never overlap or touch, and cover whole characters.
 pub fn Screen.hidden(self, text: Str, reached: Int) -> List<Stretch> {
+  claim blackout.can_be_drawn(result, text)
+
   @search(text, reached).hidden
 }
 
@@ -64,6 +68,8 @@ pub fn Screen.blacked_out(self, text: Str, reached: Int) -> Text {
 
 // Like `hidden`, and also counts the candidates.
 pub fn Screen.search(self, text: Str, reached: Int) -> Search {
+  claim blackout.can_be_drawn(result.hidden, text)
+
   var found = Blackout.new(text), candidates = 0
   @buckets.each_candidate(text, at => {
     candidates += 1
