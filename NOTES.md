@@ -16,3 +16,9 @@
 4. Blacking out never splits a character.
 5. The stretches come in order, lie inside the text, and never overlap or touch, so my app can draw
    them in one pass.
+
+## Other rules
+- A chapter can be any integer, so a prologue can be 0 or below.
+- A phrase that's listed under several chapters stays hidden until the last of them.
+- A phrase that the reader has reached doesn't shelter a later spoiler inside it.
+- The count of candidates depends on the phrases and the text, and not on the reader's chapter.
