@@ -80,6 +80,7 @@ test "there's nothing to hide without phrases or text" {
 
 test "an empty phrase is refused" {
   expect screen_of([("twin", 1), ("", 2)]) fails EmptyPhrase { index: 1 }
+  expect EmptyPhrase { index: 1 }.text() == "the phrase at index 1 is empty"
 }
 
 test "only the positions that resemble a phrase are candidates" {
