@@ -6,6 +6,25 @@ import unicode
 // The bytes from `start` up to, but not including, `end`.
 pub data Stretch { start: Size, end: Size } where start < end
 
+// The bytes that matches cover, in order, before they've grown to whole characters.
+pub type Matches { pub readonly stretches: List<Stretch> }
+
+pub fn Matches.new() -> Matches { Matches { stretches: [] } }
+
+// Adds a match, and joins it to those that it overlaps or touches. Matches are found in the order
+// of their cues, so it may start before earlier ones, but it can't end before they start.
+pub fn Matches.add(edit self, found: Stretch) {
+  require if @stretches.last() is some(last) { last.start <= found.end }
+
+  var start = found.start, end = found.end
+  while @stretches.last() is some(last) and start <= last.end {
+    (start, end) = (min(start, last.start), max(end, last.end))
+    @stretches.pop()
+  }
+
+  @stretches.push(Stretch { start, end })
+}
+
 pub type Blackout { pub readonly text: Str, pub readonly stretches: List<Stretch> }
   claim can_be_drawn(@stretches, @text)
 

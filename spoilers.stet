@@ -9,9 +9,9 @@
 pub module
 
 import unicode
-import ./blackout { Blackout }
-import ./buckets { Buckets }
-import ./letter_case
+import ./blackout { Blackout, Matches }
+import ./buckets { Buckets, Member }
+import ./sieve { Sieve }
 
 // The bytes of a text from `start` up to, but not including, `end`.
 pub type Stretch = blackout.Stretch
@@ -31,18 +31,21 @@ EmptyPhrase is Shown {
 pub data Search { hidden: List<Stretch>, candidates: Int }
 
 // One book's phrases. Build it once, and use it for every reader and every text.
-pub type Screen { phrases: List<Phrase>, buckets: Buckets }
+pub type Screen { sieve: Sieve, buckets: Buckets }
 
 pub fn Screen.new(phrases: [Phrase]) -> Screen fails EmptyPhrase {
   claim fails == phrases.any(phrase => phrase.text.is_empty())
 
-  var grouped = Buckets.new()
   for index, phrase in phrases {
     if phrase.text.is_empty() { fail EmptyPhrase { index } }
-    grouped.add(index, phrase.text)
   }
 
-  Screen { phrases: copy phrases, buckets: grouped }
+  (sieve, announced) = Sieve.new(phrases.map(phrase => phrase.text[..]))
+  members = announced.map(((index, mark)) => {
+    Member { text: phrases[index].text, chapter: phrases[index].chapter, mark }
+  })
+
+  Screen { sieve, buckets: Buckets.new(members) }
 }
 
 // Returns the stretches that hold a phrase from any chapter after `reached`. They're in order,
@@ -70,24 +73,13 @@ pub fn Screen.blacked_out(self, text: Str, reached: Int) -> Text {
 pub fn Screen.search(self, text: Str, reached: Int) -> Search {
   claim blackout.can_be_drawn(result.hidden, text)
 
-  var found = Blackout.new(text), candidates = 0
-  @buckets.each_candidate(text, at => {
-    candidates += 1
-    size = @longest_spoiler(text, at, reached)
-    if size > 0 { found.hide(Stretch { start: at, end: at + size }) }
+  var matches = Matches.new()
+  candidates = @sieve.each_cue(text, (at, mark) => {
+    size = @buckets.longest_spoiler(text, at, mark, reached)
+    if size > 0 { matches.add(Stretch { start: at, end: at + size }) }
   })
 
+  var found = Blackout.new(text)
+  for stretch in matches.stretches { found.hide(stretch) }
   Search { hidden: found.stretches, candidates }
-}
-
-// Returns the size of the longest phrase to hide that starts at `at`, or 0 if there's none.
-fn Screen.longest_spoiler(self, text: Str, at: Size, reached: Int) -> Size {
-  var longest: Size = 0
-  @buckets.each_phrase(text, at, index => {
-    phrase = @phrases[index]
-    is_wanted = phrase.chapter > reached and phrase.text.size > longest
-    if is_wanted and letter_case.is_at(phrase.text, text, at) { longest = phrase.text.size }
-  })
-
-  longest
 }

@@ -1,0 +1,100 @@
+// Chooses the few letters of each phrase that the vector screen looks for, which are its cue.
+//
+// A phrase's opening makes a poor cue, since it's often a name or "the", and comments are full of
+// those. So the cue is the part that seems rarest, and it comes with its distance from the start.
+//
+// A letter here is the low five bits of a byte. That ignores ASCII capitals at no cost, and it only
+// adds false candidates, since each one is compared in full afterward.
+
+import arrays
+import ./letter_case
+
+pub const letter_count = 32
+pub const letter_bits: u8 = letter_count - 1
+pub const cue_size = 7
+
+// A window is eight letters, one in each byte, with the first in the lowest.
+pub const window_bits: u64 = 0x1f1f_1f1f_1f1f_1f1f
+
+// A window fits a cue if it equals `letters` in the bits of `known`. The other bits lie past the
+// phrase's end, or depend on its capitals. The phrase starts `distance` bytes before the window.
+pub data Cue { letters: u64, known: u64, distance: Size }
+
+pub inline fn Cue.fits(self, window: u64) -> Bool { (window & @known) == @letters }
+
+// A phrase's letters, and the bits of each that no change of case would alter.
+pub type Spelling { letters: List<u8>, known: List<u8> } where known.size == letters.size
+
+pub fn Spelling.new(phrase: Str) -> Spelling {
+  known = letter_case.fixed_bits(phrase).map(bits => bits & letter_bits)
+  Spelling { letters: List.filled_by(known.size, i => phrase[i] & known[i]), known }
+}
+
+// Returns the cue of up to `size` letters that starts at this one.
+fn Spelling.cue(self, at: Size, size: Size) -> Cue {
+  end = min(at + size, @letters.size)
+  Cue {
+    letters: @letters[at..end].load_le64_padded(),
+    known: @known[at..end].load_le64_padded(),
+    distance: at,
+  }
+}
+
+// Counts what a book's phrases are made of. They're the only sample of its language that we have,
+// and the names and words that recur in them are the ones that recur in comments.
+pub type Tally { letters: [Int; letter_count], runs: List<Int> } where runs.size >= 2
+
+const run_size = 4
+
+pub fn Tally.new(spellings: [Spelling]) -> Tally {
+  total = spellings.sum(spelling => spelling.letters.size)
+  var tally = Tally { letters: [1; letter_count], runs: List.filled(2 * total + 2, 0) }
+  for spelling in spellings {
+    for letter in spelling.letters { tally.letters[letter] += 1 }
+    for at in 0..=spelling.letters.size - run_size {
+      tally.runs[tally.run_number(spelling, at)] += 1
+    }
+  }
+
+  tally
+}
+
+// Runs of four letters are counted by their hashes, since the counts only guide a guess.
+fn Tally.run_number(self, spelling: Spelling, at: Size) -> Int {
+  Int((u64(spelling.letters.load_le32(at)) *% 0x9e37_79b9_7f4a_7c15).mul_high(u64(@runs.size)))
+}
+
+// Returns the share of a text that each letter is expected to make up.
+pub fn Tally.letter_shares(self) -> [F64; letter_count] {
+  total = F64(@letters.sum())
+  arrays.map(@letters, count => F64(count) / total)
+}
+
+// Returns each cue of `size` letters that the phrase has, rarest first. A shorter phrase has one.
+pub fn Tally.cues(self, spelling: Spelling, size: Size) -> List<Cue> {
+  require run_size <= size <= cue_size
+
+  if spelling.letters.size <= size { return [spelling.cue(0, size)] }
+  var cues = List.filled_by(spelling.letters.size - size + 1, at => {
+    (@commonness(spelling, at, size), spelling.cue(at, size))
+  })
+
+  cues.sort_by(((commonness, _)) => commonness)
+  cues.map(((_, cue)) => cue)
+}
+
+// Letters from two words are far rarer together than those of one, which turn up whenever it does.
+fn Tally.commonness(self, spelling: Spelling, at: Size, size: Size) -> Int {
+  var count = 0
+  for start in at..=at + size - run_size { count += @runs[@run_number(spelling, start)] }
+
+  space = u8(' ') & letter_bits
+  letters = spelling.letters[at..at + size]
+  if letters[2..size - 2].has(space) {
+    count
+  } else if letters[1..size - 1].has(space) {
+    3 * count
+  } else {
+    6 * count
+  }
+}
