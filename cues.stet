@@ -30,6 +30,8 @@ pub fn Spelling.new(phrase: Str) -> Spelling {
   Spelling { letters: List.filled_by(known.size, i => phrase[i] & known[i]), known }
 }
 
+pub fn Spelling.size(self) -> Size { @letters.size }
+
 // Returns the cue of up to `size` letters that starts at this one.
 fn Spelling.cue(self, at: Size, size: Size) -> Cue {
   end = min(at + size, @letters.size)

@@ -1,10 +1,12 @@
 // Screens a text for the cues of a book's phrases, 64 positions at a time.
 
 import masks
+import cpu/simd
 import cpu/simd512
 import ./banks { Bank, bank_letters, banks_for }
 import ./cues { Cue, Spelling, Tally, cue_size, letter_bits, window_bits }
 import ./index { Index }
+import ./prints { Prints }
 
 // A block is the positions that are screened together, and a batch is the blocks that are screened
 // before any of their candidates is looked at.
@@ -24,27 +26,60 @@ type MarkedCue { cue: Cue, mark: Mark }
 // Cues are filed under the bits that all of them know.
 type CueIndex { shared_bits: u64, cues: Index<MarkedCue> }
 
-pub type Sieve { banks: List<Bank>, bank_cues: CueIndex }
+// Most cues are among the prints. The banks have the rest, such as those of short phrases.
+pub type Sieve { prints: Prints, print_cues: CueIndex, banks: List<Bank>, bank_cues: CueIndex }
 
 // Returns a sieve for these phrases, and each phrase's number with the mark that will announce it.
 pub fn Sieve.new(phrases: [Str]) -> (Sieve, List<(Size, Mark)>) {
   spellings = phrases.map(Spelling.new)
   tally = Tally.new(spellings)
-  var marks = Map<Cue, Mark>(), announced = List<(Size, Mark)>()
-  for phrase, spelling in spellings {
-    cue = tally.cues(spelling, bank_letters)[0]
-    announced.push((phrase, marks.get_or_insert(cue, Mark(marks.size))))
+  var prints = Prints.new(spellings.size), announced = List<(Size, Mark)>()
+  var in_prints = Map<Cue, Mark>(), in_banks = Map<Cue, Mark>()
+
+  // The shortest go first, since they have the fewest cues to choose from.
+  for phrase in spellings.sorted_indexes((a, b) => a.size() < b.size()) {
+    spelling = spellings[phrase]
+    new_mark = Mark(in_prints.size + in_banks.size)
+    mark = if add_first(edit prints, tally.cues(spelling, cue_size)) is some(cue) {
+      in_prints.get_or_insert(cue, new_mark)
+    } else {
+      in_banks.get_or_insert(tally.cues(spelling, bank_letters)[0], new_mark)
+    }
+
+    announced.push((phrase, mark))
   }
 
-  banks = banks_for(marks.keys(), tally.letter_shares())
-  bank_cues = CueIndex.new(marks.map((cue, mark) => MarkedCue { cue, mark }))
-  (Sieve { banks, bank_cues }, announced)
+  sieve = Sieve {
+    prints,
+    print_cues: CueIndex.new(in_prints),
+    banks: banks_for(in_banks.keys(), tally.letter_shares()),
+    bank_cues: CueIndex.new(in_banks),
+  }
+
+  (sieve, announced)
 }
 
-fn CueIndex.new(cues: [MarkedCue]) -> CueIndex {
+// Adds the first cue that the prints will take, and returns it.
+fn add_first(edit prints: Prints, choices: [Cue]) -> Cue? {
+  for cue in choices {
+    if prints.add(cue) { return cue }
+  }
+
+  none
+}
+
+fn CueIndex.new(marks: Map<Cue, Mark>) -> CueIndex {
   var shared_bits = window_bits
-  for marked in cues { shared_bits &= marked.cue.known }
+  for cue, _ in marks { shared_bits &= cue.known }
+  cues = marks.map((cue, mark) => MarkedCue { cue, mark })
   CueIndex { shared_bits, cues: Index.new(cues, marked => marked.cue.letters & shared_bits) }
+}
+
+inline fn CueIndex.each_fitting(self, window: u64, at: Size, visit: fn(Size, Mark)) {
+  for marked in @cues.near(window & @shared_bits) {
+    cue = marked.cue
+    if cue.fits(window) and cue.distance <= at { visit(at - cue.distance, marked.mark) }
+  }
 }
 
 // Visits each cue in the text, in order, with the byte that its phrase would start at and its mark.
@@ -59,11 +94,8 @@ pub inline fn Sieve.each_cue(self, text: [u8], visit: fn(Size, Mark)) -> Int {
       while left != 0 {
         at = start + block * block_size + left.trailing_zeros()
         window = text.le64(at) else text[at..].load_le64_padded()
-        for marked in @bank_cues.cues.near(window & @bank_cues.shared_bits) {
-          cue = marked.cue
-          if cue.fits(window) and cue.distance <= at { visit(at - cue.distance, marked.mark) }
-        }
-
+        @print_cues.each_fitting(window, at, visit)
+        @bank_cues.each_fitting(window, at, visit)
         candidates += 1
         left &= left - 1
       }
@@ -78,6 +110,7 @@ pub inline fn Sieve.each_cue(self, text: [u8], visit: fn(Size, Mark)) -> Int {
 // Screens the batch that `text` starts with. Each block gets a bit in `hits` for each candidate,
 // and a bit in the result if it has any.
 simd fn Sieve.screen_batch(self, text: [u8], edit hits: [u64; blocks_per_batch]) -> u32 {
+  simd.enable_gathers()
   simd512.enable()
   var blocks: u32 = 0
   for block in 0..min(text.size.ceil_div(block_size), blocks_per_batch) {
@@ -103,7 +136,7 @@ inline fn Sieve.screen_block(self, rows: Rows) -> u64 {
     for k in 0..block_size { groups[k] |= accepting[k] }
   }
 
-  masks.bitmask_x64(k => groups[k] != 0)
+  @prints.passing(rows) | masks.bitmask_x64(k => groups[k] != 0)
 }
 
 inline fn rows_of(text: [u8]) -> Rows {

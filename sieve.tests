@@ -18,10 +18,18 @@ fn Sieve.plain_candidates(self, text: [u8]) -> List<Int> {
   letters = concat([text, [u8(0); cue_size]]).map(byte => byte % 32)
   var found = List<Int>()
   for at in 0..text.size {
-    if @banks.any(bank => bank.accepts(letters[at..])) { found.push(at) }
+    is_in_bank = @banks.any(bank => bank.accepts(letters[at..]))
+    if is_in_bank or @prints.accepts(letters, at) { found.push(at) }
   }
 
   found
+}
+
+fn Prints.accepts(self, letters: [u8], at: Size) -> Bool {
+  slot = @slots[(letters.load_le32(at - at % 4 + 3) *% 0x9e37_79b1) >> @shift]
+  cue = letters[at..]
+  print = cue[0] ^ cue[2] ^ cue[5] ^ ((cue[1] ^ cue[4] ^ cue[6]) * 8)
+  slot.le_bytes()[at % 4] == max(print, 1)
 }
 
 fn Bank.accepts(self, letters: [u8]) -> Bool {
