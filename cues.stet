@@ -22,12 +22,55 @@ pub data Cue { letters: u64, known: u64, distance: Size }
 
 pub inline fn Cue.fits(self, window: u64) -> Bool { (window & @known) == @letters }
 
-// A phrase's letters, and the bits of each that no change of case would alter.
-pub type Spelling { letters: List<u8>, known: List<u8> } where known.size == letters.size
+// How many bytes there are from one letter to the next. Half of the bytes in a script such as
+// Cyrillic say almost nothing, so there only the even positions are read. Each of its characters
+// covers one of those, and gives the letter of its second byte.
+pub type Stride = Int where 1 <= it <= 2
 
-pub fn Spelling.new(phrase: Str) -> Spelling {
-  known = letter_case.fixed_bits(phrase).map(bits => bits & letter_bits)
-  Spelling { letters: List.filled_by(known.size, i => phrase[i] & known[i]), known }
+// The lowest byte that begins a character of several.
+pub const first_lead_byte: u8 = 0xc0
+
+pub fn stride_for(phrases: [Str]) -> Stride {
+  // A single byte could fall between the even positions.
+  if phrases.any(phrase => phrase.size < 2) { return 1 }
+
+  two_byte_count = phrases.sum(phrase => phrase.bytes.count(byte => byte is 0xc0..=0xdf))
+  if 3 * two_byte_count > phrases.sum(phrase => phrase.size) { 2 } else { 1 }
+}
+
+// Returns the window at this byte, with zeros for the letters past the end of the text.
+pub inline fn window_at(text: [u8], at: Size, stride: Stride) -> u64 {
+  if stride == 1 { return bytes_at(text, at) & window_bits }
+  letters_of_pairs(bytes_at(text, at)) | (letters_of_pairs(bytes_at(text, at + 8)) << 32)
+}
+
+inline fn bytes_at(text: [u8], at: Int) -> u64 {
+  text.le64(at) else text[min(at, text.size)..].load_le64_padded()
+}
+
+// Returns the letters of four pairs of bytes.
+inline fn letters_of_pairs(pairs: u64) -> u64 {
+  leads = (pairs >> 7) & (pairs >> 6) & 0x0001_0001_0001_0001
+  wide = (pairs ^ ((pairs ^ (pairs >> 8)) & (leads * 0xff))) & 0x001f_001f_001f_001f
+  halves = (wide | (wide >> 8)) & 0x0000_ffff_0000_ffff
+  (halves | (halves >> 16)) & 0xffff_ffff
+}
+
+// The letters that are read from a phrase if the first is at byte `skipped`, and the bits of each
+// that no change of case would alter.
+pub type Spelling { skipped: Size, stride: Stride, letters: List<u8>, known: List<u8> }
+  where known.size == letters.size
+
+pub fn Spelling.new(phrase: Str, skipped: Size, stride: Stride) -> Spelling {
+  fixed = letter_case.fixed_bits(phrase)
+  var letters = List<u8>(), known = List<u8>()
+  for at in skipped..phrase.size by stride {
+    source = if stride == 2 and phrase[at] >= first_lead_byte { at + 1 } else { at }
+    letters.push(phrase[source] & fixed[source] & letter_bits)
+    known.push(fixed[source] & letter_bits)
+  }
+
+  Spelling { skipped, stride, letters, known }
 }
 
 pub fn Spelling.size(self) -> Size { @letters.size }
@@ -38,7 +81,7 @@ fn Spelling.cue(self, at: Size, size: Size) -> Cue {
   Cue {
     letters: @letters[at..end].load_le64_padded(),
     known: @known[at..end].load_le64_padded(),
-    distance: at,
+    distance: @skipped + at * @stride,
   }
 }
 

@@ -4,7 +4,7 @@ import masks
 import cpu/simd
 import cpu/simd512
 import ./banks { Bank, bank_letters, banks_for }
-import ./cues { Cue, Spelling, Tally, cue_size, letter_bits, window_bits }
+import ./cues { Cue, Spelling, Stride, Tally, cue_size, first_lead_byte, letter_bits, window_bits }
 import ./index { Index }
 import ./prints { Prints }
 
@@ -27,18 +27,29 @@ type MarkedCue { cue: Cue, mark: Mark }
 type CueIndex { shared_bits: u64, cues: Index<MarkedCue> }
 
 // Most cues are among the prints. The banks have the rest, such as those of short phrases.
-pub type Sieve { prints: Prints, print_cues: CueIndex, banks: List<Bank>, bank_cues: CueIndex }
+pub type Sieve {
+  stride: Stride,
+  prints: Prints,
+  print_cues: CueIndex,
+  banks: List<Bank>,
+  bank_cues: CueIndex,
+}
 
 // Returns a sieve for these phrases, and each phrase's number with the mark that will announce it.
+// With a stride of 2, a phrase has one mark for where it starts at an even byte, and one for odd.
 pub fn Sieve.new(phrases: [Str]) -> (Sieve, List<(Size, Mark)>) {
-  spellings = phrases.map(Spelling.new)
+  stride = cues.stride_for(phrases)
+  spellings = List.filled_by(phrases.size * stride, i => {
+    Spelling.new(phrases[i / stride], i % stride, stride)
+  })
+
   tally = Tally.new(spellings)
   var prints = Prints.new(spellings.size), announced = List<(Size, Mark)>()
   var in_prints = Map<Cue, Mark>(), in_banks = Map<Cue, Mark>()
 
   // The shortest go first, since they have the fewest cues to choose from.
-  for phrase in spellings.sorted_indexes((a, b) => a.size() < b.size()) {
-    spelling = spellings[phrase]
+  for i in spellings.sorted_indexes((a, b) => a.size() < b.size()) {
+    spelling = spellings[i]
     new_mark = Mark(in_prints.size + in_banks.size)
     mark = if add_first(edit prints, tally.cues(spelling, cue_size)) is some(cue) {
       in_prints.get_or_insert(cue, new_mark)
@@ -46,10 +57,11 @@ pub fn Sieve.new(phrases: [Str]) -> (Sieve, List<(Size, Mark)>) {
       in_banks.get_or_insert(tally.cues(spelling, bank_letters)[0], new_mark)
     }
 
-    announced.push((phrase, mark))
+    announced.push((i / stride, mark))
   }
 
   sieve = Sieve {
+    stride,
     prints,
     print_cues: CueIndex.new(in_prints),
     banks: banks_for(in_banks.keys(), tally.letter_shares()),
@@ -71,8 +83,8 @@ fn add_first(edit prints: Prints, choices: [Cue]) -> Cue? {
 fn CueIndex.new(marks: Map<Cue, Mark>) -> CueIndex {
   var shared_bits = window_bits
   for cue, _ in marks { shared_bits &= cue.known }
-  cues = marks.map((cue, mark) => MarkedCue { cue, mark })
-  CueIndex { shared_bits, cues: Index.new(cues, marked => marked.cue.letters & shared_bits) }
+  all = marks.map((cue, mark) => MarkedCue { cue, mark })
+  CueIndex { shared_bits, cues: Index.new(all, marked => marked.cue.letters & shared_bits) }
 }
 
 inline fn CueIndex.each_fitting(self, window: u64, at: Size, visit: fn(Size, Mark)) {
@@ -86,14 +98,14 @@ inline fn CueIndex.each_fitting(self, window: u64, at: Size, visit: fn(Size, Mar
 // Returns how many positions got past the vector instructions.
 pub inline fn Sieve.each_cue(self, text: [u8], visit: fn(Size, Mark)) -> Int {
   var hits = [u64(0); blocks_per_batch], candidates = 0
-  for start in 0..text.size by batch_size {
+  for start in 0..text.size by batch_size * @stride {
     var blocks = @screen_batch(text[start..], edit hits)
     while blocks != 0 {
       block = blocks.trailing_zeros()
       var left = hits[block]
       while left != 0 {
-        at = start + block * block_size + left.trailing_zeros()
-        window = text.le64(at) else text[at..].load_le64_padded()
+        at = start + (block * block_size + left.trailing_zeros()) * @stride
+        window = cues.window_at(text, at, @stride)
         @print_cues.each_fitting(window, at, visit)
         @bank_cues.each_fitting(window, at, visit)
         candidates += 1
@@ -109,7 +121,11 @@ pub inline fn Sieve.each_cue(self, text: [u8], visit: fn(Size, Mark)) -> Int {
 
 // Screens the batch that `text` starts with. Each block gets a bit in `hits` for each candidate,
 // and a bit in the result if it has any.
-simd fn Sieve.screen_batch(self, text: [u8], edit hits: [u64; blocks_per_batch]) -> u32 {
+inline fn Sieve.screen_batch(self, text: [u8], edit hits: [u64; blocks_per_batch]) -> u32 {
+  if @stride == 1 { @screen_bytes(text, edit hits) } else { @screen_pairs(text, edit hits) }
+}
+
+simd fn Sieve.screen_bytes(self, text: [u8], edit hits: [u64; blocks_per_batch]) -> u32 {
   simd.enable_gathers()
   simd512.enable()
   var blocks: u32 = 0
@@ -127,6 +143,42 @@ simd fn Sieve.screen_batch(self, text: [u8], edit hits: [u64; blocks_per_batch])
   }
 
   blocks
+}
+
+simd fn Sieve.screen_pairs(self, text: [u8], edit hits: [u64; blocks_per_batch]) -> u32 {
+  simd.enable_gathers()
+  simd512.enable()
+  size = text.size.ceil_div(2)
+  var blocks: u32 = 0, letters = letters_of_pairs(text)
+  for block in 0..min(size.ceil_div(block_size), blocks_per_batch) {
+    next = letters_of_pairs(text[min(2 * (block + 1) * block_size, text.size)..])
+    var later = [u8(0); block_size]
+    for k in 0..block_size {
+      later[k] = if k < 48 { letters[k + 16] } else { next[k - 48] }
+    }
+
+    in_text = u64.max_value() >> max((block + 1) * block_size - size, 0)
+    found = @screen_block(shifted_rows(letters, later)) & in_text
+    hits[block] = found
+    blocks |= u32(found != 0) << block
+    letters = next
+  }
+
+  blocks
+}
+
+inline fn letters_of_pairs(text: [u8]) -> [u8; block_size] {
+  var pairs = [padded_bytes(text), padded_bytes(text[min(block_size, text.size)..])]
+  var wide = [[u16(0); 32]; 2], letters = [u8(0); block_size]
+  for half in 0..2 {
+    for k in 0..32 {
+      pair = pairs[half].load_le16(2 * k)
+      wide[half][k] = if (pair & 0xff) >= first_lead_byte { pair >> 8 } else { pair }
+    }
+  }
+
+  for k in 0..block_size { letters[k] = u8.wrap(wide[k / 32][k % 32]) & letter_bits }
+  letters
 }
 
 inline fn Sieve.screen_block(self, rows: Rows) -> u64 {
@@ -156,11 +208,17 @@ inline fn padded_rows_of(text: [u8]) -> Rows {
 }
 
 inline fn padded_letters(text: [u8]) -> [u8; block_size] {
-  var bytes = [u8(0); block_size], letters = [u8(0); block_size]
-  size = min(text.size, block_size)
-  bytes[..size].copy_from(text[..size])
+  bytes = padded_bytes(text)
+  var letters = [u8(0); block_size]
   for k in 0..block_size { letters[k] = bytes[k] & letter_bits }
   letters
+}
+
+inline fn padded_bytes(text: [u8]) -> [u8; block_size] {
+  var bytes = [u8(0); block_size]
+  size = min(text.size, block_size)
+  bytes[..size].copy_from(text[..size])
+  bytes
 }
 
 // `later` starts 16 letters after `first`, since processors shift bytes within each 16.

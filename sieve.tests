@@ -2,11 +2,13 @@ import random
 
 fn Sieve.candidates(self, text: [u8]) -> List<Int> {
   var found = List<Int>(), hits = [u64(0); blocks_per_batch]
-  for start in 0..text.size by batch_size {
+  for start in 0..text.size by batch_size * @stride {
     blocks = @screen_batch(text[start..], edit hits)
     for at in 0..batch_size {
       (block, bit) = (at / block_size, at % block_size)
-      if ((blocks >> block) & 1) == 1 and ((hits[block] >> bit) & 1) == 1 { found.push(start + at) }
+      if ((blocks >> block) & 1) == 1 and ((hits[block] >> bit) & 1) == 1 {
+        found.push(start / @stride + at)
+      }
     }
   }
 
@@ -15,14 +17,23 @@ fn Sieve.candidates(self, text: [u8]) -> List<Int> {
 
 // The same screen, one position at a time.
 fn Sieve.plain_candidates(self, text: [u8]) -> List<Int> {
-  letters = concat([text, [u8(0); cue_size]]).map(byte => byte % 32)
+  letters = plain_letters(text, @stride)
   var found = List<Int>()
-  for at in 0..text.size {
+  for at in 0..text.size.ceil_div(@stride) {
     is_in_bank = @banks.any(bank => bank.accepts(letters[at..]))
     if is_in_bank or @prints.accepts(letters, at) { found.push(at) }
   }
 
   found
+}
+
+// Ends with enough zeros for the last letter's window.
+fn plain_letters(text: [u8], stride: Stride) -> List<u8> {
+  padded = concat([text, [u8(0); 16]])
+  List.filled_by(text.size.ceil_div(stride) + 7, i => {
+    is_lead = stride == 2 and padded[2 * i] >= 0xc0
+    padded[stride * i + Int(is_lead)] % 32
+  })
 }
 
 fn Prints.accepts(self, letters: [u8], at: Size) -> Bool {
@@ -39,29 +50,44 @@ fn Bank.accepts(self, letters: [u8]) -> Bool {
 }
 
 // Has so few letters that many positions pass, and a lane in the wrong place changes the answer.
-fn any_text(edit rng: random.Rng, size: Int) -> Text {
-  Text.from_chars(List.filled_by(size, _ => Char(" aB"[rng.below(3)])))
+fn any_text(edit rng: random.Rng, stride: Stride, size: Int) -> Text {
+  letters = if stride == 1 { " aB".char_list() } else { " яЯд".char_list() }
+  Text.from_chars(List.filled_by(size, _ => letters[rng.below(letters.size)]))
 }
 
-fn any_sieve(edit rng: random.Rng) -> Sieve {
-  phrases = List.filled_by(rng.between(1, 60), _ => any_text(edit rng, rng.between(3, 12)))
-  Sieve.new(phrases.map(phrase => phrase[..])).0
+fn any_sieve(edit rng: random.Rng, stride: Stride) -> Sieve {
+  phrases = List.filled_by(rng.between(1, 60), _ => {
+    size = rng.between(3, 12)
+    if stride == 1 { any_text(edit rng, 1, size) } else { "ДЯ{any_text(edit rng, 2, size - 3)}дяд" }
+  })
+
+  (sieve, _) = Sieve.new(phrases.map(phrase => phrase[..]))
+  expect sieve.stride == stride
+  sieve
 }
 
-test "the vector screen agrees with a plain one" (seed: Int, size: u8) {
+test "the vector screen agrees with a plain one" (seed: Int, size: u8, stride: Stride) {
   var rng = random.new(seed)
-  sieve = any_sieve(edit rng)
-  for text in [rng.bytes(size), any_text(edit rng, size).into_bytes()] {
+  sieve = any_sieve(edit rng, stride)
+  for text in [rng.bytes(size), any_text(edit rng, stride, size).into_bytes()] {
     expect sieve.candidates(text) == sieve.plain_candidates(text)
   }
 }
 
+test "a window has the letters that the screen reads" (text: List<u8>, stride: Stride) {
+  letters = plain_letters(text, stride)
+  for at in 0..text.size by stride {
+    expect cues.window_at(text, at, stride) == letters.load_le64(at / stride)
+  }
+}
+
 test "no position is lost or repeated where one batch ends and the next begins" {
+  stride = each(1, 2)
   var rng = random.new(1)
-  sieve = any_sieve(edit rng)
+  sieve = any_sieve(edit rng, stride)
+  longest = any_text(edit rng, stride, 3 * batch_size).into_bytes()
   for size in 2 * batch_size - block_reach..=2 * batch_size + block_reach {
-    text = any_text(edit rng, size)
-    expect sieve.candidates(text) == sieve.plain_candidates(text)
+    expect sieve.candidates(longest[..size]) == sieve.plain_candidates(longest[..size])
   }
 }
 

@@ -58,6 +58,26 @@ test "a phrase of any size is found at any offset, up to the very end" {
   }
 }
 
+test "a Cyrillic phrase is found at any offset, odd or even" {
+  for size in [1, 2, 3, 6, 7, 8, 9, 21] {
+    phrase = "паромщик был её отцом".first_chars(size)
+    screen = screen_of([(phrase, 1)])
+    for start in 0..270 {
+      before = ".".repeat(start)
+      expected = Stretch { start, end: start + phrase.size }
+      expect screen.hidden(before + phrase, 0) == [expected]
+      expect screen.hidden(before + unicode.upper(phrase) + "я".repeat(70), 0) == [expected]
+      expect screen.hidden(before + phrase.first_chars(size - 1), 0) == []
+    }
+  }
+}
+
+test "a short Latin phrase is found in a Cyrillic book" {
+  short = each("Q", "QZ", "KGB")
+  screen = screen_of([("паромщик был её отцом", 1), (short, 1)])
+  expect screen.hidden_texts("{short} да {short}.{short}") == [short, short, short]
+}
+
 test "the zeros that pad the end of a text match nothing" {
   expect screen_of([("end\u{0}", 1), ("\u{0}", 1), ("end     ", 1)]).hidden("the end", 0) == []
 }

@@ -51,6 +51,8 @@ const alphabets: List<List<Text>> = [
   ["the ", "The ", "king", "KING", " ", "dies", "t", "he"],
   ["a", "A", "!", "\u{1}", "@", "`", " ", "\u{0}"],  // These agree in their low five bits.
   ["я", "Я", "д", "Д", "σ", "Σ", "ς", "é", "É", "ÿ", "Ÿ"],
+  // Its sizes are odd and even.
+  ["у", "У", "бий", "БИЙ", "ца", "ё", "Ё", "она", " ", "-", "ok", "’"],
   ["k", "K", "\u{212a}", "s", "\u{17f}", "ß", "ẞ", "ა", "Ა", "𐐀", "𐐨", "死"],
   ["e", "\u{301}", "\r", "\n", "🇫", "🇷", "👩", "\u{200d}", "\u{1100}", "\u{1161}", "\u{600}"],
   ["क", "\u{94d}", "\u{200d}", "\u{93f}", " "],
