@@ -1,13 +1,13 @@
 // Looks for cues by table lookups that stay in vector registers, as Hyperscan's Teddy does.
 //
-// A bank has eight groups of cues, and a table for each of a cue's first six letters. Bit g of an
+// A bank has eight groups of cues, and a table for each of a cue's first five letters. Bit g of an
 // entry is set if a cue in group g can have that letter there. A position passes if some group
-// accepts all six of its letters, though they may come from different cues.
+// accepts all five of its letters, though they may come from different cues.
 
 import arrays
 import ./cues { Cue, letter_bits, letter_count }
 
-pub const bank_letters = 6
+pub const bank_letters = 5
 const groups_per_bank = 8
 
 // A bank is full once it would pass this share of positions by mixing its cues' letters. Looking

@@ -58,7 +58,7 @@ inline fn letters_of_pairs(pairs: u64) -> u64 {
 
 // The letters that are read from a phrase if the first is at byte `skipped`, and the bits of each
 // that no change of case would alter.
-pub type Spelling { skipped: Size, stride: Stride, letters: List<u8>, known: List<u8> }
+pub type Spelling { phrase: Str, skipped: Size, stride: Stride, letters: List<u8>, known: List<u8> }
   where known.size == letters.size
 
 pub fn Spelling.new(phrase: Str, skipped: Size, stride: Stride) -> Spelling {
@@ -70,19 +70,25 @@ pub fn Spelling.new(phrase: Str, skipped: Size, stride: Stride) -> Spelling {
     known.push(fixed[source] & letter_bits)
   }
 
-  Spelling { skipped, stride, letters, known }
+  Spelling { phrase, skipped, stride, letters, known }
 }
 
 pub fn Spelling.size(self) -> Size { @letters.size }
 
 // Returns the cue of up to `size` letters that starts at this one.
-fn Spelling.cue(self, at: Size, size: Size) -> Cue {
+pub fn Spelling.cue(self, at: Size, size: Size) -> Cue {
   end = min(at + size, @letters.size)
   Cue {
     letters: @letters[at..end].load_le64_padded(),
     known: @known[at..end].load_le64_padded(),
-    distance: @skipped + at * @stride,
+    distance: @byte_of(at),
   }
+}
+
+fn Spelling.byte_of(self, letter: Size) -> Size { @skipped + letter * @stride }
+
+fn Spelling.has_space(self, from: Size, to: Size) -> Bool {
+  @phrase.bytes[@byte_of(from)..@byte_of(to)].has(' ')
 }
 
 // Counts what a book's phrases are made of. They're the only sample of its language that we have,
@@ -115,17 +121,13 @@ pub fn Tally.letter_shares(self) -> [F64; letter_count] {
   arrays.map(@letters, count => F64(count) / total)
 }
 
-// Returns each cue of `size` letters that the phrase has, rarest first. A shorter phrase has one.
-pub fn Tally.cues(self, spelling: Spelling, size: Size) -> List<Cue> {
-  require run_size <= size <= cue_size
+// Returns each place where the phrase has `size` letters in a row, rarest first.
+pub fn Tally.rarest(self, spelling: Spelling, size: Size) -> List<Size> {
+  require size >= run_size
 
-  if spelling.letters.size <= size { return [spelling.cue(0, size)] }
-  var cues = List.filled_by(spelling.letters.size - size + 1, at => {
-    (@commonness(spelling, at, size), spelling.cue(at, size))
-  })
-
-  cues.sort_by(((commonness, _)) => commonness)
-  cues.map(((_, cue)) => cue)
+  count = max(spelling.size() - size + 1, 0)
+  commonness = List.filled_by(count, at => @commonness(spelling, at, size))
+  List.filled_by(count, at => Size(at)).sorted_by(at => commonness[at])
 }
 
 // Letters from two words are far rarer together than those of one, which turn up whenever it does.
@@ -133,11 +135,9 @@ fn Tally.commonness(self, spelling: Spelling, at: Size, size: Size) -> Int {
   var count = 0
   for start in at..=at + size - run_size { count += @runs[@run_number(spelling, start)] }
 
-  space = u8(' ') & letter_bits
-  letters = spelling.letters[at..at + size]
-  if letters[2..size - 2].has(space) {
+  if spelling.has_space(at + 2, at + size - 2) {
     count
-  } else if letters[1..size - 1].has(space) {
+  } else if spelling.has_space(at + 1, at + size - 1) {
     3 * count
   } else {
     6 * count

@@ -3,65 +3,108 @@
 // Wherever a cue lies, it covers one of the text's aligned runs of four letters, with up to three
 // more before it. So only every fourth position is hashed. That picks a slot of four bytes, one for
 // each position that such a cue could start at, and each holds the print of a cue's other letters.
+//
+// Seven letters still turn up by chance in most comments. So where a phrase is long enough, it has
+// a pair of prints, and a position only passes if the one four letters before it matched too.
 
-import arrays
 import masks
 import ./cues { Cue, cue_size, window_bits }
+
+pub const pair_gap = 4
 
 const cue_bits = window_bits >> 8
 const multiplier: u32 = 0x9e37_79b1
 
-// An emptier table passes fewer positions by chance, and a fuller one leaves more of the cache.
+// An emptier table has room for more pairs, and a fuller one leaves more of the cache.
 const slots_per_cue = 16
+const fewest_slots = 256
 
-// No print is this.
-const vacant: u8 = 0
+// A print is seven bits, and the eighth says that it passes without a partner.
+const print_bits: u8 = 0x7f
+const passes_alone: u8 = 0x80
+
+// No cue may have this print. It's one that a run of spaces, or of any one letter, doesn't have.
+const vacant: u8 = 0x7f
 
 pub type Prints { pub readonly shift: Shift, pub readonly slots: List<u32> }
   where (u32.max_value() >> shift) < slots.size
 
 pub type Shift = Int where 0 <= it < 32
 
+// How many letters a position is past a multiple of four.
+pub type Phase = Int where 0 <= it < 4
+
+// One byte of a slot, and the print that a cue needs there.
+type Place { slot: u32, shift: Shift, print: u8 }
+
+// Bit k says that a print matched at position k of a block.
+pub data Matched { any: u64, alone: u64 }
+
 // Returns an empty table with room for this many cues.
 pub fn Prints.new(cue_count: Size) -> Prints {
-  bits = min((max(cue_count, 1) * slots_per_cue - 1).bit_width(), 32)
-  Prints { shift: 32 - bits, slots: List.filled(1 << bits, u32(vacant)) }
+  bits = min((max(cue_count * slots_per_cue, fewest_slots) - 1).bit_width(), 32)
+  Prints { shift: 32 - bits, slots: List.filled(1 << bits, u32(vacant) * 0x0101_0101) }
 }
 
-// Adds the cue, and returns true. It returns false if the cue isn't seven letters that capitals
-// leave alone, or another print has one of its four places.
-pub fn Prints.add(edit self, cue: Cue) -> Bool {
-  if cue.known != cue_bits { return false }
-
-  letters = cue.letters.le_bytes()
-  print = print_of(letters[0], letters[1], letters[2], letters[4], letters[5], letters[6])
-  places = arrays.map([0, 1, 2, 3], byte => (@slot_of(letters.load_le32(3 - byte)), 8 * byte))
-  is_free = places.all(((slot, shift)) => {
-    held = u8.wrap(@slots[slot] >> shift)
-    held == vacant or held == print
-  })
-
-  if is_free {
-    for (slot, shift) in places { @slots[slot] |= u32(print) << shift }
-  }
-
-  is_free
+// Adds a cue for the positions that are `byte` after a multiple of four, and returns true. It
+// returns false if the cue has no place, or another print is in it.
+pub fn Prints.add_alone(edit self, cue: Cue, byte: Phase) -> Bool {
+  place = @free_place(cue, byte) else return false
+  @fill(place, place.print | passes_alone)
+  true
 }
 
-inline fn Prints.slot_of(self, run: u32) -> u32 { (run *% multiplier) >> @shift }
-
-// Hashes a cue's first three letters and its last three. The run always covers the middle one.
-inline fn print_of(a: u8, b: u8, c: u8, x: u8, y: u8, z: u8) -> u8 {
-  max((a ^ c ^ y) ^ ((b ^ x ^ z) <<% 3), vacant + 1)
+// The same for two cues that are `pair_gap` letters apart.
+pub fn Prints.add_pair(edit self, first: Cue, second: Cue, byte: Phase) -> Bool {
+  one = @free_place(first, byte) else return false
+  other = @free_place(second, byte) else return false
+  if one.slot == other.slot and one.print != other.print { return false }
+  for place in [one, other] { @fill(place, place.print) }
+  true
 }
 
-// Returns a bit for each of 64 positions where a cue might be. Row j has the letter j further on.
-pub inline fn Prints.passing(self, rows: [[u8; 64]; cue_size]) -> u64 {
-  var slots = [u32(0); 16], gathered = [u32(0); 16], held = [u8(0); 64]
+fn Prints.fill(edit self, place: Place, held: u8) {
+  edit slot = @slots[place.slot]
+  slot = (slot & ~(u32(print_bits) << place.shift)) | (u32(held) << place.shift)
+}
+
+// A cue only has a place if it's seven letters that capitals leave alone.
+fn Prints.free_place(self, cue: Cue, byte: Phase) -> Place? {
+  [a, b, c, _, x, y, z, _] = cue.letters.le_bytes()
+  print = marked(0, a, b, c, x, y, z)
+  if cue.known != cue_bits or print == vacant { return none }
+
+  slot = @slot_of(u32.wrap(cue.letters >> (8 * (3 - byte))))
+  held = @slots[slot].le_bytes()[byte] & print_bits
+  if held == vacant or held == print { Place { slot, shift: 8 * byte, print } } else { none }
+}
+
+inline fn Prints.slot_of(self, run: u32) -> u32 { ((run & 0x1f1f_1f1f) *% multiplier) >> @shift }
+
+// Flips the bits of `held` that are set in the print of a cue's first three letters and its last
+// three. The run always covers the middle one.
+inline fn marked(held: u8, a: u8, b: u8, c: u8, x: u8, y: u8, z: u8) -> u8 {
+  (held ^ ((a ^ c ^ y) & 0x1f)) ^ (((b ^ x ^ z) <<% 2) & 0x7c)
+}
+
+// Looks up 64 positions. Row j has the letter that's j further on.
+pub inline fn Prints.matching(self, rows: [[u8; 64]; cue_size]) -> Matched {
+  var slots = [u32(0); 16], gathered = [u32(0); 16], held = [u8(0); 64], left = [u8(0); 64]
   for k in 0..16 { slots[k] = @slot_of(rows[3].load_le32(4 * k)) }
   for k in 0..16 { gathered[k] = @slots[slots[k]] }
   for k in 0..16 { held.store_le32(4 * k, gathered[k]) }
-  masks.bitmask_x64(k => {
-    held[k] == print_of(rows[0][k], rows[1][k], rows[2][k], rows[4][k], rows[5][k], rows[6][k])
-  })
+  for k in 0..64 {
+    left[k] =
+      marked(held[k], rows[0][k], rows[1][k], rows[2][k], rows[4][k], rows[5][k], rows[6][k])
+  }
+
+  Matched {
+    any: masks.bitmask_x64(k => (left[k] & print_bits) == 0),
+    alone: masks.bitmask_x64(k => left[k] == passes_alone),
+  }
+}
+
+// Returns the positions that end a pair, given the matches in this block and in the one before.
+pub inline fn paired(matched: u64, before: u64) -> u64 {
+  matched & ((matched <<% pair_gap) | (before >> (64 - pair_gap)))
 }

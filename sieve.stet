@@ -4,9 +4,9 @@ import masks
 import cpu/simd
 import cpu/simd512
 import ./banks { Bank, bank_letters, banks_for }
-import ./cues { Cue, Spelling, Stride, Tally, cue_size, first_lead_byte, letter_bits, window_bits }
+import ./cues { Cue, Spelling, Stride, Tally, cue_size, first_lead_byte, window_bits }
 import ./index { Index }
-import ./prints { Prints }
+import ./prints { Phase, Prints, pair_gap }
 
 // A block is the positions that are screened together, and a batch is the blocks that are screened
 // before any of their candidates is looked at.
@@ -44,25 +44,27 @@ pub fn Sieve.new(phrases: [Str]) -> (Sieve, List<(Size, Mark)>) {
   })
 
   tally = Tally.new(spellings)
-  var prints = Prints.new(spellings.size), announced = List<(Size, Mark)>()
+  var all_prints = Prints.new(spellings.size), announced = List<(Size, Mark)>()
   var in_prints = Map<Cue, Mark>(), in_banks = Map<Cue, Mark>()
 
   // The shortest go first, since they have the fewest cues to choose from.
   for i in spellings.sorted_indexes((a, b) => a.size() < b.size()) {
     spelling = spellings[i]
-    new_mark = Mark(in_prints.size + in_banks.size)
-    mark = if add_first(edit prints, tally.cues(spelling, cue_size)) is some(cue) {
-      in_prints.get_or_insert(cue, new_mark)
+    if add_prints(edit all_prints, spelling, tally) is some(chosen) {
+      for cue in chosen {
+        mark = in_prints.get_or_insert(cue, Mark(in_prints.size + in_banks.size))
+        announced.push((i / stride, mark))
+      }
     } else {
-      in_banks.get_or_insert(tally.cues(spelling, bank_letters)[0], new_mark)
+      cue = spelling.cue(tally.rarest(spelling, bank_letters).first() else 0, bank_letters)
+      mark = in_banks.get_or_insert(cue, Mark(in_prints.size + in_banks.size))
+      announced.push((i / stride, mark))
     }
-
-    announced.push((i / stride, mark))
   }
 
   sieve = Sieve {
     stride,
-    prints,
+    prints: all_prints,
     print_cues: CueIndex.new(in_prints),
     banks: banks_for(in_banks.keys(), tally.letter_shares()),
     bank_cues: CueIndex.new(in_banks),
@@ -71,10 +73,35 @@ pub fn Sieve.new(phrases: [Str]) -> (Sieve, List<(Size, Mark)>) {
   (sieve, announced)
 }
 
-// Adds the first cue that the prints will take, and returns it.
-fn add_first(edit prints: Prints, choices: [Cue]) -> Cue? {
-  for cue in choices {
-    if prints.add(cue) { return cue }
+// For each phase that the phrase could start in, adds the rarest pair of cues that has room, or
+// else the rarest single one. Returns the cues that the screen will report, unless a phase has
+// none.
+fn add_prints(edit all: Prints, spelling: Spelling, tally: Tally) -> List<Cue>? {
+  pairs = tally.rarest(spelling, pair_gap + cue_size)
+  singles = tally.rarest(spelling, cue_size)
+  var chosen = List<Cue>()
+  for phase in 0..4 {
+    chosen.push_unique(try add_print(edit all, spelling, phase, pairs, singles))
+  }
+
+  chosen
+}
+
+fn add_print(
+  edit all: Prints,
+  spelling: Spelling,
+  phase: Phase,
+  pairs: [Size],
+  singles: [Size],
+) -> Cue? {
+  for at in pairs {
+    second = spelling.cue(at + pair_gap, cue_size)
+    if all.add_pair(spelling.cue(at, cue_size), second, (phase + at) % 4) { return second }
+  }
+
+  for at in singles {
+    cue = spelling.cue(at, cue_size)
+    if all.add_alone(cue, (phase + at) % 4) { return cue }
   }
 
   none
@@ -128,13 +155,14 @@ inline fn Sieve.screen_batch(self, text: [u8], edit hits: [u64; blocks_per_batch
 simd fn Sieve.screen_bytes(self, text: [u8], edit hits: [u64; blocks_per_batch]) -> u32 {
   simd.enable_gathers()
   simd512.enable()
-  var blocks: u32 = 0
+  var blocks: u32 = 0, before = u64.max_value()
   for block in 0..min(text.size.ceil_div(block_size), blocks_per_batch) {
     rest = text[block * block_size..]
     found = if rest.size >= block_reach {
-      @screen_block(rows_of(rest))
+      @screen_block(rows_of(rest), edit before)
     } else {
-      @screen_block(padded_rows_of(rest)) & (u64.max_value() >> max(block_size - rest.size, 0))
+      @screen_block(padded_rows_of(rest), edit before)
+        & (u64.max_value() >> max(block_size - rest.size, 0))
     }
 
     // An `if` here would be hard to predict, and each wrong guess would stall the next blocks.
@@ -149,7 +177,7 @@ simd fn Sieve.screen_pairs(self, text: [u8], edit hits: [u64; blocks_per_batch])
   simd.enable_gathers()
   simd512.enable()
   size = text.size.ceil_div(2)
-  var blocks: u32 = 0, letters = letters_of_pairs(text)
+  var blocks: u32 = 0, before = u64.max_value(), letters = letters_of_pairs(text)
   for block in 0..min(size.ceil_div(block_size), blocks_per_batch) {
     next = letters_of_pairs(text[min(2 * (block + 1) * block_size, text.size)..])
     var later = [u8(0); block_size]
@@ -158,7 +186,7 @@ simd fn Sieve.screen_pairs(self, text: [u8], edit hits: [u64; blocks_per_batch])
     }
 
     in_text = u64.max_value() >> max((block + 1) * block_size - size, 0)
-    found = @screen_block(shifted_rows(letters, later)) & in_text
+    found = @screen_block(shifted_rows(letters, later), edit before) & in_text
     hits[block] = found
     blocks |= u32(found != 0) << block
     letters = next
@@ -177,18 +205,20 @@ inline fn letters_of_pairs(text: [u8]) -> [u8; block_size] {
     }
   }
 
-  for k in 0..block_size { letters[k] = u8.wrap(wide[k / 32][k % 32]) & letter_bits }
+  for k in 0..block_size { letters[k] = u8.wrap(wide[k / 32][k % 32]) }
   letters
 }
 
-inline fn Sieve.screen_block(self, rows: Rows) -> u64 {
+inline fn Sieve.screen_block(self, rows: Rows, edit before: u64) -> u64 {
   var groups = [u8(0); block_size]
   for bank in @banks {
     accepting = bank.accepting(rows)
     for k in 0..block_size { groups[k] |= accepting[k] }
   }
 
-  @prints.passing(rows) | masks.bitmask_x64(k => groups[k] != 0)
+  matched = @prints.matching(rows)
+  alone = matched.alone | masks.bitmask_x64(k => groups[k] != 0)
+  alone | prints.paired(matched.any, replace(edit before, matched.any))
 }
 
 inline fn rows_of(text: [u8]) -> Rows {
@@ -196,7 +226,7 @@ inline fn rows_of(text: [u8]) -> Rows {
 
   var rows = [[u8(0); block_size]; cue_size]
   for j in 0..cue_size {
-    for k in 0..block_size { rows[j][k] = text[j + k] & letter_bits }
+    for k in 0..block_size { rows[j][k] = text[j + k] }
   }
 
   rows
@@ -204,14 +234,7 @@ inline fn rows_of(text: [u8]) -> Rows {
 
 // The same for a block that runs past the end of the text, where it has zeros.
 inline fn padded_rows_of(text: [u8]) -> Rows {
-  shifted_rows(padded_letters(text), padded_letters(text[min(16, text.size)..]))
-}
-
-inline fn padded_letters(text: [u8]) -> [u8; block_size] {
-  bytes = padded_bytes(text)
-  var letters = [u8(0); block_size]
-  for k in 0..block_size { letters[k] = bytes[k] & letter_bits }
-  letters
+  shifted_rows(padded_bytes(text), padded_bytes(text[min(16, text.size)..]))
 }
 
 inline fn padded_bytes(text: [u8]) -> [u8; block_size] {

@@ -36,11 +36,18 @@ fn plain_letters(text: [u8], stride: Stride) -> List<u8> {
   })
 }
 
+// A batch doesn't look back at the one before it, so its first few positions need no partner.
 fn Prints.accepts(self, letters: [u8], at: Size) -> Bool {
+  held = @matching_byte(letters, at) else return false
+  held >= 0x80 or at % batch_size < 4 or @matching_byte(letters, at - 4) is not none
+}
+
+fn Prints.matching_byte(self, letters: [u8], at: Size) -> u8? {
   slot = @slots[(letters.load_le32(at - at % 4 + 3) *% 0x9e37_79b1) >> @shift]
+  held = slot.le_bytes()[at % 4]
   cue = letters[at..]
-  print = cue[0] ^ cue[2] ^ cue[5] ^ ((cue[1] ^ cue[4] ^ cue[6]) * 8)
-  slot.le_bytes()[at % 4] == max(print, 1)
+  print = cue[0] ^ cue[2] ^ cue[5] ^ ((cue[1] ^ cue[4] ^ cue[6]) * 4)
+  if held % 0x80 == print { held } else { none }
 }
 
 fn Bank.accepts(self, letters: [u8]) -> Bool {
@@ -57,7 +64,7 @@ fn any_text(edit rng: random.Rng, stride: Stride, size: Int) -> Text {
 
 fn any_sieve(edit rng: random.Rng, stride: Stride) -> Sieve {
   phrases = List.filled_by(rng.between(1, 60), _ => {
-    size = rng.between(3, 12)
+    size = rng.between(3, 16)
     if stride == 1 { any_text(edit rng, 1, size) } else { "ДЯ{any_text(edit rng, 2, size - 3)}дяд" }
   })
 

@@ -105,5 +105,6 @@ test "an empty phrase is refused" {
 
 test "only the positions that resemble a phrase are candidates" {
   screen = screen_of([("the ferryman lies", 1)])
-  expect screen.search("the boat, the ferry and then the ferryman lies", 0).candidates == 2
+  expect screen.search("the boat, the ferry and then the ferryman lies", 0).candidates == 1
+  expect screen.search("well, the ferryman laughs", 0) == Search { hidden: [], candidates: 1 }
 }

@@ -65,7 +65,7 @@ data Sample { phrases: List<Phrase>, text: Text }
 fn any_sample(seed: Int, max_phrases: Int = 8) -> Sample {
   var rng = random.new(seed)
   alphabet = alphabets[rng.below(alphabets.size)]
-  shortest = rng.between(1, 7)
+  shortest = rng.between(1, 14)
   phrases = List.filled_by(rng.between(1, max_phrases), _ => {
     size = shortest + rng.below(6)
     Phrase { text: any_text(edit rng, alphabet, size), chapter: rng.between(1, last_chapter) }
