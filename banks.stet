@@ -5,16 +5,17 @@
 // accepts all five of its letters, though they may come from different cues.
 
 import arrays
-import ./cues { Cue, letter_bits, letter_count }
+import ./cues { Cue, letter_count }
 
 pub const bank_letters = 5
 const groups_per_bank = 8
+const table_size = 64
 
 // A bank is full once it would pass this share of positions by mixing its cues' letters. Looking
 // into that many costs about as much as running another bank.
 const max_mixed_share = 0.002
 
-pub type Bank { pub readonly tables: [[u8; letter_count]; bank_letters] }
+pub type Bank { pub readonly tables: [[u8; table_size]; bank_letters] }
 
 // For each place in a cue, a bit for each letter that's accepted there.
 type LetterSets = [u32; bank_letters]
@@ -22,7 +23,8 @@ type LetterSets = [u32; bank_letters]
 // `share` is how many positions are expected to pass.
 type Group { sets: LetterSets = [0; bank_letters], share: F64 = 0.0 }
 
-// Returns as many banks as the cues need. `shares` says how frequent each letter is.
+// Returns as many banks as the cues need, and at least one. `shares` says how frequent each letter
+// is.
 pub fn banks_for(cues: [Cue], shares: [F64; letter_count]) -> List<Bank> {
   var banks = List<Bank>(), groups = [Group {}; groups_per_bank], mixed_share = 0.0
 
@@ -42,7 +44,7 @@ pub fn banks_for(cues: [Cue], shares: [F64; letter_count]) -> List<Bank> {
     }
   }
 
-  if not cues.is_empty() { banks.push(Bank.new(groups)) }
+  banks.push(Bank.new(groups))
   banks
 }
 
@@ -80,11 +82,20 @@ fn Group.of(sets: LetterSets, shares: [F64; letter_count]) -> Group {
 }
 
 fn Bank.new(groups: [Group; groups_per_bank]) -> Bank {
-  var tables = [[u8(0); letter_count]; bank_letters]
+  var tables = [[u8(0); table_size]; bank_letters]
   for g, group in groups {
     for place, set in group.sets {
-      for letter in 0..letter_count { tables[place][letter] |= u8((set >> letter) & 1) << g }
+      for k in 0..table_size { tables[place][k] |= u8((set >> (k % letter_count)) & 1) << g }
     }
+  }
+
+  Bank { tables }
+}
+
+pub inline fn Bank.loaded(self) -> Bank {
+  var tables = [[u8(0); table_size]; bank_letters]
+  for place in 0..bank_letters {
+    for k in 0..table_size { tables[place][k] = @tables[place][k] }
   }
 
   Bank { tables }
@@ -94,9 +105,9 @@ fn Bank.new(groups: [Group; groups_per_bank]) -> Bank {
 pub inline fn Bank.accepting(self, rows: [[u8; 64]; 7]) -> [u8; 64] {
   var groups = [u8(0xff); 64]
   for place in 0..bank_letters {
-    var entries = [u8(0); letter_count]
-    for k in 0..letter_count { entries[k] = @tables[place][k] }
-    for k in 0..64 { groups[k] &= entries[rows[place][k] & letter_bits] }
+    var entries = [u8(0); table_size]
+    for k in 0..table_size { entries[k] = @tables[place][k] }
+    for k in 0..64 { groups[k] &= entries[rows[place][k] & (table_size - 1)] }
   }
 
   groups

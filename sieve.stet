@@ -1,5 +1,6 @@
 // Screens a text for the cues of a book's phrases, 64 positions at a time.
 
+import hint
 import masks
 import cpu/simd
 import cpu/simd512
@@ -8,12 +9,9 @@ import ./cues { Cue, Spelling, Stride, Tally, cue_size, first_lead_byte, window_
 import ./index { Index }
 import ./prints { Phase, Prints, pair_gap }
 
-// A block is the positions that are screened together, and a batch is the blocks that are screened
-// before any of their candidates is looked at.
+// A block is the positions that are screened together.
 const block_size = 64
 const block_reach = block_size + cue_size - 1
-const blocks_per_batch = 32
-const batch_size = blocks_per_batch * block_size
 
 // Row j has the letter that's j further on than each of a block's positions.
 type Rows = [[u8; block_size]; cue_size]
@@ -31,7 +29,8 @@ pub type Sieve {
   stride: Stride,
   prints: Prints,
   print_cues: CueIndex,
-  banks: List<Bank>,
+  first_bank: Bank,  // Most books only need this one, so it stays in registers.
+  more_banks: List<Bank>,
   bank_cues: CueIndex,
 }
 
@@ -62,11 +61,13 @@ pub fn Sieve.new(phrases: [Str]) -> (Sieve, List<(Size, Mark)>) {
     }
   }
 
+  var all_banks = banks_for(in_banks.keys(), tally.letter_shares())
   sieve = Sieve {
     stride,
     prints: all_prints,
     print_cues: CueIndex.new(in_prints),
-    banks: banks_for(in_banks.keys(), tally.letter_shares()),
+    first_bank: all_banks.remove(0),
+    more_banks: all_banks,
     bank_cues: CueIndex.new(in_banks),
   }
 
@@ -121,82 +122,112 @@ inline fn CueIndex.each_fitting(self, window: u64, at: Size, visit: fn(Size, Mar
   }
 }
 
-// Visits each cue in the text, in order, with the byte that its phrase would start at and its mark.
-// Returns how many positions got past the vector instructions.
-pub inline fn Sieve.each_cue(self, text: [u8], visit: fn(Size, Mark)) -> Int {
-  var hits = [u64(0); blocks_per_batch], candidates = 0
-  for start in 0..text.size by batch_size * @stride {
-    var blocks = @screen_batch(text[start..], edit hits)
-    while blocks != 0 {
-      block = blocks.trailing_zeros()
-      var left = hits[block]
-      while left != 0 {
-        at = start + (block * block_size + left.trailing_zeros()) * @stride
-        window = cues.window_at(text, at, @stride)
-        @print_cues.each_fitting(window, at, visit)
-        @bank_cues.each_fitting(window, at, visit)
-        candidates += 1
-        left &= left - 1
-      }
+// Bit k of `candidates` is set if the block's position k is one. Screening goes on from `next`, and
+// `matched` is what a pair that ends there needs to know.
+pub type Block { next: Size, candidates: u64, matched: u64 }
 
-      blocks &= blocks - 1
+// Returns the first block that has a candidate, or else one that has none.
+pub inline fn Sieve.first_block(self, text: [u8]) -> Block {
+  @block_after(text, Block { next: 0, candidates: 0, matched: 0 })
+}
+
+pub inline fn Block.is_empty(self) -> Bool { @candidates == 0 }
+
+// Visits each cue in the text from this block on, in order, with the byte that its phrase would
+// start at and its mark. Returns how many positions got past the vector instructions.
+pub inline fn Sieve.each_cue(self, text: [u8], first: Block, visit: fn(Size, Mark)) -> Int {
+  var block = first, count = 0
+  while not block.is_empty() {
+    var left = block.candidates
+    while left != 0 {
+      at = block.next - (block_size - left.trailing_zeros()) * @stride
+      window = cues.window_at(text, at, @stride)
+      @print_cues.each_fitting(window, at, visit)
+      @bank_cues.each_fitting(window, at, visit)
+      count += 1
+      left &= left - 1
     }
+
+    block = @block_after(text, block)
   }
 
-  candidates
+  count
 }
 
-// Screens the batch that `text` starts with. Each block gets a bit in `hits` for each candidate,
-// and a bit in the result if it has any.
-inline fn Sieve.screen_batch(self, text: [u8], edit hits: [u64; blocks_per_batch]) -> u32 {
-  if @stride == 1 { @screen_bytes(text, edit hits) } else { @screen_pairs(text, edit hits) }
+inline fn Sieve.block_after(self, text: [u8], last: Block) -> Block {
+  if @stride == 1 {
+    @screen_bytes(text, last.next, last.matched)
+  } else {
+    @screen_pairs(text, last.next, last.matched)
+  }
 }
 
-simd fn Sieve.screen_bytes(self, text: [u8], edit hits: [u64; blocks_per_batch]) -> u32 {
+simd fn Sieve.screen_bytes(self, text: [u8], from: Size, before: u64) -> Block {
   simd.enable_gathers()
   simd512.enable()
-  var blocks: u32 = 0, before = u64.max_value()
-  for block in 0..min(text.size.ceil_div(block_size), blocks_per_batch) {
-    rest = text[block * block_size..]
-    found = if rest.size >= block_reach {
-      @screen_block(rows_of(rest), edit before)
-    } else {
-      @screen_block(padded_rows_of(rest), edit before)
-        & (u64.max_value() >> max(block_size - rest.size, 0))
-    }
-
-    // An `if` here would be hard to predict, and each wrong guess would stall the next blocks.
-    hits[block] = found
-    blocks |= u32(found != 0) << block
+  bank = @first_bank.loaded()
+  var at = from, matched = before
+  while at + block_reach <= text.size {
+    candidates = @screen_block(bank, rows_of(text[at..]), edit matched)
+    at += block_size
+    if candidates != 0 { return Block { next: at, candidates, matched } }
   }
 
-  blocks
+  while at < text.size {
+    rest = text[at..]
+    in_text = u64.max_value() >> max(block_size - rest.size, 0)
+    candidates = @screen_block(bank, padded_rows_of(rest), edit matched) & in_text
+    at += block_size
+    if candidates != 0 { return Block { next: at, candidates, matched } }
+  }
+
+  Block { next: at, candidates: 0, matched }
 }
 
-simd fn Sieve.screen_pairs(self, text: [u8], edit hits: [u64; blocks_per_batch]) -> u32 {
+simd fn Sieve.screen_pairs(self, text: [u8], from: Size, before: u64) -> Block {
   simd.enable_gathers()
   simd512.enable()
-  size = text.size.ceil_div(2)
-  var blocks: u32 = 0, before = u64.max_value(), letters = letters_of_pairs(text)
-  for block in 0..min(size.ceil_div(block_size), blocks_per_batch) {
-    next = letters_of_pairs(text[min(2 * (block + 1) * block_size, text.size)..])
-    var later = [u8(0); block_size]
-    for k in 0..block_size {
-      later[k] = if k < 48 { letters[k + 16] } else { next[k - 48] }
-    }
+  bank = @first_bank.loaded()
+  var at = from, matched = before, letters = padded_pairs(text[min(from, text.size)..])
+  while at + 4 * block_size <= text.size {
+    next = letters_of_pairs(
+      padded_bytes(text[at + 2 * block_size..at + 3 * block_size]),
+      padded_bytes(text[at + 3 * block_size..at + 4 * block_size]),
+    )
 
-    in_text = u64.max_value() >> max((block + 1) * block_size - size, 0)
-    found = @screen_block(shifted_rows(letters, later), edit before) & in_text
-    hits[block] = found
-    blocks |= u32(found != 0) << block
+    candidates = @screen_block(bank, joined_rows(letters, next), edit matched)
+    at += 2 * block_size
+    if candidates != 0 { return Block { next: at, candidates, matched } }
     letters = next
   }
 
-  blocks
+  while at < text.size {
+    next = padded_pairs(text[min(at + 2 * block_size, text.size)..])
+    in_text = u64.max_value() >> max(block_size - (text.size - at).ceil_div(2), 0)
+    candidates = @screen_block(bank, joined_rows(letters, next), edit matched) & in_text
+    at += 2 * block_size
+    if candidates != 0 { return Block { next: at, candidates, matched } }
+    letters = next
+  }
+
+  Block { next: at, candidates: 0, matched }
 }
 
-inline fn letters_of_pairs(text: [u8]) -> [u8; block_size] {
-  var pairs = [padded_bytes(text), padded_bytes(text[min(block_size, text.size)..])]
+inline fn joined_rows(letters: [u8; block_size], next: [u8; block_size]) -> Rows {
+  var later = [u8(0); block_size]
+  for k in 0..block_size {
+    later[k] = if k < 48 { letters[k + 16] } else { next[k - 48] }
+  }
+
+  shifted_rows(letters, later)
+}
+
+inline fn padded_pairs(text: [u8]) -> [u8; block_size] {
+  letters_of_pairs(padded_bytes(text), padded_bytes(text[min(block_size, text.size)..]))
+}
+
+inline fn letters_of_pairs(first: [u8; block_size], second: [u8; block_size]) -> [u8; block_size] {
+  pairs = [first, second]
   var wide = [[u16(0); 32]; 2], letters = [u8(0); block_size]
   for half in 0..2 {
     for k in 0..32 {
@@ -209,9 +240,10 @@ inline fn letters_of_pairs(text: [u8]) -> [u8; block_size] {
   letters
 }
 
-inline fn Sieve.screen_block(self, rows: Rows, edit before: u64) -> u64 {
-  var groups = [u8(0); block_size]
-  for bank in @banks {
+inline fn Sieve.screen_block(self, first_bank: Bank, rows: Rows, edit before: u64) -> u64 {
+  var groups = first_bank.accepting(rows)
+  for bank in @more_banks {
+    hint.cold_path()
     accepting = bank.accepting(rows)
     for k in 0..block_size { groups[k] |= accepting[k] }
   }

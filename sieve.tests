@@ -1,15 +1,13 @@
 import random
 
 fn Sieve.candidates(self, text: [u8]) -> List<Int> {
-  var found = List<Int>(), hits = [u64(0); blocks_per_batch]
-  for start in 0..text.size by batch_size * @stride {
-    blocks = @screen_batch(text[start..], edit hits)
-    for at in 0..batch_size {
-      (block, bit) = (at / block_size, at % block_size)
-      if ((blocks >> block) & 1) == 1 and ((hits[block] >> bit) & 1) == 1 {
-        found.push(start / @stride + at)
-      }
+  var found = List<Int>(), block = @first_block(text)
+  while not block.is_empty() {
+    for k in 0..block_size {
+      if ((block.candidates >> k) & 1) == 1 { found.push(block.next / @stride - block_size + k) }
     }
+
+    block = @block_after(text, block)
   }
 
   found
@@ -18,9 +16,10 @@ fn Sieve.candidates(self, text: [u8]) -> List<Int> {
 // The same screen, one position at a time.
 fn Sieve.plain_candidates(self, text: [u8]) -> List<Int> {
   letters = plain_letters(text, @stride)
+  all_banks = [@first_bank] + @more_banks
   var found = List<Int>()
   for at in 0..text.size.ceil_div(@stride) {
-    is_in_bank = @banks.any(bank => bank.accepts(letters[at..]))
+    is_in_bank = all_banks.any(bank => bank.accepts(letters[at..]))
     if is_in_bank or @prints.accepts(letters, at) { found.push(at) }
   }
 
@@ -36,10 +35,9 @@ fn plain_letters(text: [u8], stride: Stride) -> List<u8> {
   })
 }
 
-// A batch doesn't look back at the one before it, so its first few positions need no partner.
 fn Prints.accepts(self, letters: [u8], at: Size) -> Bool {
   held = @matching_byte(letters, at) else return false
-  held >= 0x80 or at % batch_size < 4 or @matching_byte(letters, at - 4) is not none
+  held >= 0x80 or (at >= 4 and @matching_byte(letters, at - 4) is not none)
 }
 
 fn Prints.matching_byte(self, letters: [u8], at: Size) -> u8? {
@@ -88,20 +86,21 @@ test "a window has the letters that the screen reads" (text: List<u8>, stride: S
   }
 }
 
-test "no position is lost or repeated where one batch ends and the next begins" {
+test "no position is lost or repeated where whole blocks end and padded ones begin" {
   stride = each(1, 2)
   var rng = random.new(1)
   sieve = any_sieve(edit rng, stride)
-  longest = any_text(edit rng, stride, 3 * batch_size).into_bytes()
-  for size in 2 * batch_size - block_reach..=2 * batch_size + block_reach {
+  longest = any_text(edit rng, stride, 700).into_bytes()
+  for size in 0..=700 {
     expect sieve.candidates(longest[..size]) == sieve.plain_candidates(longest[..size])
   }
 }
 
 test "every position can be a candidate" {
   (sieve, _) = Sieve.new(["a"])
-  size = batch_size + 1
+  size = 5 * block_size + 1
+  text = "a".repeat(size)
   var starts = List<Int>()
-  expect sieve.each_cue("a".repeat(size), (at, _) => starts.push(at)) == size
+  expect sieve.each_cue(text, sieve.first_block(text), (at, _) => starts.push(at)) == size
   expect starts == List.filled_by(size, at => at)
 }

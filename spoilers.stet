@@ -8,10 +8,11 @@
 
 pub module
 
+import hint
 import unicode
 import ./blackout { Blackout, Matches }
 import ./buckets { Buckets, Member }
-import ./sieve { Sieve }
+import ./sieve { Block, Sieve }
 
 // The bytes of a text from `start` up to, but not including, `end`.
 pub type Stretch = blackout.Stretch
@@ -53,13 +54,17 @@ pub fn Screen.new(phrases: [Phrase]) -> Screen fails EmptyPhrase {
 pub fn Screen.hidden(self, text: Str, reached: Int) -> List<Stretch> {
   claim blackout.can_be_drawn(result, text)
 
-  @search(text, reached).hidden
+  first = @sieve.first_block(text)
+  if first.is_empty() { [] } else { @search_from(first, text, reached).hidden }
 }
 
 // Returns the text with a █ in place of each hidden character.
 pub fn Screen.blacked_out(self, text: Str, reached: Int) -> Text {
+  stretches = @hidden(text, reached)
+  if stretches.is_empty() { return copy text }
+
   var shown = "", at: Size = 0
-  for stretch in @hidden(text, reached) {
+  for stretch in stretches {
     shown.add(text[at..stretch.start])
     shown.add("█".repeat(unicode.grapheme_count(text[stretch.start..stretch.end])))
     at = stretch.end
@@ -73,8 +78,15 @@ pub fn Screen.blacked_out(self, text: Str, reached: Int) -> Text {
 pub fn Screen.search(self, text: Str, reached: Int) -> Search {
   claim blackout.can_be_drawn(result.hidden, text)
 
+  @search_from(@sieve.first_block(text), text, reached)
+}
+
+fn Screen.search_from(self, first: Block, text: Str, reached: Int) -> Search {
+  claim blackout.can_be_drawn(result.hidden, text)
+
+  hint.no_inline()
   var matches = Matches.new()
-  candidates = @sieve.each_cue(text, (at, mark) => {
+  candidates = @sieve.each_cue(text, first, (at, mark) => {
     size = @buckets.longest_spoiler(text, at, mark, reached)
     if size > 0 { matches.add(Stretch { start: at, end: at + size }) }
   })
