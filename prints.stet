@@ -34,6 +34,9 @@ pub type Shift = Int where 0 <= it < 32
 // How many letters a position is past a multiple of four.
 pub type Phase = Int where 0 <= it < 4
 
+// A cue to look for at the positions in one phase, and any that has to be `pair_gap` before it.
+pub data Sign { cue: Cue, partner: Cue?, phase: Phase }
+
 // One byte of a slot, and the print that a cue needs there.
 type Place { slot: u32, shift: Shift, print: u8 }
 
@@ -46,20 +49,19 @@ pub fn Prints.new(cue_count: Size) -> Prints {
   Prints { shift: 32 - bits, slots: List.filled(1 << bits, u32(vacant) * 0x0101_0101) }
 }
 
-// Adds a cue for the positions that are `byte` after a multiple of four, and returns true. It
-// returns false if the cue has no place, or another print is in it.
-pub fn Prints.add_alone(edit self, cue: Cue, byte: Phase) -> Bool {
-  place = @free_place(cue, byte) else return false
-  @fill(place, place.print | passes_alone)
-  true
-}
+// Adds the sign, and returns true. It returns false, and changes nothing, if one of its cues has no
+// place or another print is there.
+pub fn Prints.add(edit self, sign: Sign) -> Bool {
+  place = @free_place(sign.cue, sign.phase) else return false
+  if sign.partner is some(partner) {
+    other = @free_place(partner, sign.phase) else return false
+    if other.slot == place.slot and other.print != place.print { return false }
+    @fill(other, other.print)
+    @fill(place, place.print)
+  } else {
+    @fill(place, place.print | passes_alone)
+  }
 
-// The same for two cues that are `pair_gap` letters apart.
-pub fn Prints.add_pair(edit self, first: Cue, second: Cue, byte: Phase) -> Bool {
-  one = @free_place(first, byte) else return false
-  other = @free_place(second, byte) else return false
-  if one.slot == other.slot and one.print != other.print { return false }
-  for place in [one, other] { @fill(place, place.print) }
   true
 }
 
@@ -69,14 +71,14 @@ fn Prints.fill(edit self, place: Place, held: u8) {
 }
 
 // A cue only has a place if it's seven letters that capitals leave alone.
-fn Prints.free_place(self, cue: Cue, byte: Phase) -> Place? {
+fn Prints.free_place(self, cue: Cue, phase: Phase) -> Place? {
   [a, b, c, _, x, y, z, _] = cue.letters.le_bytes()
   print = marked(0, a, b, c, x, y, z)
   if cue.known != cue_bits or print == vacant { return none }
 
-  slot = @slot_of(u32.wrap(cue.letters >> (8 * (3 - byte))))
-  held = @slots[slot].le_bytes()[byte] & print_bits
-  if held == vacant or held == print { Place { slot, shift: 8 * byte, print } } else { none }
+  slot = @slot_of(u32.wrap(cue.letters >> (8 * (3 - phase))))
+  held = @slots[slot].le_bytes()[phase] & print_bits
+  if held == vacant or held == print { Place { slot, shift: 8 * phase, print } } else { none }
 }
 
 inline fn Prints.slot_of(self, run: u32) -> u32 { ((run & 0x1f1f_1f1f) *% multiplier) >> @shift }

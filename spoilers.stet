@@ -12,7 +12,8 @@ import hint
 import unicode
 import ./blackout { Blackout, Matches }
 import ./buckets { Buckets, Member }
-import ./sieve { Block, Sieve }
+import ./filter { Block, Filter }
+import ./sieve { Sieve }
 
 // The bytes of a text from `start` up to, but not including, `end`.
 pub type Stretch = blackout.Stretch
@@ -41,7 +42,8 @@ pub fn Screen.new(phrases: [Phrase]) -> Screen fails EmptyPhrase {
     if phrase.text.is_empty() { fail EmptyPhrase { index } }
   }
 
-  (sieve, announced) = Sieve.new(phrases.map(phrase => phrase.text[..]))
+  chapters = phrases.map(phrase => phrase.chapter)
+  (sieve, announced) = Sieve.new(phrases.map(phrase => phrase.text[..]), chapters)
   members = announced.map(((index, mark)) => {
     Member { text: phrases[index].text, chapter: phrases[index].chapter, mark }
   })
@@ -54,8 +56,9 @@ pub fn Screen.new(phrases: [Phrase]) -> Screen fails EmptyPhrase {
 pub fn Screen.hidden(self, text: Str, reached: Int) -> List<Stretch> {
   claim blackout.can_be_drawn(result, text)
 
-  first = @sieve.first_block(text)
-  if first.is_empty() { [] } else { @search_from(first, text, reached).hidden }
+  narrowest = @sieve.filter_for(reached)
+  first = narrowest.first_block(text)
+  if first.is_empty() { [] } else { @search_from(narrowest, first, text, reached).hidden }
 }
 
 // Returns the text with a █ in place of each hidden character.
@@ -78,17 +81,22 @@ pub fn Screen.blacked_out(self, text: Str, reached: Int) -> Text {
 pub fn Screen.search(self, text: Str, reached: Int) -> Search {
   claim blackout.can_be_drawn(result.hidden, text)
 
-  @search_from(@sieve.first_block(text), text, reached)
+  // The count mustn't depend on the reader's chapter.
+  full = @sieve.full_filter()
+  @search_from(full, full.first_block(text), text, reached)
 }
 
-fn Screen.search_from(self, first: Block, text: Str, reached: Int) -> Search {
+fn Screen.search_from(self, chosen: Filter, first: Block, text: Str, reached: Int) -> Search {
   claim blackout.can_be_drawn(result.hidden, text)
 
   hint.no_inline()
-  var matches = Matches.new()
-  candidates = @sieve.each_cue(text, first, (at, mark) => {
-    size = @buckets.longest_spoiler(text, at, mark, reached)
-    if size > 0 { matches.add(Stretch { start: at, end: at + size }) }
+  var matches = Matches.new(), candidates = 0
+  chosen.each_candidate(text, first, at => {
+    candidates += 1
+    @sieve.each_cue(text, at, (start, mark) => {
+      size = @buckets.longest_spoiler(text, start, mark, reached)
+      if size > 0 { matches.add(Stretch { start, end: start + size }) }
+    })
   })
 
   var found = Blackout.new(text)

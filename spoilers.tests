@@ -15,6 +15,16 @@ test "only the chapters after the reader's are hidden" {
   expect screen.hidden_texts(review, 7) == []
 }
 
+test "each reader of a long book has just the later chapters hidden" {
+  words = List.filled_by(40, i => if i % 3 == 0 { "<{i}>" } else { "<the twist of chapter {i}>" })
+  screen = Screen.new(List.filled_by(40, i => Phrase { text: words[i], chapter: i }))
+  text = words.join(" ")
+  for reached in -1..40 {
+    expect screen.hidden_texts(text, reached) == words[reached + 1..]
+    expect screen.search(text, reached).candidates == screen.search(text, -1).candidates
+  }
+}
+
 test "any number can be a chapter" {
   screen = screen_of([("first", Int.min_value()), ("prologue", 0), ("last", Int.max_value())])
   text = "first prologue last"

@@ -1,26 +1,21 @@
 import random
+import ./banks { bank_letters }
+import ./sieve { Sieve }
 
-fn Sieve.candidates(self, text: [u8]) -> List<Int> {
-  var found = List<Int>(), block = @first_block(text)
-  while not block.is_empty() {
-    for k in 0..block_size {
-      if ((block.candidates >> k) & 1) == 1 { found.push(block.next / @stride - block_size + k) }
-    }
-
-    block = @block_after(text, block)
-  }
-
+fn Filter.candidates(self, text: [u8]) -> List<Int> {
+  var found = List<Int>()
+  @each_candidate(text, @first_block(text), at => found.push(at))
   found
 }
 
 // The same screen, one position at a time.
-fn Sieve.plain_candidates(self, text: [u8]) -> List<Int> {
+fn Filter.plain_candidates(self, text: [u8]) -> List<Int> {
   letters = plain_letters(text, @stride)
   all_banks = [@first_bank] + @more_banks
   var found = List<Int>()
   for at in 0..text.size.ceil_div(@stride) {
     is_in_bank = all_banks.any(bank => bank.accepts(letters[at..]))
-    if is_in_bank or @prints.accepts(letters, at) { found.push(at) }
+    if is_in_bank or @prints.accepts(letters, at) { found.push(at * @stride) }
   }
 
   found
@@ -60,22 +55,27 @@ fn any_text(edit rng: random.Rng, stride: Stride, size: Int) -> Text {
   Text.from_chars(List.filled_by(size, _ => letters[rng.below(letters.size)]))
 }
 
-fn any_sieve(edit rng: random.Rng, stride: Stride) -> Sieve {
+fn any_filter(edit rng: random.Rng, stride: Stride) -> Filter {
   phrases = List.filled_by(rng.between(1, 60), _ => {
     size = rng.between(3, 16)
     if stride == 1 { any_text(edit rng, 1, size) } else { "ДЯ{any_text(edit rng, 2, size - 3)}дяд" }
   })
 
-  (sieve, _) = Sieve.new(phrases.map(phrase => phrase[..]))
-  expect sieve.stride == stride
-  sieve
+  made = filter_of(phrases.map(phrase => phrase[..]))
+  expect made.stride == stride
+  made
+}
+
+fn filter_of(phrases: [Str]) -> Filter {
+  (made, _) = Sieve.new(phrases, List.filled(phrases.size, 1))
+  copy made.full_filter()
 }
 
 test "the vector screen agrees with a plain one" (seed: Int, size: u8, stride: Stride) {
   var rng = random.new(seed)
-  sieve = any_sieve(edit rng, stride)
+  screen = any_filter(edit rng, stride)
   for text in [rng.bytes(size), any_text(edit rng, stride, size).into_bytes()] {
-    expect sieve.candidates(text) == sieve.plain_candidates(text)
+    expect screen.candidates(text) == screen.plain_candidates(text)
   }
 }
 
@@ -89,18 +89,14 @@ test "a window has the letters that the screen reads" (text: List<u8>, stride: S
 test "no position is lost or repeated where whole blocks end and padded ones begin" {
   stride = each(1, 2)
   var rng = random.new(1)
-  sieve = any_sieve(edit rng, stride)
+  screen = any_filter(edit rng, stride)
   longest = any_text(edit rng, stride, 700).into_bytes()
   for size in 0..=700 {
-    expect sieve.candidates(longest[..size]) == sieve.plain_candidates(longest[..size])
+    expect screen.candidates(longest[..size]) == screen.plain_candidates(longest[..size])
   }
 }
 
 test "every position can be a candidate" {
-  (sieve, _) = Sieve.new(["a"])
   size = 5 * block_size + 1
-  text = "a".repeat(size)
-  var starts = List<Int>()
-  expect sieve.each_cue(text, sieve.first_block(text), (at, _) => starts.push(at)) == size
-  expect starts == List.filled_by(size, at => at)
+  expect filter_of(["a"]).candidates("a".repeat(size)) == List.filled_by(size, at => at)
 }
