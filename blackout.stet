@@ -25,7 +25,7 @@ pub fn Matches.add(edit self, found: Stretch) {
   @stretches.push(Stretch { start, end })
 }
 
-pub type Blackout { pub readonly text: Str, pub readonly stretches: List<Stretch> }
+type Blackout { text: Str, stretches: List<Stretch> }
   claim can_be_drawn(@stretches, @text)
 
 // Each stretch is a valid slice of the text, and some visible text separates it from the next.
@@ -40,11 +40,29 @@ spec fn covers(stretches: [Stretch], at: Int) -> Bool {
   any stretch in stretches { stretch.start <= at < stretch.end }
 }
 
-pub fn Blackout.new(text: Str) -> Blackout { Blackout { text, stretches: [] } }
+// Returns the stretches to draw for these matches.
+pub fn whole_characters(matches: Matches, text: Str) -> List<Stretch> {
+  claim can_be_drawn(result, text)
+
+  var blackout = Blackout.new(text)
+  for i, stretch in matches.stretches {
+    // In a large text, the matches have left the cache since they were found.
+    if matches.stretches.get(i + 8) is some(later) {
+      text.bytes.prefetch(later.start)
+      text.bytes.prefetch(later.end)
+    }
+
+    blackout.hide(stretch)
+  }
+
+  blackout.stretches
+}
+
+fn Blackout.new(text: Str) -> Blackout { Blackout { text, stretches: [] } }
 
 // Hides a match, along with the rest of any character that it splits. Matches have to arrive in
 // the order of their starts.
-pub fn Blackout.hide(edit self, found: Stretch) {
+fn Blackout.hide(edit self, found: Stretch) {
   require found.end <= @text.size
   require if @stretches.last() is some(last) { last.start <= found.start }
 

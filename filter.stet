@@ -9,8 +9,14 @@ import ./cues { Stride, cue_size, first_lead_byte }
 import ./prints { Prints }
 
 // A block is the positions that are screened together.
-pub const block_size = 64
+const block_size = 64
 const block_reach = block_size + cue_size - 1
+
+// How many bytes ahead are fetched. Past the end of a comment, that's often a later one.
+const read_ahead = 2048
+
+// No cue covers more bytes than this.
+pub const cue_reach = 2 * cue_size
 
 // Row j has the letter that's j further on than each of a block's positions.
 type Rows = [[u8; block_size]; cue_size]
@@ -34,7 +40,14 @@ pub inline fn Filter.first_block(self, text: [u8]) -> Block {
   @block_after(text, Block { next: 0, candidates: 0, matched: 0 })
 }
 
-pub inline fn Filter.block_after(self, text: [u8], last: Block) -> Block {
+// The same from byte `start` on. A pair's first print may lie before it, so it's taken as matched.
+pub fn Filter.first_block_from(self, text: [u8], start: Size) -> Block {
+  require start % (block_size * @stride) == 0
+
+  @block_after(text, Block { next: start, candidates: 0, matched: u64.max_value() })
+}
+
+inline fn Filter.block_after(self, text: [u8], last: Block) -> Block {
   if @stride == 1 {
     @screen_bytes(text, last.next, last.matched)
   } else {
@@ -62,12 +75,14 @@ simd fn Filter.screen_bytes(self, text: [u8], from: Size, before: u64) -> Block 
   bank = @first_bank.loaded()
   var at = from, matched = before
   while at + block_reach <= text.size {
+    text.prefetch(at + read_ahead)
     candidates = @screen_block(bank, rows_of(text[at..]), edit matched)
     at += block_size
     if candidates != 0 { return Block { next: at, candidates, matched } }
   }
 
   while at < text.size {
+    text.prefetch(at + read_ahead)
     rest = text[at..]
     in_text = u64.max_value() >> max(block_size - rest.size, 0)
     candidates = @screen_block(bank, padded_rows_of(rest), edit matched) & in_text
@@ -89,6 +104,8 @@ simd fn Filter.screen_pairs(self, text: [u8], from: Size, before: u64) -> Block 
       padded_bytes(text[at + 3 * block_size..at + 4 * block_size]),
     )
 
+    text.prefetch(at + read_ahead)
+    text.prefetch(at + read_ahead + block_size)
     candidates = @screen_block(bank, joined_rows(letters, next), edit matched)
     at += 2 * block_size
     if candidates != 0 { return Block { next: at, candidates, matched } }
@@ -98,6 +115,8 @@ simd fn Filter.screen_pairs(self, text: [u8], from: Size, before: u64) -> Block 
   while at < text.size {
     next = padded_pairs(text[min(at + 2 * block_size, text.size)..])
     in_text = u64.max_value() >> max(block_size - (text.size - at).ceil_div(2), 0)
+    text.prefetch(at + read_ahead)
+    text.prefetch(at + read_ahead + block_size)
     candidates = @screen_block(bank, joined_rows(letters, next), edit matched) & in_text
     at += 2 * block_size
     if candidates != 0 { return Block { next: at, candidates, matched } }

@@ -9,11 +9,15 @@
 pub module
 
 import hint
+import parallel
 import unicode
-import ./blackout { Blackout, Matches }
+import ./blackout { Matches }
 import ./buckets { Buckets, Member }
 import ./filter { Block, Filter }
 import ./sieve { Sieve }
+
+// A large text is searched on several cores, in pieces of this many bytes.
+const piece_size = 256 * 1024
 
 // The bytes of a text from `start` up to, but not including, `end`.
 pub type Stretch = blackout.Stretch
@@ -56,9 +60,7 @@ pub fn Screen.new(phrases: [Phrase]) -> Screen fails EmptyPhrase {
 pub fn Screen.hidden(self, text: Str, reached: Int) -> List<Stretch> {
   claim blackout.can_be_drawn(result, text)
 
-  narrowest = @sieve.filter_for(reached)
-  first = narrowest.first_block(text)
-  if first.is_empty() { [] } else { @search_from(narrowest, first, text, reached).hidden }
+  @search_with(@sieve.filter_for(reached), text, reached).hidden
 }
 
 // Returns the text with a █ in place of each hidden character.
@@ -82,16 +84,59 @@ pub fn Screen.search(self, text: Str, reached: Int) -> Search {
   claim blackout.can_be_drawn(result.hidden, text)
 
   // The count mustn't depend on the reader's chapter.
-  full = @sieve.full_filter()
-  @search_from(full, full.first_block(text), text, reached)
+  @search_with(@sieve.full_filter(), text, reached)
+}
+
+inline fn Screen.search_with(self, chosen: Filter, text: Str, reached: Int) -> Search {
+  claim blackout.can_be_drawn(result.hidden, text)
+
+  if text.size > 2 * piece_size { return @search_in_pieces(chosen, text, reached, piece_size) }
+
+  // Most comments have no candidate.
+  first = chosen.first_block(text)
+  if first.is_empty() { return Search { hidden: [], candidates: 0 } }
+  @search_from(chosen, first, text, reached)
 }
 
 fn Screen.search_from(self, chosen: Filter, first: Block, text: Str, reached: Int) -> Search {
   claim blackout.can_be_drawn(result.hidden, text)
 
   hint.no_inline()
+  found = @find(chosen, first, text, text.size, reached)
+  Search { hidden: blackout.whole_characters(found.matches, text), candidates: found.candidates }
+}
+
+// Shares the text among the cores, in pieces of this size.
+fn Screen.search_in_pieces(self, chosen: Filter, text: Str, reached: Int, size: Size) -> Search {
+  require size > 0
+  claim blackout.can_be_drawn(result.hidden, text)
+
+  hint.no_inline()
+  pieces = parallel.filled_by(text.size.ceil_div(size), k => {
+    end = min((k + 1) * size, text.size)
+    first = chosen.first_block_from(screened_for(text, end), k * size)
+    @find(chosen, first, text, end, reached)
+  })
+
+  var matches = Matches.new()
+  for piece in pieces {
+    for stretch in piece.matches.stretches { matches.add(stretch) }
+  }
+
+  candidates = pieces.sum(piece => piece.candidates)
+  Search { hidden: blackout.whole_characters(matches, text), candidates }
+}
+
+// Returns the bytes that a filter has to see, to find the cues that start before `end`.
+fn screened_for(text: Str, end: Size) -> [u8] { text.bytes.first_items(end + filter.cue_reach) }
+
+type Found { matches: Matches, candidates: Int }
+
+// Confirms the candidates from this block up to byte `end`. A match may reach past either.
+fn Screen.find(self, chosen: Filter, first: Block, text: Str, end: Size, reached: Int) -> Found {
   var matches = Matches.new(), candidates = 0
-  chosen.each_candidate(text, first, at => {
+  chosen.each_candidate(screened_for(text, end), first, at => {
+    if at >= end { return }
     candidates += 1
     @sieve.each_cue(text, at, (start, mark) => {
       size = @buckets.longest_spoiler(text, start, mark, reached)
@@ -99,7 +144,5 @@ fn Screen.search_from(self, chosen: Filter, first: Block, text: Str, reached: In
     })
   })
 
-  var found = Blackout.new(text)
-  for stretch in matches.stretches { found.hide(stretch) }
-  Search { hidden: found.stretches, candidates }
+  Found { matches, candidates }
 }

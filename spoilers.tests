@@ -88,6 +88,22 @@ test "a short Latin phrase is found in a Cyrillic book" {
   expect screen.hidden_texts("{short} да {short}.{short}") == [short, short, short]
 }
 
+test "a match is found wherever it lies across the pieces of a large text" {
+  phrase = each("the ferryman was her father", "the heir", "spy", "паромщик был её отцом", "яд")
+  screen = screen_of([(phrase, 1)])
+  for start in 70..260 {
+    text = ".".repeat(start) + phrase + phrase + ".".repeat(start % 40)
+    found = screen.search_in_pieces(screen.sieve.full_filter(), text, 0, 128)
+    expect found.hidden == [Stretch { start, end: start + 2 * phrase.size }]
+  }
+}
+
+test "a stretch can run through many pieces, and each position is counted once" {
+  screen = screen_of([("a", 1)])
+  found = screen.search_in_pieces(screen.sieve.full_filter(), "a".repeat(1000), 0, 128)
+  expect found == Search { hidden: [Stretch { start: 0, end: 1000 }], candidates: 1000 }
+}
+
 test "the zeros that pad the end of a text match nothing" {
   expect screen_of([("end\u{0}", 1), ("\u{0}", 1), ("end     ", 1)]).hidden("the end", 0) == []
 }
