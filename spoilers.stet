@@ -10,7 +10,6 @@ pub module
 
 import hint
 import parallel
-import unicode
 import ./blackout { Matches }
 import ./buckets { Buckets, Member }
 import ./filter { Block, Filter }
@@ -66,17 +65,7 @@ pub fn Screen.hidden(self, text: Str, reached: Int) -> List<Stretch> {
 // Returns the text with a █ in place of each hidden character.
 pub fn Screen.blacked_out(self, text: Str, reached: Int) -> Text {
   stretches = @hidden(text, reached)
-  if stretches.is_empty() { return copy text }
-
-  var shown = "", at: Size = 0
-  for stretch in stretches {
-    shown.add(text[at..stretch.start])
-    shown.add("█".repeat(unicode.grapheme_count(text[stretch.start..stretch.end])))
-    at = stretch.end
-  }
-
-  shown.add(text[at..])
-  shown
+  if stretches.is_empty() { copy text } else { blackout.with_blocks(text, stretches) }
 }
 
 // Like `hidden`, and also counts the candidates.

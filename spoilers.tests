@@ -1,3 +1,5 @@
+import unicode
+
 fn screen_of(phrases: [(Str, Int)]) -> Screen {
   Screen.new(phrases.map(((text, chapter)) => Phrase { text, chapter }))
 }
