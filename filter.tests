@@ -40,7 +40,7 @@ fn Prints.matching_byte(self, letters: [u8], at: Size) -> u8? {
   held = slot.le_bytes()[at % 4]
   cue = letters[at..]
   print = cue[0] ^ cue[2] ^ cue[5] ^ ((cue[1] ^ cue[4] ^ cue[6]) * 4)
-  if held % 0x80 == print { held } else { none }
+  if held != 0x7f and held % 0x80 == print { held } else { none }
 }
 
 fn Bank.accepts(self, letters: [u8]) -> Bool {

@@ -23,13 +23,13 @@ const fewest_slots = 256
 const print_bits: u8 = 0x7f
 const passes_alone: u8 = 0x80
 
-// No cue may have this print. It's one that a run of spaces, or of any one letter, doesn't have.
+// No cue may have this print, and it matches nothing.
 const vacant: u8 = 0x7f
 
 pub type Prints { pub readonly shift: Shift, pub readonly slots: List<u32> }
   where (u32.max_value() >> shift) < slots.size
 
-pub type Shift = Int where 0 <= it < 32
+pub type Shift = Int where 1 <= it < 32
 
 // How many letters a position is past a multiple of four.
 pub type Phase = Int where 0 <= it < 4
@@ -38,14 +38,14 @@ pub type Phase = Int where 0 <= it < 4
 pub data Sign { cue: Cue, partner: Cue?, phase: Phase }
 
 // One byte of a slot, and the print that a cue needs there.
-type Place { slot: u32, shift: Shift, print: u8 }
+type Place { slot: i32, phase: Phase, print: u8 }
 
 // Bit k says that a print matched at position k of a block.
 pub data Matched { any: u64, alone: u64 }
 
 // Returns an empty table with room for this many cues.
 pub fn Prints.new(cue_count: Size) -> Prints {
-  bits = min((max(cue_count * slots_per_cue, fewest_slots) - 1).bit_width(), 32)
+  bits = min((max(cue_count * slots_per_cue, fewest_slots) - 1).bit_width(), 31)
   Prints { shift: 32 - bits, slots: List.filled(1 << bits, u32(vacant) * 0x0101_0101) }
 }
 
@@ -67,7 +67,8 @@ pub fn Prints.add(edit self, sign: Sign) -> Bool {
 
 fn Prints.fill(edit self, place: Place, held: u8) {
   edit slot = @slots[place.slot]
-  slot = (slot & ~(u32(print_bits) << place.shift)) | (u32(held) << place.shift)
+  shift = 8 * place.phase
+  slot = (slot & ~(u32(print_bits) << shift)) | (u32(held) << shift)
 }
 
 // A cue only has a place if it's seven letters that capitals leave alone.
@@ -78,10 +79,13 @@ fn Prints.free_place(self, cue: Cue, phase: Phase) -> Place? {
 
   slot = @slot_of(u32.wrap(cue.letters >> (8 * (3 - phase))))
   held = @slots[slot].le_bytes()[phase] & print_bits
-  if held == vacant or held == print { Place { slot, shift: 8 * phase, print } } else { none }
+  if held == vacant or held == print { Place { slot, phase, print } } else { none }
 }
 
-inline fn Prints.slot_of(self, run: u32) -> u32 { ((run & 0x1f1f_1f1f) *% multiplier) >> @shift }
+// A gather takes signed indexes.
+inline fn Prints.slot_of(self, run: u32) -> i32 {
+  i32(((run & 0x1f1f_1f1f) *% multiplier) >> @shift)
+}
 
 // Flips the bits of `held` that are set in the print of a cue's first three letters and its last
 // three. The run always covers the middle one.
@@ -91,7 +95,7 @@ inline fn marked(held: u8, a: u8, b: u8, c: u8, x: u8, y: u8, z: u8) -> u8 {
 
 // Looks up 64 positions. Row j has the letter that's j further on.
 pub inline fn Prints.matching(self, rows: [[u8; 64]; cue_size]) -> Matched {
-  var slots = [u32(0); 16], gathered = [u32(0); 16], held = [u8(0); 64], left = [u8(0); 64]
+  var slots = [i32(0); 16], gathered = [u32(0); 16], held = [u8(0); 64], left = [u8(0); 64]
   for k in 0..16 { slots[k] = @slot_of(rows[3].load_le32(4 * k)) }
   for k in 0..16 { gathered[k] = @slots[slots[k]] }
   for k in 0..16 { held.store_le32(4 * k, gathered[k]) }
@@ -101,7 +105,7 @@ pub inline fn Prints.matching(self, rows: [[u8; 64]; cue_size]) -> Matched {
   }
 
   Matched {
-    any: masks.bitmask_x64(k => (left[k] & print_bits) == 0),
+    any: masks.bitmask_x64(k => ((left[k] & print_bits) == 0) & (held[k] != vacant)),
     alone: masks.bitmask_x64(k => left[k] == passes_alone),
   }
 }
