@@ -121,25 +121,35 @@ pub fn Tally.letter_shares(self) -> [F64; letter_count] {
   arrays.map(@letters, count => F64(count) / total)
 }
 
-// Returns each place where the phrase has `size` letters in a row, rarest first.
-pub fn Tally.rarest(self, spelling: Spelling, size: Size) -> List<Size> {
+// Some letters in a row from a phrase, and a guess at how often a text will have them.
+pub data Choice { at: Size, size: Size, commonness: F64 }
+
+// Returns each choice of this many letters that the phrase offers.
+pub fn Tally.choices(self, spelling: Spelling, size: Size) -> List<Choice> {
   require size >= run_size
 
-  count = max(spelling.size() - size + 1, 0)
-  commonness = List.filled_by(count, at => @commonness(spelling, at, size))
-  List.filled_by(count, at => Size(at)).sorted_by(at => commonness[at])
+  counts = List.filled_by(max(spelling.size() - run_size + 1, 0), at => {
+    @runs[@run_number(spelling, at)]
+  })
+
+  List.filled_by(max(spelling.size() - size + 1, 0), at => {
+    by_runs = commonness_of(counts[at..=at + size - run_size])
+    by_size = if size > cue_size { 1.0 } else { 20.0 }
+    Choice { at, size, commonness: by_runs * by_size * spelling.commonness_by_words(at, size) }
+  })
+}
+
+// A cue is no more common than its rarest run. In a pair, both cues have to be rare, since a common
+// one also makes a pair with those of other phrases.
+fn commonness_of(counts: [Int]) -> F64 {
+  runs_per_cue = cue_size - run_size + 1
+  first = counts.first_items(runs_per_cue).min() else 0
+  last = counts.last_items(runs_per_cue).min() else 0
+  F64(max(first, last)) * F64(counts.sum())
 }
 
 // Letters from two words are far rarer together than those of one, which turn up whenever it does.
-fn Tally.commonness(self, spelling: Spelling, at: Size, size: Size) -> Int {
-  var count = 0
-  for start in at..=at + size - run_size { count += @runs[@run_number(spelling, start)] }
-
-  if spelling.has_space(at + 2, at + size - 2) {
-    count
-  } else if spelling.has_space(at + 1, at + size - 1) {
-    3 * count
-  } else {
-    6 * count
-  }
+fn Spelling.commonness_by_words(self, at: Size, size: Size) -> F64 {
+  if @has_space(at + 2, at + size - 2) { return 1.0 }
+  if @has_space(at + 1, at + size - 1) { 3.0 } else { 6.0 }
 }

@@ -2,7 +2,7 @@
 // a candidate might belong to.
 
 import ./banks { bank_letters, banks_for }
-import ./cues { Cue, Spelling, Stride, Tally, cue_size, window_bits }
+import ./cues { Choice, Cue, Spelling, Stride, Tally, cue_size, window_bits }
 import ./filter { Filter }
 import ./index { Index }
 import ./prints { Phase, Prints, Sign, pair_gap }
@@ -83,8 +83,7 @@ fn lookouts_for(spellings: [Spelling], stride: Stride, tally: Tally) -> List<Loo
     if add_signs(edit taken, spelling, tally) is some(signs) {
       for sign in signs { lookouts.push(Lookout { phrase, way: :in_prints(sign) }) }
     } else {
-      cue = spelling.cue(tally.rarest(spelling, bank_letters).first() else 0, bank_letters)
-      lookouts.push(Lookout { phrase, way: :in_banks(cue) })
+      lookouts.push(Lookout { phrase, way: :in_banks(rarest_cue(spelling, bank_letters, tally)) })
     }
   }
 
@@ -93,36 +92,35 @@ fn lookouts_for(spellings: [Spelling], stride: Stride, tally: Tally) -> List<Loo
 
 // Adds a sign for each phase that the phrase could start in, or returns none if one has no room.
 fn add_signs(edit taken: Prints, spelling: Spelling, tally: Tally) -> List<Sign>? {
-  pairs = tally.rarest(spelling, pair_gap + cue_size)
-  singles = tally.rarest(spelling, cue_size)
+  var choices = tally.choices(spelling, pair_gap + cue_size) + tally.choices(spelling, cue_size)
+  choices.sort_by(choice => choice.commonness)
   var signs = List<Sign>()
   for phase in 0..4 {
-    signs.push(try add_sign(edit taken, spelling, phase, pairs, singles))
+    signs.push(try add_sign(edit taken, spelling, phase, choices))
   }
 
   signs
 }
 
-// Adds the rarest pair of cues that has room, or else the rarest single one.
-fn add_sign(
-  edit taken: Prints,
-  spelling: Spelling,
-  phase: Phase,
-  pairs: [Size],
-  singles: [Size],
-) -> Sign? {
-  for at in pairs {
-    cue = spelling.cue(at + pair_gap, cue_size)
-    sign = Sign { cue, partner: spelling.cue(at, cue_size), phase: (phase + at) % 4 }
-    if taken.add(sign) { return sign }
-  }
+// Adds the first choice that has room, as a pair of cues or a single one.
+fn add_sign(edit taken: Prints, spelling: Spelling, phase: Phase, choices: [Choice]) -> Sign? {
+  for choice in choices {
+    sign = Sign {
+      cue: spelling.cue(choice.at + choice.size - cue_size, cue_size),
+      partner: if choice.size > cue_size { spelling.cue(choice.at, cue_size) } else { none },
+      phase: (phase + choice.at) % 4,
+    }
 
-  for at in singles {
-    sign = Sign { cue: spelling.cue(at, cue_size), partner: none, phase: (phase + at) % 4 }
     if taken.add(sign) { return sign }
   }
 
   none
+}
+
+// A phrase with fewer letters than `size` is its own cue.
+fn rarest_cue(spelling: Spelling, size: Size, tally: Tally) -> Cue {
+  choices = tally.choices(spelling, size)
+  spelling.cue(choices.min_by(choice => choice.commonness)?.at else 0, size)
 }
 
 fn filter_of(lookouts: [Lookout], stride: Stride, take held: Prints, tally: Tally) -> Filter {

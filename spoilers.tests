@@ -131,6 +131,12 @@ test "an empty phrase is refused" {
   expect EmptyPhrase { index: 1 }.text() == "the phrase at index 1 is empty"
 }
 
+test "a name that opens many phrases isn't a candidate by itself" {
+  twists = ["drowns", "is a spy", "forged the will", "burns it all", "goes blind", "confesses"]
+  screen = Screen.new(twists.map(twist => Phrase { text: "Brother Cuthbert {twist}", chapter: 1 }))
+  expect screen.search("Brother Cuthbert made me laugh", 0).candidates == 0
+}
+
 test "only the positions that resemble a phrase are candidates" {
   screen = screen_of([("the ferryman lies", 1)])
   expect screen.search("the boat, the ferry and then the ferryman lies", 0).candidates == 1
