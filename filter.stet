@@ -5,6 +5,7 @@ import masks
 import cpu/simd
 import cpu/simd512
 import ./banks { Bank }
+import ./crowd { Crowd }
 import ./cues { Stride, cue_size, first_lead_byte }
 import ./prints { Prints }
 
@@ -26,8 +27,11 @@ pub data Filter {
   stride: Stride,
   prints: Prints,
   first_bank: Bank,  // Most books only need this one, so it stays in registers.
-  more_banks: List<Bank>,
+  overflow: Overflow?,
 }
+
+// What most books can do without.
+pub data Overflow { more_banks: List<Bank>, crowd: Crowd? }
 
 // Bit k of `candidates` is set if the block's position k is one. Screening goes on from byte
 // `next`, and `matched` is what a pair of prints that ends there needs to know.
@@ -155,15 +159,19 @@ inline fn letters_of_pairs(first: [u8; block_size], second: [u8; block_size]) ->
 
 inline fn Filter.screen_block(self, first_bank: Bank, rows: Rows, edit before: u64) -> u64 {
   var groups = first_bank.accepting(rows)
-  for bank in @more_banks {
+  if @overflow is some(overflow) {
     hint.cold_path()
-    accepting = bank.accepting(rows)
-    for k in 0..block_size { groups[k] |= accepting[k] }
+    for bank in overflow.more_banks { add_to(edit groups, bank.accepting(rows)) }
+    if overflow.crowd is some(many) { add_to(edit groups, many.accepting(rows)) }
   }
 
   matched = @prints.matching(rows)
   alone = matched.alone | masks.bitmask_x64(k => groups[k] != 0)
   alone | prints.paired(matched.any, replace(edit before, matched.any))
+}
+
+inline fn add_to(edit groups: [u8; block_size], more: [u8; block_size]) {
+  for k in 0..block_size { groups[k] |= more[k] }
 }
 
 inline fn rows_of(text: [u8]) -> Rows {

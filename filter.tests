@@ -11,11 +11,13 @@ fn Filter.candidates(self, text: [u8]) -> List<Int> {
 // The same screen, one position at a time.
 fn Filter.plain_candidates(self, text: [u8]) -> List<Int> {
   letters = plain_letters(text, @stride)
-  all_banks = [@first_bank] + @more_banks
+  overflow = @overflow else Overflow { more_banks: [], crowd: none }
+  all_banks = [@first_bank] + overflow.more_banks
   var found = List<Int>()
   for at in 0..text.size.ceil_div(@stride) {
     is_in_bank = all_banks.any(bank => bank.accepts(letters[at..]))
-    if is_in_bank or @prints.accepts(letters, at) { found.push(at * @stride) }
+    is_in_crowd = overflow.crowd is some(many) and crowd.accepts(many, letters[at..])
+    if is_in_bank or is_in_crowd or @prints.accepts(letters, at) { found.push(at * @stride) }
   }
 
   found
@@ -77,6 +79,20 @@ test "the vector screen agrees with a plain one" (seed: Int, size: u8, stride: S
   for text in [rng.bytes(size), any_text(edit rng, stride, size).into_bytes()] {
     expect screen.candidates(text) == screen.plain_candidates(text)
   }
+}
+
+test "the vector screen agrees with a plain one, where short phrases overflow the banks" {
+  (count, stride) = (each(60, 300), each(1, 2))
+  var rng = random.new(1)
+  alphabet = ["abcdefghijkl", "абвгдежзийкл"][stride - 1].char_list()
+  words = List.filled_by(400, _ => {
+    Text.from_chars(List.filled_by(rng.between(3, 6), _ => alphabet[rng.below(alphabet.size)]))
+  })
+
+  screen = filter_of(words[..count / stride].map(word => word[..]))
+  expect screen.overflow is some(overflow) and (overflow.crowd is none) == (count == 60)
+  text = words.join("")
+  expect screen.candidates(text) == screen.plain_candidates(text)
 }
 
 test "a window has the letters that the screen reads" (text: List<u8>, stride: Stride) {

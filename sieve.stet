@@ -2,13 +2,17 @@
 // a candidate might belong to.
 
 import ./banks { bank_letters, banks_for }
+import ./crowd { Crowd }
 import ./cues { Choice, Cue, Spelling, Stride, Tally, cue_size, window_bits }
-import ./filter { Filter }
+import ./filter { Filter, Overflow }
 import ./index { Index }
 import ./prints { Phase, Prints, Sign, pair_gap }
 
 // Readers who are further on get filters with fewer phrases, which pass fewer candidates.
 const filter_count = 8
+
+// More spellings than this would need several banks, which cost more than a crowd.
+const most_for_banks = 128
 
 // Each different cue has a number of its own.
 pub type Mark = u32
@@ -24,12 +28,12 @@ pub type Sieve {
   chapters: List<Int>,
   filters: List<Filter>,
   print_cues: CueIndex,
-  bank_cues: CueIndex,
+  other_cues: CueIndex,
 } where filters.size == chapters.size + 1
 
 // One of the ways that a phrase will be looked for.
 type Lookout { phrase: Size, way: Way }
-type Way = in_prints(Sign) | in_banks(Cue)
+type Way = in_prints(Sign) | in_banks(Cue) | in_crowd(Cue)
 
 // Returns a sieve for these phrases and their chapters, and each phrase's number with each mark
 // that will announce it.
@@ -49,19 +53,19 @@ pub fn Sieve.new(phrases: [Str], chapters: [Int]) -> (Sieve, List<(Size, Mark)>)
     filter_of(needed, stride, Prints.new(spellings.size), tally)
   })
 
-  var in_prints = Map<Cue, Mark>(), in_banks = Map<Cue, Mark>(), announced = Set<(Size, Mark)>()
+  var in_prints = Map<Cue, Mark>(), others = Map<Cue, Mark>(), announced = Set<(Size, Mark)>()
   for lookout in lookouts {
-    unused = Mark(in_prints.size + in_banks.size)
+    unused = Mark(in_prints.size + others.size)
     mark = match lookout.way {
       :in_prints(sign) => in_prints.get_or_insert(sign.cue, unused)
-      :in_banks(cue) => in_banks.get_or_insert(cue, unused)
+      :in_banks(cue) | :in_crowd(cue) => others.get_or_insert(cue, unused)
     }
 
     announced.add((lookout.phrase, mark))
   }
 
-  (print_cues, bank_cues) = (CueIndex.new(in_prints), CueIndex.new(in_banks))
-  (Sieve { stride, chapters: cutoffs, filters, print_cues, bank_cues }, announced.keys())
+  (print_cues, other_cues) = (CueIndex.new(in_prints), CueIndex.new(others))
+  (Sieve { stride, chapters: cutoffs, filters, print_cues, other_cues }, announced.keys())
 }
 
 // Returns rising chapters that divide the phrases about evenly.
@@ -75,16 +79,28 @@ fn cutoffs_for(chapters: [Int]) -> List<Int> {
 
 // A phrase has a spelling for each byte of the stride, and each of those has a sign for each phase.
 fn lookouts_for(spellings: [Spelling], stride: Stride, tally: Tally) -> List<Lookout> {
-  var taken = Prints.new(spellings.size), lookouts = List<Lookout>()
+  var taken = Prints.new(spellings.size), lookouts = List<Lookout>(), left = List<Size>()
 
   // The shortest go first, since they have the fewest cues to choose from.
   for i in spellings.sorted_indexes((a, b) => a.size() < b.size()) {
-    (phrase, spelling) = (i / stride, spellings[i])
-    if add_signs(edit taken, spelling, tally) is some(signs) {
-      for sign in signs { lookouts.push(Lookout { phrase, way: :in_prints(sign) }) }
+    if add_signs(edit taken, spellings[i], tally) is some(signs) {
+      for sign in signs {
+        lookouts.push(Lookout { phrase: i / stride, way: :in_prints(sign) })
+      }
     } else {
-      lookouts.push(Lookout { phrase, way: :in_banks(rarest_cue(spelling, bank_letters, tally)) })
+      left.push(i)
     }
+  }
+
+  for i in left {
+    cue = rarest_cue(spellings[i], cue_size, tally)
+    way: Way = if left.size > most_for_banks and crowd.can_take(cue) {
+      :in_crowd(cue)
+    } else {
+      :in_banks(rarest_cue(spellings[i], bank_letters, tally))
+    }
+
+    lookouts.push(Lookout { phrase: i / stride, way })
   }
 
   lookouts
@@ -124,16 +140,25 @@ fn rarest_cue(spelling: Spelling, size: Size, tally: Tally) -> Cue {
 }
 
 fn filter_of(lookouts: [Lookout], stride: Stride, take held: Prints, tally: Tally) -> Filter {
-  var bank_cues = Set<Cue>()
+  var bank_cues = Set<Cue>(), crowd_cues = List<Cue>()
   for lookout in lookouts {
     match lookout.way {
       :in_prints(sign) => if not held.add(sign) { panic("it had room among all of the signs") }
       :in_banks(cue) => { bank_cues.add(cue) }
+      :in_crowd(cue) => crowd_cues.push(cue)
     }
   }
 
-  var all_banks = banks_for(bank_cues.keys(), tally.letter_shares())
-  Filter { stride, prints: held, first_bank: all_banks.remove(0), more_banks: all_banks }
+  var more_banks = banks_for(bank_cues.keys(), tally.letter_shares())
+  first_bank = more_banks.remove(0)
+  many = if crowd_cues.is_empty() { none } else { some(Crowd.new(crowd_cues)) }
+  overflow = if more_banks.is_empty() and many is none {
+    none
+  } else {
+    some(Overflow { more_banks, crowd: many })
+  }
+
+  Filter { stride, prints: held, first_bank, overflow }
 }
 
 fn CueIndex.new(marks: Map<Cue, Mark>) -> CueIndex {
@@ -155,7 +180,7 @@ pub inline fn Sieve.filter_for(self, reached: Int) -> read Filter {
 pub inline fn Sieve.each_cue(self, text: [u8], at: Size, visit: fn(Size, Mark)) {
   window = cues.window_at(text, at, @stride)
   @print_cues.each_fitting(window, at, visit)
-  @bank_cues.each_fitting(window, at, visit)
+  @other_cues.each_fitting(window, at, visit)
 }
 
 inline fn CueIndex.each_fitting(self, window: u64, at: Size, visit: fn(Size, Mark)) {

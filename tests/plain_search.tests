@@ -53,6 +53,8 @@ const alphabets: List<List<Text>> = [
   ["я", "Я", "д", "Д", "σ", "Σ", "ς", "é", "É", "ÿ", "Ÿ"],
   // Its sizes are odd and even.
   ["у", "У", "бий", "БИЙ", "ца", "ё", "Ё", "она", " ", "-", "ok", "’"],
+  // Capitals change these in their low five bits.
+  ["ł", "Ł", "ą", "Ż", "ż", "a", "z", "ա", "Ա", " "],
   ["k", "K", "\u{212a}", "s", "\u{17f}", "ß", "ẞ", "ა", "Ა", "𐐀", "𐐨", "死"],
   ["e", "\u{301}", "\r", "\n", "🇫", "🇷", "👩", "\u{200d}", "\u{1100}", "\u{1161}", "\u{600}"],
   ["क", "\u{94d}", "\u{200d}", "\u{93f}", " "],
