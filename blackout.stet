@@ -20,13 +20,31 @@ pub fn Matches.new() -> Matches { Matches { stretches: [] } }
 pub fn Matches.add(edit self, found: Stretch) {
   require if @stretches.last() is some(last) { last.start <= found.end }
 
+  // The match is covered, and so is all that was covered before.
+  claim holds(@stretches, found)
+  claim every earlier in old @stretches { holds(@stretches, earlier) }
+
   var start = found.start, end = found.end
   while @stretches.last() is some(last) and start <= last.end {
+    invariant start <= found.start and found.end <= end
+    invariant @stretches.size <= (old @stretches).size
+    invariant every i, earlier in old @stretches {
+      if i < @stretches.size {
+        @stretches[i] == earlier
+      } else {
+        start <= earlier.start and earlier.end <= end
+      }
+    }
+
     (start, end) = (min(start, last.start), max(end, last.end))
     @stretches.pop()
   }
 
   @stretches.push(Stretch { start, end })
+}
+
+spec fn holds(stretches: [Stretch], inner: Stretch) -> Bool {
+  any stretch in stretches { stretch.start <= inner.start and inner.end <= stretch.end }
 }
 
 type Blackout { text: Str, stretches: List<Stretch> }
@@ -47,9 +65,18 @@ spec fn covers(stretches: [Stretch], at: Int) -> Bool {
 // Returns the stretches to draw for these matches.
 pub fn whole_characters(matches: Matches, text: Str) -> List<Stretch> {
   claim can_be_drawn(result, text)
+  claim every found in matches.stretches {
+    every at in found.start..found.end { covers(result, at) }
+  }
 
   var blackout = Blackout.new(text)
   for i, stretch in matches.stretches {
+    invariant blackout.text == text
+    invariant every found in matches.stretches[..i] {
+      found.end <= text.size
+        and every at in found.start..found.end { covers(blackout.stretches, at) }
+    }
+
     // In a large text, the matches have left the cache since they were found.
     if matches.stretches.get(i + 8) is some(later) {
       text.bytes.prefetch(later.start)
@@ -119,7 +146,7 @@ pub fn with_blocks(text: Str, stretches: [Stretch]) -> Text {
 // Returns whether this byte begins a simple code point. Two of those never join into one character.
 // They're ASCII apart from CR, and the Latin, Greek and Cyrillic letters.
 inline fn begins_simple(byte: u8) -> Bool {
-  ((byte < 0x80) & (byte != '\r')) | ((byte is 0xc2..=0xcb | 0xce..=0xd1))
+  ((byte < 0x80) & (byte != '\r')) | (byte is 0xc2..=0xcb | 0xce..=0xd1)
 }
 
 inline fn continues(byte: u8) -> Bool { (byte & 0xc0) == 0x80 }
