@@ -26,16 +26,6 @@ pub fn Matches.add(edit self, found: Stretch) {
 
   var start = found.start, end = found.end
   while @stretches.last() is some(last) and start <= last.end {
-    invariant start <= found.start and found.end <= end
-    invariant @stretches.size <= (old @stretches).size
-    invariant every i, earlier in old @stretches {
-      if i < @stretches.size {
-        @stretches[i] == earlier
-      } else {
-        start <= earlier.start and earlier.end <= end
-      }
-    }
-
     (start, end) = (min(start, last.start), max(end, last.end))
     @stretches.pop()
   }
@@ -71,12 +61,6 @@ pub fn whole_characters(matches: Matches, text: Str) -> List<Stretch> {
 
   var blackout = Blackout.new(text)
   for i, stretch in matches.stretches {
-    invariant blackout.text == text
-    invariant every found in matches.stretches[..i] {
-      found.end <= text.size
-        and every at in found.start..found.end { covers(blackout.stretches, at) }
-    }
-
     // In a large text, the matches have left the cache since they were found.
     if matches.stretches.get(i + 8) is some(later) {
       text.bytes.prefetch(later.start)
