@@ -3,12 +3,22 @@
 import random
 import spoilers { Phrase, Screen, Stretch }
 import unicode
+import ../bench/library { Book }
 import ../demo/book
 
 const size = 32_000_000
 
 fn main() {
   check_discussion()
+  check_comments(library.invent(library.english, 7, size / 8))
+  check_comments(library.invent(library.russian, 7, size / 8))
+
+  // These are too many for the banks, so every position is hashed.
+  for language in [library.english, library.russian] {
+    invented = library.invent(language, 8, size / 32)
+    phrases = invented.phrases.map(each => Phrase { ..each, text: ending_of(each.text) })
+    check_comments(Book { ..invented, phrases })
+  }
 
   // In each of these, scanning back from every match to the start of its run would take hours.
   check_all_hidden("one letter", "a".repeat(size), "aaaaaaaaa")
@@ -31,6 +41,43 @@ fn check_discussion() {
     Console.print("discussion at chapter {reached}: {hidden.size} stretches {times}")
     if hidden.is_empty() or hidden != expected { panic("the plain search disagrees") }
   }
+}
+
+fn ending_of(phrase: Str) -> Text { Text.from_chars(phrase.char_list().last_items(5)) }
+
+// Checks the whole discussion, and then each of its lines as a comment by itself.
+fn check_comments(invented: Book) {
+  screen = Screen.new(invented.phrases)
+  for reached in [0, 10, 20, 30, 39] {
+    expected = plain_hidden(invented.phrases, invented.discussion, reached)
+    if screen.search(invented.discussion, reached).hidden != expected {
+      panic("the plain search disagrees on the discussion")
+    }
+
+    var found = List<Stretch>(), shown = "", at = 0
+    for comment in invented.comments {
+      for each in screen.hidden(comment, reached) {
+        found.push(Stretch { start: at + each.start, end: at + each.end })
+      }
+
+      shown.add("{screen.blacked_out(comment, reached)}\n")
+      at += comment.size + 1
+    }
+
+    if found.is_empty() or found != expected { panic("the plain search disagrees on a comment") }
+    if shown != plain_blacked_out(invented.discussion, expected) { panic("the blocks are wrong") }
+  }
+}
+
+fn plain_blacked_out(text: Str, hidden: [Stretch]) -> Text {
+  var shown = "", at: Size = 0
+  for stretch in hidden {
+    shown.add(text[at..stretch.start])
+    shown.add("█".repeat(unicode.grapheme_count(text[stretch.start..stretch.end])))
+    at = stretch.end
+  }
+
+  shown + text[at..]
 }
 
 // Searches for each phrase in turn. Nothing in the discussion changes size when it's folded, and no

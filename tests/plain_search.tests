@@ -95,7 +95,9 @@ fn any_text(edit rng: random.Rng, alphabet: [Text], size: Int) -> Text {
 fn expect_plain_answers(sample: Sample) {
   screen = Screen.new(sample.phrases)
   for reached in 0..=last_chapter {
-    expect screen.hidden(sample.text, reached) == plain_hidden(sample.phrases, sample.text, reached)
+    expected = plain_hidden(sample.phrases, sample.text, reached)
+    expect screen.hidden(sample.text, reached) == expected
+    expect screen.search(sample.text, reached).hidden == expected
   }
 }
 
