@@ -5,11 +5,14 @@
 // accepts all five of its letters, though they may come from different cues.
 
 import arrays
-import ./cues { Cue, letter_count }
+import ./cues { Cue, cue_size, letter_count }
 
 pub const bank_letters = 5
 const groups_per_bank = 8
-const table_size = 64
+
+// A table has each letter's entry twice, so that AVX-512 can index it by a byte without masking it.
+// That saves about 7% there, though 32 entries would suit AVX2 better.
+const table_size = 2 * letter_count
 
 // A bank is full once it would pass this share of positions by mixing its cues' letters. Looking
 // into that many costs about as much as running another bank.
@@ -92,6 +95,7 @@ fn Bank.new(groups: [Group; groups_per_bank]) -> Bank {
   Bank { tables }
 }
 
+// Returns a copy that a vector loop can keep in registers.
 pub inline fn Bank.loaded(self) -> Bank {
   var tables = [[u8(0); table_size]; bank_letters]
   for place in 0..bank_letters {
@@ -102,7 +106,7 @@ pub inline fn Bank.loaded(self) -> Bank {
 }
 
 // Returns the groups that accept each of 64 positions. Row j has the letter that's j further on.
-pub inline fn Bank.accepting(self, rows: [[u8; 64]; 7]) -> [u8; 64] {
+pub inline fn Bank.accepting(self, rows: [[u8; 64]; cue_size]) -> [u8; 64] {
   var groups = [u8(0xff); 64]
   for place in 0..bank_letters {
     var entries = [u8(0); table_size]

@@ -15,17 +15,21 @@ type Entry { key: u64, chapter: Int, start: Size, end: Size }
 
 pub type Buckets { texts: Text, entries: Index<Entry> }
 
-// A phrase, and a mark that the sieve will announce it by.
-pub data Member { text: Str, chapter: Int, mark: Mark }
+// A phrase, and the marks that the sieve may announce it by.
+pub data Member { text: Str, chapter: Int, marks: [Mark] }
 
 pub fn Buckets.new(members: [Member]) -> Buckets {
   var texts = "", entries = List<Entry>()
+
+  // The longest come first, so that a search can stop at its first match.
   for member in members.sorted_by(member => -member.text.size) {
     start = texts.size
     texts.add(member.text)
     for bucket in buckets_for(member.text) {
-      key = key_of(bucket, member.mark)
-      entries.push(Entry { key, chapter: member.chapter, start, end: texts.size })
+      for mark in member.marks {
+        key = key_of(bucket, mark)
+        entries.push(Entry { key, chapter: member.chapter, start, end: texts.size })
+      }
     }
   }
 

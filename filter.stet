@@ -22,7 +22,8 @@ pub const cue_reach = 2 * cue_size
 // Row j has the letter that's j further on than each of a block's positions.
 type Rows = [[u8; block_size]; cue_size]
 
-// Most cues are among the prints. The banks have the rest, such as those of short phrases.
+// Most cues are among the prints. The banks have the rest, such as those of short phrases, unless
+// there are so many that it takes a crowd.
 pub data Filter {
   stride: Stride,
   prints: Prints,
@@ -73,6 +74,7 @@ pub inline fn Filter.each_candidate(self, text: [u8], first: Block, visit: fn(Si
   }
 }
 
+// Screens from byte `from` until a block has a candidate, with a letter for every byte.
 simd fn Filter.screen_bytes(self, text: [u8], from: Size, before: u64) -> Block {
   simd.enable_gathers()
   simd512.enable()
@@ -97,6 +99,7 @@ simd fn Filter.screen_bytes(self, text: [u8], from: Size, before: u64) -> Block 
   Block { next: at, candidates: 0, matched }
 }
 
+// The same with a letter for every two bytes. A block's cues reach into the letters of the next.
 simd fn Filter.screen_pairs(self, text: [u8], from: Size, before: u64) -> Block {
   simd.enable_gathers()
   simd512.enable()
@@ -157,6 +160,8 @@ inline fn letters_of_pairs(first: [u8; block_size], second: [u8; block_size]) ->
   letters
 }
 
+// Returns a block's candidates. `before` has the prints that matched in the last block, and is left
+// with this one's.
 inline fn Filter.screen_block(self, first_bank: Bank, rows: Rows, edit before: u64) -> u64 {
   var groups = first_bank.accepting(rows)
   if @overflow is some(overflow) {

@@ -40,7 +40,7 @@ pub data Sign { cue: Cue, partner: Cue?, phase: Phase }
 // One byte of a slot, and the print that a cue needs there.
 type Place { slot: i32, phase: Phase, print: u8 }
 
-// Bit k says that a print matched at position k of a block.
+// Bit k says that a print matched at position k of a block, or one that needs no partner did.
 pub data Matched { any: u64, alone: u64 }
 
 // Returns an empty table with room for this many cues.
@@ -74,7 +74,7 @@ fn Prints.fill(edit self, place: Place, held: u8) {
 // A cue only has a place if it's seven letters that capitals leave alone.
 fn Prints.free_place(self, cue: Cue, phase: Phase) -> Place? {
   [a, b, c, _, x, y, z, _] = cue.letters.le_bytes()
-  print = marked(0, a, b, c, x, y, z)
+  print = flipped(0, a, b, c, x, y, z)
   if cue.known != cue_bits or print == vacant { return none }
 
   slot = @slot_of(u32.wrap(cue.letters >> (8 * (3 - phase))))
@@ -89,7 +89,7 @@ inline fn Prints.slot_of(self, run: u32) -> i32 {
 
 // Flips the bits of `held` that are set in the print of a cue's first three letters and its last
 // three. The run always covers the middle one.
-inline fn marked(held: u8, a: u8, b: u8, c: u8, x: u8, y: u8, z: u8) -> u8 {
+inline fn flipped(held: u8, a: u8, b: u8, c: u8, x: u8, y: u8, z: u8) -> u8 {
   (held ^ ((a ^ c ^ y) & 0x1f)) ^ (((b ^ x ^ z) <<% 2) & 0x7c)
 }
 
@@ -101,7 +101,7 @@ pub inline fn Prints.matching(self, rows: [[u8; 64]; cue_size]) -> Matched {
   for k in 0..16 { held.store_le32(4 * k, gathered[k]) }
   for k in 0..64 {
     left[k] =
-      marked(held[k], rows[0][k], rows[1][k], rows[2][k], rows[4][k], rows[5][k], rows[6][k])
+      flipped(held[k], rows[0][k], rows[1][k], rows[2][k], rows[4][k], rows[5][k], rows[6][k])
   }
 
   Matched {

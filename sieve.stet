@@ -11,7 +11,7 @@ import ./prints { Phase, Prints, Sign, pair_gap }
 // Readers who are further on get filters with fewer phrases, which pass fewer candidates.
 const filter_count = 8
 
-// More spellings than this would need several banks, which cost more than a crowd.
+// If the prints leave more spellings than this, their banks would cost more than a crowd.
 const most_for_banks = 128
 
 // Each different cue has a number of its own.
@@ -31,13 +31,13 @@ pub type Sieve {
   other_cues: CueIndex,
 } where filters.size == chapters.size + 1
 
-// One of the ways that a phrase will be looked for.
+// One of the ways that a phrase will be looked for. Every place that it could start at has one.
 type Lookout { phrase: Size, way: Way }
 type Way = in_prints(Sign) | in_banks(Cue) | in_crowd(Cue)
 
-// Returns a sieve for these phrases and their chapters, and each phrase's number with each mark
-// that will announce it.
-pub fn Sieve.new(phrases: [Str], chapters: [Int]) -> (Sieve, List<(Size, Mark)>) {
+// Returns a sieve for these phrases and their chapters, and for each phrase the marks that may
+// announce it.
+pub fn Sieve.new(phrases: [Str], chapters: [Int]) -> (Sieve, List<List<Mark>>) {
   require chapters.size == phrases.size
 
   stride = cues.stride_for(phrases)
@@ -53,7 +53,8 @@ pub fn Sieve.new(phrases: [Str], chapters: [Int]) -> (Sieve, List<(Size, Mark)>)
     filter_of(needed, stride, Prints.new(spellings.size), tally)
   })
 
-  var in_prints = Map<Cue, Mark>(), others = Map<Cue, Mark>(), announced = Set<(Size, Mark)>()
+  var in_prints = Map<Cue, Mark>(), others = Map<Cue, Mark>()
+  var announced = List.filled(phrases.size, List<Mark>())
   for lookout in lookouts {
     unused = Mark(in_prints.size + others.size)
     mark = match lookout.way {
@@ -61,11 +62,11 @@ pub fn Sieve.new(phrases: [Str], chapters: [Int]) -> (Sieve, List<(Size, Mark)>)
       :in_banks(cue) | :in_crowd(cue) => others.get_or_insert(cue, unused)
     }
 
-    announced.add((lookout.phrase, mark))
+    announced[lookout.phrase].push_unique(mark)
   }
 
   (print_cues, other_cues) = (CueIndex.new(in_prints), CueIndex.new(others))
-  (Sieve { stride, chapters: cutoffs, filters, print_cues, other_cues }, announced.keys())
+  (Sieve { stride, chapters: cutoffs, filters, print_cues, other_cues }, announced)
 }
 
 // Returns rising chapters that divide the phrases about evenly.

@@ -46,9 +46,9 @@ pub fn Screen.new(phrases: [Phrase]) -> Screen fails EmptyPhrase {
   }
 
   chapters = phrases.map(phrase => phrase.chapter)
-  (sieve, announced) = Sieve.new(phrases.map(phrase => phrase.text[..]), chapters)
-  members = announced.map(((index, mark)) => {
-    Member { text: phrases[index].text, chapter: phrases[index].chapter, mark }
+  (sieve, marks) = Sieve.new(phrases.map(phrase => phrase.text[..]), chapters)
+  members = List.filled_by(phrases.size, i => {
+    Member { text: phrases[i].text, chapter: phrases[i].chapter, marks: marks[i] }
   })
 
   Screen { sieve, buckets: Buckets.new(members) }
