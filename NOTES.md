@@ -7,6 +7,8 @@
 - **Has a reader "reached" the chapter that they're partway through?** We take the spec at its word:
   a reader at chapter 5 sees chapter 5's phrases. An app that wants to protect the chapter in
   progress passes the last one that was finished.
+- **Does any caller rely on the exact count of candidates?** We take it as a report of the work
+  done, so it changes whenever the screen is tuned. The stretches never do.
 
 ## Rules that must always hold
 1. No spoiler gets through. Every occurrence of a phrase from a chapter that I haven't reached is

@@ -46,26 +46,50 @@ To protect the chapter that a reader is partway through, pass the last one that 
     stet build demo/main.stet -o tmp/demo && tmp/demo
 
 It blacks out one comment for three readers. Then it searches 32 MB of invented discussion for 500
-phrases, and reports the candidates: about 402,000, or 1.3% of the positions. On one core of a
-2.1 GHz Xeon that takes 28 ms, where searching for each phrase in turn takes about 700 ms.
+phrases, and reports the candidates: about 177,000, or 0.55% of the positions. On four cores of a
+2.1 GHz Xeon that takes 5 to 8 ms, where searching for each phrase in turn takes about 700 ms on one.
 
-Phrases are grouped into buckets by their first three bytes, and each bucket records a hash of the
-next four. Vector instructions look up 32 positions at a time, and only the candidates that pass
-are compared in full (buckets.stet). The lookups are gathers on x86-64 with AVX2, and other
-processors give the same answers more slowly. Scripts with two bytes to a letter get more
-candidates, so invented Cyrillic text took about four times as long.
+## How it works
+1. Each phrase gets a cue, which is the few letters in it that seem rarest (cues.stet, sieve.stet).
+   Its opening would make a poor one, since that's so often a name or "the".
+2. Vector instructions screen 64 positions at a time for the cues (filter.stet). One gather covers
+   the long ones (prints.stet), and lookups in registers cover the short ones (banks.stet). Readers
+   who are further on get a filter with fewer phrases.
+3. A cue says where a bucket might match. Phrases are grouped into buckets by their first three
+   bytes, and only that bucket's phrases with that cue are compared in full (buckets.stet).
+
+A text of over 512 KB is shared among the cores. `STET_CORES=1` keeps it on one.
+
+## Speed
+
+    stet build bench/reading_day.stet -o tmp/day && tmp/day
+
+That's five books, one of them in Russian, with 32 MB of comments each. For five readers it asks for
+every comment's stretches and blacked-out text, and searches each discussion whole.
+
+| On a 2.1 GHz Xeon | The whole day | `hidden`, for a comment | `blacked_out` | `search`, for 32 MB |
+|-|-|-|-|-|
+| With AVX-512 | 0.47 s | 90 ns | 110 ns | 2 ms |
+
+With only AVX2 the day takes 1.5 s. Other processors give the same answers, and haven't been timed.
+A screen of 500 phrases takes 1 to 3 ms to build, and 0.4 MB in English or 0.9 MB in Russian.
+
+bench/odd_inputs.stet times tiny texts and unusual books. The slowest to screen are those with
+hundreds of phrases that have no good cue, such as DNA, at about 4 ns a byte.
 
 ## What's proved, and what's tested
 Proved, for calls that return:
 - The stretches are in order, lie inside the text, never overlap or touch, and never split a code
   point.
-- Once a match has been found, all of it is hidden, and hiding it uncovers nothing else. Finding the
-  matches is only tested.
+- Joining a match to the others leaves all of them covered, and so does widening them to whole
+  characters. Finding the matches, and passing each one to those two steps, is only tested.
 - `Screen.new` fails exactly when a phrase is empty.
 
 Only tested:
 - The stretches are exactly those of a plain search, and never split a character of several code
-  points. They're compared on generated books in several scripts, and on 32 MB in the built program.
+  points. They're compared on generated books in several scripts, and in the built program on
+  32 MB of discussion and on English and Russian comments.
 - Moving ahead in the book never hides anything that was visible.
+- `blacked_out` puts one block in place of each hidden character.
 - The vector screen picks the same candidates as one that takes a position at a time.
 - No input makes it panic. Indexes and sums that aren't proved are checked as it runs.
