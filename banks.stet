@@ -4,7 +4,6 @@
 // entry is set if a cue in group g can have that letter there. A position passes if some group
 // accepts all five of its letters, though they may come from different cues.
 
-import arrays
 import ./cues { Cue, cue_size, letter_count }
 
 pub const bank_letters = 5
@@ -28,13 +27,13 @@ type Group { sets: LetterSets = [0; bank_letters], share: F64 = 0.0 }
 
 // Returns as many banks as the cues need, and at least one. `shares` says how frequent each letter
 // is.
-pub fn banks_for(cues: [Cue], shares: [F64; letter_count]) -> List<Bank> {
+pub fn banks_for(cues: [Cue], shares: [F64]) -> List<Bank> {
   var banks = List<Bank>(), groups = [Group {}; groups_per_bank], mixed_share = 0.0
 
   // Short cues come first, since they have the most need of a group to themselves.
   for cue in cues.sorted_by(cue => (cue.known.bit_width(), cue.letters.swap_bytes())) {
     alone = Group {}.with_cue(cue, shares)
-    joined = arrays.map(groups, group => group.joined(alone, shares))
+    joined = groups.map(group => group.joined(alone, shares))
     added = List.filled_by(groups_per_bank, g => joined[g].share - groups[g].share - alone.share)
     best = added.find_min_by(share => share) else panic("a bank has groups")
     mixed_share += max(added[best], 0.0)
@@ -51,7 +50,7 @@ pub fn banks_for(cues: [Cue], shares: [F64; letter_count]) -> List<Bank> {
   banks
 }
 
-fn Group.with_cue(self, cue: Cue, shares: [F64; letter_count]) -> Group {
+fn Group.with_cue(self, cue: Cue, shares: [F64]) -> Group {
   var sets = @sets
   for place in 0..bank_letters {
     wanted = cue.letters.le_bytes()[place]
@@ -62,13 +61,13 @@ fn Group.with_cue(self, cue: Cue, shares: [F64; letter_count]) -> Group {
   Group.of(sets, shares)
 }
 
-fn Group.joined(self, other: Group, shares: [F64; letter_count]) -> Group {
+fn Group.joined(self, other: Group, shares: [F64]) -> Group {
   var sets = @sets
   for place in 0..bank_letters { sets[place] |= other.sets[place] }
   Group.of(sets, shares)
 }
 
-fn Group.of(sets: LetterSets, shares: [F64; letter_count]) -> Group {
+fn Group.of(sets: LetterSets, shares: [F64]) -> Group {
   var share = 1.0
   for set in sets {
     if set == u32.max_value() { continue }

@@ -1,7 +1,6 @@
 // Turns matches into the stretches that an app draws: whole characters, in order, and joined where
 // they overlap or touch.
 
-import hint
 import unicode
 
 const block = "█"
@@ -113,7 +112,6 @@ fn Blackout.add(edit self, stretch: Stretch) {
 
 // Returns the text with a block in place of each character in these stretches.
 pub fn with_blocks(text: Str, stretches: [Stretch]) -> Text {
-  hint.no_inline()
   var shown = "", at: Size = 0
   shown.reserve(text.size + (block.size - 1) * stretches.sum(each => each.end - each.start))
   for stretch in stretches {

@@ -6,7 +6,6 @@
 // A letter here is the low five bits of a byte. That ignores ASCII capitals at no cost, and it only
 // adds false candidates, since each one is compared in full afterward.
 
-import arrays
 import ./letter_case
 
 pub const letter_count = 32
@@ -116,9 +115,9 @@ fn Tally.run_number(self, spelling: Spelling, at: Size) -> Int {
 }
 
 // Returns the share of a text that each letter is expected to make up.
-pub fn Tally.letter_shares(self) -> [F64; letter_count] {
+pub fn Tally.letter_shares(self) -> List<F64> {
   total = F64(@letters.sum())
-  arrays.map(@letters, count => F64(count) / total)
+  @letters.map(count => F64(count) / total)
 }
 
 // Some letters in a row from a phrase, and a guess at how often a text will have them.

@@ -1,6 +1,5 @@
 // The vector loops, which pick out the candidates in a text, 64 positions at a time.
 
-import hint
 import masks
 import cpu/simd
 import cpu/simd512
@@ -165,7 +164,6 @@ inline fn letters_of_pairs(first: [u8; block_size], second: [u8; block_size]) ->
 inline fn Filter.screen_block(self, first_bank: Bank, rows: Rows, edit before: u64) -> u64 {
   var groups = first_bank.accepting(rows)
   if @overflow is some(overflow) {
-    hint.cold_path()
     for bank in overflow.more_banks { add_to(edit groups, bank.accepting(rows)) }
     if overflow.crowd is some(many) { add_to(edit groups, many.accepting(rows)) }
   }

@@ -8,7 +8,6 @@
 
 pub module
 
-import hint
 import parallel
 import ./blackout { Matches }
 import ./buckets { Buckets, Member }
@@ -90,7 +89,6 @@ inline fn Screen.search_with(self, chosen: Filter, text: Str, reached: Int) -> S
 fn Screen.search_from(self, chosen: Filter, first: Block, text: Str, reached: Int) -> Search {
   claim blackout.can_be_drawn(result.hidden, text)
 
-  hint.no_inline()
   found = @find(chosen, first, text, text.size, reached)
   Search { hidden: blackout.whole_characters(found.matches, text), candidates: found.candidates }
 }
@@ -100,7 +98,6 @@ fn Screen.search_in_pieces(self, chosen: Filter, text: Str, reached: Int, size: 
   require size > 0
   claim blackout.can_be_drawn(result.hidden, text)
 
-  hint.no_inline()
   pieces = parallel.filled_by(text.size.ceil_div(size), k => {
     end = min((k + 1) * size, text.size)
     first = chosen.first_block_from(screened_for(text, end), k * size)
