@@ -112,6 +112,8 @@ fn Blackout.add(edit self, stretch: Stretch) {
 
 // Returns the text with a block in place of each character in these stretches.
 pub fn with_blocks(text: Str, stretches: [Stretch]) -> Text {
+  require stretches.all(each => text.slice(each.start, each.end) is not none)
+
   var shown = "", at: Size = 0
   shown.reserve(text.size + (block.size - 1) * stretches.sum(each => each.end - each.start))
   for stretch in stretches {
