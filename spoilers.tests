@@ -1,4 +1,5 @@
 import unicode
+import ./tests/books
 
 fn screen_of(phrases: [(Str, Int)]) -> Screen {
   Screen.new(phrases.map(((text, chapter)) => Phrase { text, chapter }))
@@ -98,6 +99,39 @@ test "a match is found wherever it lies across the pieces of a large text" {
     found = screen.search_in_pieces(screen.sieve.full_filter(), text, 0, 128)
     expect found.hidden == [Stretch { start, end: start + 2 * phrase.size }]
   }
+}
+
+// Each of these is just long enough for a cue, or for a pair of them, so it has no other choice.
+test "a cue that reaches as far as it can into the next piece is found" {
+  phrase = each("паромщи", "убийца!", "яяяяяяяяяяя", "ferryma", "aaaaaaaaaaa")
+  screen = screen_of([(phrase, 1)])
+  for start in 100..130 {
+    text = ".".repeat(start) + phrase + ".".repeat(30)
+    found = screen.search_in_pieces(screen.sieve.full_filter(), text, 0, 128)
+    expect found.hidden == [Stretch { start, end: start + phrase.size }]
+  }
+}
+
+// Tabs move the whole text along, so that the pieces meet at each place in it. A tab is in no
+// phrase, and joins no character.
+fn expect_plain_answers_in_pieces(sample: books.Sample, reached: Int) {
+  screen = Screen.new(sample.phrases)
+  expected = books.plain_hidden(sample.phrases, "\t" + sample.text, reached)
+  for padding in 0..128 {
+    text = "\t".repeat(padding + 1) + sample.text
+    found = screen.search_in_pieces(screen.sieve.filter_for(reached), text, reached, 128)
+    expect found.hidden
+      == expected.map(each => Stretch { start: each.start + padding, end: each.end + padding })
+  }
+}
+
+test "a generated book has a plain search's stretches, wherever the pieces meet" (seed: Int) {
+  expect_plain_answers_in_pieces(books.any_sample(seed), seed.floor_mod(books.last_chapter))
+}
+
+test "so has one with hundreds of phrases" (seed: Int) {
+  sample = books.any_sample(seed, max_phrases: 400)
+  expect_plain_answers_in_pieces(sample, seed.floor_mod(books.last_chapter))
 }
 
 test "a stretch can run through many pieces, and each position is counted once" {

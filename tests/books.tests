@@ -1,0 +1,93 @@
+// Generated books, and a plain search of them that shares none of the package's code.
+
+import random
+import spoilers { Phrase, Screen, Stretch }
+import unicode
+
+// Tries every phrase at every character, and marks each byte that a match covers.
+fn plain_matches(phrases: [Phrase], text: Str, reached: Int) -> List<Bool> {
+  var is_matched = List.filled(text.size, false)
+  written = caseless(text)
+  for phrase in phrases.filter(each => each.chapter > reached) {
+    wanted = caseless(phrase.text)
+    var at = 0
+    for index, (_, size) in written {
+      if written[index..].first_items(wanted.size) == wanted {
+        is_matched[at..at + phrase.text.size].fill(true)
+      }
+
+      at += size
+    }
+  }
+
+  is_matched
+}
+
+fn caseless(text: Str) -> List<(Char, Int)> {
+  text.char_list().map(char => (unicode.fold_char(char), Int(char.utf8_size())))
+}
+
+// Returns each run of characters that a match covers any part of.
+pub fn plain_hidden(phrases: [Phrase], text: Str, reached: Int) -> List<Stretch> {
+  is_matched = plain_matches(phrases, text, reached)
+  var stretches = List<Stretch>(), at = 0, run_start = 0
+  for character in unicode.graphemes(text) {
+    end = at + character.size
+    if not is_matched[at..end].has(true) {
+      if run_start < at { stretches.push(Stretch { start: run_start, end: at }) }
+      run_start = end
+    }
+
+    at = end
+  }
+
+  if run_start < at { stretches.push(Stretch { start: run_start, end: at }) }
+  stretches
+}
+
+// Each alphabet is small, so that phrases share their openings and overlap often.
+const alphabets: List<List<Text>> = [
+  ["a", "b"],
+  ["the ", "The ", "king", "KING", " ", "dies", "t", "he"],
+  ["a", "A", "!", "\u{1}", "@", "`", " ", "\u{0}"],  // These agree in their low five bits.
+  ["я", "Я", "д", "Д", "σ", "Σ", "ς", "é", "É", "ÿ", "Ÿ"],
+  // Its sizes are odd and even.
+  ["у", "У", "бий", "БИЙ", "ца", "ё", "Ё", "она", " ", "-", "ok", "’"],
+  // Capitals change these in their low five bits.
+  ["ł", "Ł", "ą", "Ż", "ż", "a", "z", "ա", "Ա", " "],
+  ["k", "K", "\u{212a}", "s", "\u{17f}", "ß", "ẞ", "ა", "Ა", "𐐀", "𐐨", "死"],
+  ["e", "\u{301}", "\r", "\n", "🇫", "🇷", "👩", "\u{200d}", "\u{1100}", "\u{1161}", "\u{600}"],
+  ["क", "\u{94d}", "\u{200d}", "\u{93f}", " "],
+]
+
+pub const last_chapter = 4
+
+pub data Sample { phrases: List<Phrase>, text: Text }
+
+pub fn any_sample(seed: Int, max_phrases: Int = 8) -> Sample {
+  var rng = random.new(seed)
+  alphabet = alphabets[rng.below(alphabets.size)]
+  shortest = rng.between(1, 14)
+  phrases = List.filled_by(rng.between(1, max_phrases), _ => {
+    size = shortest + rng.below(6)
+    Phrase { text: any_text(edit rng, alphabet, size), chapter: rng.between(1, last_chapter) }
+  })
+
+  var text = ""
+  for _ in 0..rng.below(24) {
+    phrase = phrases[rng.below(phrases.size)].text
+    size = rng.below(12)
+    text.add(match rng.below(4) {
+      0 => copy phrase
+      1 => unicode.upper(phrase)
+      2 => copy phrase.first_chars(size)
+      else => any_text(edit rng, alphabet, size)
+    })
+  }
+
+  Sample { phrases, text }
+}
+
+fn any_text(edit rng: random.Rng, alphabet: [Text], size: Int) -> Text {
+  List.filled_by(size, _ => copy alphabet[rng.below(alphabet.size)]).join("")
+}
