@@ -45,6 +45,18 @@ pub fn plain_hidden(phrases: [Phrase], text: Str, reached: Int) -> List<Stretch>
   stretches
 }
 
+// Returns the text with a block for each character that a match covers any part of.
+pub fn plain_blacked_out(phrases: [Phrase], text: Str, reached: Int) -> Text {
+  is_matched = plain_matches(phrases, text, reached)
+  var shown = "", at = 0
+  for character in unicode.graphemes(text) {
+    shown.add(if is_matched[at..at + character.size].has(true) { "█" } else { character })
+    at += character.size
+  }
+
+  shown
+}
+
 // Each alphabet is small, so that phrases share their openings and overlap often.
 const alphabets: List<List<Text>> = [
   ["a", "b"],

@@ -2,7 +2,7 @@
 
 import spoilers { Phrase, Screen }
 import unicode
-import ./books { Sample, any_sample, last_chapter, plain_hidden }
+import ./books { Sample, any_sample, last_chapter, plain_blacked_out, plain_hidden }
 
 fn expect_plain_answers(sample: Sample) {
   screen = Screen.new(sample.phrases)
@@ -10,14 +10,16 @@ fn expect_plain_answers(sample: Sample) {
     expected = plain_hidden(sample.phrases, sample.text, reached)
     expect screen.hidden(sample.text, reached) == expected
     expect screen.search(sample.text, reached).hidden == expected
+    expect screen.blacked_out(sample.text, reached)
+      == plain_blacked_out(sample.phrases, sample.text, reached)
   }
 }
 
-test "the stretches are those of a plain search" (seed: Int) {
+test "the answers are those of a plain search" (seed: Int) {
   expect_plain_answers(any_sample(seed))
 }
 
-test "the stretches are those of a plain search, with hundreds of phrases" (seed: Int) {
+test "the answers are those of a plain search, with hundreds of phrases" (seed: Int) {
   expect_plain_answers(any_sample(seed, max_phrases: 400))
 }
 
@@ -25,7 +27,7 @@ test "the stretches are those of a plain search, with hundreds of phrases" (seed
 type Word = Text where it.size <= 64
 type Words = List<Word> where it.size <= 16
 
-test "the stretches are those of a plain search, for any text" (words: Words, gap: Word) {
+test "the answers are those of a plain search, for any text" (words: Words, gap: Word) {
   phrases = words.filter(word => not word.is_empty()).map(text => Phrase { text, chapter: 2 })
   expect_plain_answers(Sample { phrases, text: words.join(gap) })
 }
