@@ -1,4 +1,5 @@
 // Runs the built package, with its real vector instructions, on texts of the demo's size.
+// test/large_texts.sh builds it.
 
 import random
 import spoilers { Phrase, Screen, Stretch }
@@ -13,11 +14,17 @@ fn main() {
   check_comments(library.invent(library.english, 7, size / 8))
   check_comments(library.invent(library.russian, 7, size / 8))
 
-  // These are too many for the banks, so every position is hashed.
+  // The 500 short phrases are too many for the banks, so every position is hashed. The first 100
+  // take several banks.
   for language in [library.english, library.russian] {
     invented = library.invent(language, 8, size / 32)
     phrases = invented.phrases.map(each => Phrase { ..each, text: ending_of(each.text) })
     check_comments(Book { ..invented, phrases })
+    check_comments(Book { ..invented, phrases: phrases[..100] })
+  }
+
+  for phrase in ["паромщи", "паромщик был её отцом", "яд", "ferryma", "the ferryman lies", "spy"] {
+    check_across_pieces(phrase)
   }
 
   // In each of these, scanning back from every match to the start of its run would take hours.
@@ -103,6 +110,19 @@ fn plain_hidden(phrases: [Phrase], text: Str, reached: Int) -> List<Stretch> {
   }
 
   stretches
+}
+
+// Puts the phrase near each multiple of 256 KB, where two pieces meet, a byte earlier each time.
+fn check_across_pieces(phrase: Str) {
+  var text = "", expected = List<Stretch>()
+  for early in 0..=phrase.size {
+    start = (early + 1) * 256 * 1024 - early
+    text.add(".".repeat(start - text.size) + phrase)
+    expected.push(Stretch { start, end: text.size })
+  }
+
+  hidden = Screen.new([Phrase { text: phrase, chapter: 1 }]).hidden(text, 0)
+  if hidden != expected { panic("a match is lost where two pieces meet") }
 }
 
 fn check_all_hidden(name: Str, text: Str, phrase: Str) {
