@@ -1,0 +1,39 @@
+import unicode
+
+// If one could join a neighbor, the short cuts would split a character.
+test "a simple code point is a whole character beside any other" {
+  var simple = List<Char>()
+  for code in 0..0x1_1000 {  // The code points from here on all begin with 0xf0 or more.
+    char = Char.of(u32(code)) else continue
+    if begins_simple("{char}"[0]) { simple.push(char) }
+  }
+
+  expect simple.has('a') and simple.has('é') and simple.has('я') and simple.has('ω')
+  for char in simple {
+    expect unicode.grapheme_count("{char}{char}a{char}\n{char}я{char}©{char}") == 10
+  }
+}
+
+const pieces: List<Text> = [
+  "a",
+  "\r",
+  "\n",
+  "é",
+  "я",
+  "\u{301}",
+  "\u{483}",
+  "\u{600}",
+  "\u{200d}",
+  "©",
+  "🇫",
+  "’",
+  "\u{1100}",
+]
+
+test "the short cuts agree with the unicode library" (picks: List<u8>) {
+  text = picks.first_items(40).map(pick => pieces[pick % pieces.size]).join("")
+  expect character_count(text) == unicode.grapheme_count(text)
+  for at in 0..=text.size {
+    expect character_start(text, at) == unicode.grapheme_start(text, at)
+  }
+}
