@@ -1,16 +1,21 @@
 // Turns matches into the stretches that an app draws: whole characters, in order, and joined where
 // they overlap or touch.
 
-import ./characters { character_count, character_end, character_start }
+import ./characters {
+  character_count, character_end, character_of, character_start, has_sound_characters,
+  is_between_characters,
+}
 
 const block = "█"
-const blocks: Text = block.repeat(32)
+const blocks_at_once = 32
+const blocks: Text = block.repeat(blocks_at_once)
 
 // The bytes from `start` up to, but not including, `end`.
 pub data Stretch { start: Size, end: Size } where start < end
 
 // The bytes that matches cover, in order, before they've grown to whole characters.
 pub type Matches { pub readonly stretches: List<Stretch> }
+  claim are_apart(@stretches)
 
 pub fn Matches.new() -> Matches { Matches { stretches: [] } }
 
@@ -19,12 +24,21 @@ pub fn Matches.new() -> Matches { Matches { stretches: [] } }
 pub fn Matches.add(edit self, found: Stretch) {
   require if @stretches.last() is some(last) { last.start <= found.end }
 
-  // The match is covered, and so is all that was covered before.
+  // The match is covered, and so is all that was covered before, and nothing else.
   claim holds(@stretches, found)
   claim every earlier in old @stretches { holds(@stretches, earlier) }
+  claim every at: Int {
+    covers(@stretches, at) == (covers(old @stretches, at) or found.has(at))
+  }
 
   var start = found.start, end = found.end
   while @stretches.last() is some(last) and start <= last.end {
+    invariant are_apart(@stretches)
+    invariant if @stretches.last() is some(top) { top.start <= end }
+    invariant every at: Int {
+      (covers(@stretches, at) or start <= at < end) == (covers(old @stretches, at) or found.has(at))
+    }
+
     (start, end) = (min(start, last.start), max(end, last.end))
     @stretches.pop()
   }
@@ -38,17 +52,38 @@ spec fn holds(stretches: [Stretch], inner: Stretch) -> Bool {
 
 type Blackout { text: Str, stretches: List<Stretch> }
   claim can_be_drawn(@stretches, @text)
+  claim if has_sound_characters(@text) { splits_no_character(@stretches, @text) }
 
 // Each stretch is a valid slice of the text, and some visible text separates it from the next.
 pub spec fn can_be_drawn(stretches: [Stretch], text: Str) -> Bool {
-  are_apart = every i in 1..stretches.size { stretches[i - 1].end < stretches[i].start }
-  are_apart and every stretch in stretches {
+  are_apart(stretches) and every stretch in stretches {
     stretch.end <= text.size and text.is_boundary(stretch.start) and text.is_boundary(stretch.end)
   }
 }
 
-spec fn covers(stretches: [Stretch], at: Int) -> Bool {
-  any stretch in stretches { stretch.start <= at < stretch.end }
+spec fn are_apart(stretches: [Stretch]) -> Bool {
+  every j in 0..stretches.size {
+    every i in 0..j { stretches[i].end < stretches[j].start }
+  }
+}
+
+pub spec fn Stretch.has(self, at: Int) -> Bool { @start <= at < @end }
+
+pub spec fn covers(stretches: [Stretch], at: Int) -> Bool {
+  any stretch in stretches { stretch.has(at) }
+}
+
+// Some byte of the character that has this one is covered.
+pub spec fn touches_character(stretches: [Stretch], text: Str, at: Int) -> Bool {
+  any other in 0..text.size {
+    covers(stretches, other) and character_of(text, other) == character_of(text, at)
+  }
+}
+
+pub spec fn splits_no_character(stretches: [Stretch], text: Str) -> Bool {
+  every stretch in stretches {
+    is_between_characters(text, stretch.start) and is_between_characters(text, stretch.end)
+  }
 }
 
 // Returns the stretches to draw for these matches.
@@ -58,8 +93,23 @@ pub fn whole_characters(matches: Matches, text: Str) -> List<Stretch> {
     every at in found.start..found.end { covers(result, at) }
   }
 
+  // Each stretch is made of whole characters, and each of those has a byte of a match.
+  claim if has_sound_characters(text) { splits_no_character(result, text) }
+  claim if has_sound_characters(text) {
+    every at: Int {
+      if covers(result, at) { touches_character(matches.stretches, text, at) }
+    }
+  }
+
   var blackout = Blackout.new(text)
   for i, stretch in matches.stretches {
+    invariant blackout.text == text
+    invariant if has_sound_characters(text) {
+      every at: Int {
+        if covers(blackout.stretches, at) { touches_character(matches.stretches, text, at) }
+      }
+    }
+
     // In a large text, the matches have left the cache since they were found.
     if matches.stretches.get(i + 8) is some(later) {
       text.bytes.prefetch(later.start)
@@ -86,6 +136,17 @@ fn Blackout.hide(edit self, found: Stretch) {
     if covers(old @stretches, at) { covers(@stretches, at) }
   }
 
+  // All else that it hides is in the match's first character or its last.
+  claim if has_sound_characters(@text) {
+    every at: Int {
+      if covers(@stretches, at) and not covers(old @stretches, at) {
+        found.has(at)
+          or character_of(@text, at) == character_of(@text, found.start)
+          or character_of(@text, at) == character_of(@text, found.end - 1)
+      }
+    }
+  }
+
   // Only the text after the last stretch is searched for characters. Otherwise each match in a long
   // run of flags or accents would scan back over the whole run.
   done = @end()
@@ -93,6 +154,17 @@ fn Blackout.hide(edit self, found: Stretch) {
   rest = @text[done..]
   start = done + character_start(rest, max(found.start - done, 0))
   end = done + character_end(rest, found.end - done)
+  prove if has_sound_characters(@text) { characters.reads_the_same_from(@text, done) }
+  prove if has_sound_characters(@text) {
+    every at in start..found.start { character_of(@text, at) == character_of(@text, found.start) }
+  }
+
+  prove if has_sound_characters(@text) {
+    every at in found.end..end {
+      character_of(@text, at) == character_of(@text, found.end - 1)
+    }
+  }
+
   @add(Stretch { start, end })
 }
 
@@ -102,6 +174,10 @@ fn Blackout.end(self) -> Size { @stretches.last()?.end else 0 }
 fn Blackout.add(edit self, stretch: Stretch) {
   require @end() <= stretch.start, stretch.end <= @text.size
   proved require @text.is_boundary(stretch.start), @text.is_boundary(stretch.end)
+  proved require if has_sound_characters(@text) { splits_no_character([stretch], @text) }
+  claim every at: Int {
+    covers(@stretches, at) == (covers(old @stretches, at) or stretch.has(at))
+  }
 
   if edit @stretches.last() is some(last) and last.end == stretch.start {
     last.end = stretch.end
@@ -110,19 +186,55 @@ fn Blackout.add(edit self, stretch: Stretch) {
   }
 }
 
+// The text up to the end of the last stretch, with a block for each character that's in one.
+pub spec fn blacked_out_start(text: Str, stretches: [Stretch]) -> [u8] {
+  last = stretches.last() else return []
+  earlier = stretches[..stretches.size - 1]
+  visible = text.slice(end_of(earlier), last.start) else ""
+  hidden = text.slice(last.start, last.end) else ""
+  blacked_out_start(text, earlier) + visible.bytes + block.bytes.repeat(character_count(hidden))
+}
+
+pub spec fn end_of(stretches: [Stretch]) -> Int { stretches.last()?.end else 0 }
+
 // Returns the text with a block in place of each character in these stretches.
 pub fn with_blocks(text: Str, stretches: [Stretch]) -> Text {
   require stretches.all(each => text.slice(each.start, each.end) is not none)
+  claim result.bytes == blacked_out_start(text, stretches) + text.bytes[end_of(stretches)..]
 
   var shown = "", at: Size = 0
   shown.reserve(text.size + (block.size - 1) * stretches.sum(each => each.end - each.start))
-  for stretch in stretches {
+  for i, stretch in stretches {
+    invariant at == end_of(stretches[..i])
+    invariant shown.bytes == blacked_out_start(text, stretches[..i])
+
     shown.add(text[at..stretch.start])
-    size = block.size * character_count(text[stretch.start..stretch.end])
-    for done in 0..size by blocks.size { shown.add(blocks[..min(size - done, blocks.size)]) }
+    add_blocks(edit shown, character_count(text[stretch.start..stretch.end]))
     at = stretch.end
   }
 
   shown.add(text[at..])
   shown
+}
+
+inline fn add_blocks(edit shown: Text, count: Size) {
+  claim shown.bytes == old shown.bytes + block.bytes.repeat(count)
+
+  var left = count
+  while left > 0 {
+    invariant shown.bytes == old shown.bytes + block.bytes.repeat(count - left)
+
+    now = min(left, blocks_at_once)
+    proof repeats_join(now, blocks_at_once - now)
+    proof repeats_join(count - left, now)
+    prove blocks.bytes == block.bytes.repeat(blocks_at_once)
+    prove blocks.bytes[..now * block.size] == block.bytes.repeat(now)
+    shown.add(blocks[..now * block.size])
+    left -= now
+  }
+}
+
+proof fn repeats_join(a: Int, b: Int) {
+  require a >= 0, b >= 0
+  claim block.bytes.repeat(a) + block.bytes.repeat(b) == block.bytes.repeat(a + b)
 }

@@ -2,6 +2,46 @@
 
 import unicode
 
+// Where the character that has this byte starts, according to the unicode library.
+pub spec fn character_of(text: Str, at: Int) -> Int { unicode.grapheme_start(text, at) }
+
+pub spec fn is_between_characters(text: Str, at: Int) -> Bool { character_of(text, at) == at }
+
+// The unicode library's claims say little about characters, so the claims that need more have this
+// as a condition. It should be true of every text, but that's only tested.
+pub spec fn has_sound_characters(text: Str) -> Bool {
+  is_divided(text) and every from in 0..=text.size {
+    if is_between_characters(text, from) { reads_the_same_from(text, from) }
+  }
+}
+
+// Each character is one run of bytes, and the library's calls and the short cuts agree on its ends.
+pub spec fn is_divided(text: Str) -> Bool {
+  every at in 0..=text.size {
+    start = character_of(text, at)
+    (every inside in start..at { character_of(text, inside) == start })
+      and (start == at or not is_simple_boundary(text, at))
+      and (start != at or is_one_character(text, at, at + first_character_size(text, at)))
+  }
+}
+
+pub spec fn is_one_character(text: Str, start: Int, end: Int) -> Bool {
+  is_between_characters(text, end) and every at in start..end { character_of(text, at) == start }
+}
+
+spec fn first_character_size(text: Str, from: Int) -> Int {
+  rest = text.slice(from, text.size) else return 0
+  unicode.first_graphemes(rest, 1).size
+}
+
+// The characters after `from` are the same whether or not the text before it is cut off.
+pub spec fn reads_the_same_from(text: Str, from: Int) -> Bool {
+  rest = text.slice(from, text.size) else return false
+  is_divided(rest) and every at in from..=text.size {
+    character_of(text, at) == from + character_of(rest, at - from)
+  }
+}
+
 // Returns whether this byte begins a simple code point. Two of those never join into one character.
 // They're ASCII apart from CR, and the Latin, Greek and Cyrillic letters.
 inline fn begins_simple(byte: u8) -> Bool {
@@ -19,8 +59,8 @@ inline fn is_simple_boundary(text: Str, at: Size) -> Bool {
   begins_simple(before) & begins_simple(text[at])
 }
 
-pub fn character_count(text: Str) -> Int {
-  var count = 0
+pub fn character_count(text: Str) -> Size {
+  var count: Size = 0
   for byte in text.bytes {
     if not (begins_simple(byte) | continues(byte)) { return unicode.grapheme_count(text) }
     count += Int(not continues(byte))
@@ -32,6 +72,8 @@ pub fn character_count(text: Str) -> Int {
 // Returns the last boundary between characters that's at or before `at`.
 pub inline fn character_start(text: Str, at: Size) -> Size {
   require at <= text.size
+  claim result <= at, text.is_boundary(result)
+  claim if is_divided(text) { result == character_of(text, at) }
 
   if is_simple_boundary(text, at) { at } else { unicode.grapheme_start(text, at) }
 }
@@ -39,8 +81,22 @@ pub inline fn character_start(text: Str, at: Size) -> Size {
 // Returns the first boundary between characters that's at or after `at`.
 pub fn character_end(text: Str, at: Size) -> Size {
   require at <= text.size
+  claim at <= result, text.is_boundary(result)
+  claim if is_divided(text) { is_between_characters(text, result) }
+  claim if is_divided(text) {
+    every later in at..result { character_of(text, later) == character_of(text, at - 1) }
+  }
 
   var end = character_start(text, at)
-  while end < at { end += unicode.first_graphemes(text[end..], 1).size }
+  while end < at {
+    invariant text.is_boundary(end)
+    invariant if is_divided(text) { is_between_characters(text, end) }
+    invariant if is_divided(text) {
+      every later in at..end { character_of(text, later) == character_of(text, at - 1) }
+    }
+
+    end += unicode.first_graphemes(text[end..], 1).size
+  }
+
   end
 }

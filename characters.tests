@@ -28,6 +28,10 @@ const pieces: List<Text> = [
   "🇫",
   "’",
   "\u{1100}",
+  "\u{1161}",
+  "👩",
+  "क",
+  "\u{94d}",
 ]
 
 test "the short cuts agree with the unicode library" (picks: List<u8>) {
@@ -36,4 +40,13 @@ test "the short cuts agree with the unicode library" (picks: List<u8>) {
   for at in 0..=text.size {
     expect character_start(text, at) == unicode.grapheme_start(text, at)
   }
+}
+
+// The claims about whole characters all rest on this.
+fn check_characters(text: Str) {
+  tested claim has_sound_characters(text)
+}
+
+test "every text has sound characters" (picks: List<u8>) {
+  check_characters(picks.first_items(16).map(pick => pieces[pick % pieces.size]).join(""))
 }
