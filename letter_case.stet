@@ -4,6 +4,8 @@
 // size in UTF-8. So a match is always as long as its phrase. That leaves out a few rare forms, such
 // as the Kelvin sign for k.
 
+part proofs/letter_case
+
 import unicode
 
 // Each pair of characters that are alike, in both orders, sorted by the first.
@@ -15,14 +17,44 @@ fn find_alike_pairs() -> List<(Char, Char)> {
   pairs.filter(((a, b)) => a.utf8_size() == b.utf8_size())
 }
 
+// What a plain search looks for: the text starts with a character that's alike for each of the
+// phrase's.
+pub spec fn starts_like(text: [u8], phrase: [u8]) -> Bool {
+  decreases phrase.size
+  claim if result { phrase.size <= text.size }
+
+  if phrase.size == 0 { return true }
+  wanted = first_char(phrase) else return false
+  written = first_char(text) else return false
+  size = utf8_width(phrase[0])
+  utf8_width(text[0]) == size
+    and unicode.fold_char(written) == unicode.fold_char(wanted)
+    and starts_like(text[size..], phrase[size..])
+}
+
+spec fn first_char(text: [u8]) -> Char? {
+  if text.size > 0 and utf8_whole(text, 0) { Char.of(u32(utf8_point(text, 0))) } else { none }
+}
+
+pub spec fn is_written_at(phrase: [u8], text: [u8], at: Int) -> Bool {
+  0 <= at <= text.size and starts_like(text[at..], phrase)
+}
+
 // Returns whether `phrase` is written at byte `at` of `text`.
 pub fn is_at(phrase: Str, text: Str, at: Size) -> Bool {
+  claim if not phrase.is_empty() { result == is_written_at(phrase, text, at) }
+
+  proof if at <= text.size and phrase.size > 0 { match_is_a_slice(phrase, text, at) }
   found = text.slice(at, at + phrase.size) else return false
+  proof only_the_start_matters(text.bytes[at..], phrase)
+  proof ascii_capitals(found, phrase)
   if found.bytes.equals_no_case_ascii(phrase) { return true }
   if phrase.bytes.is_ascii() { return false }
 
   var rest = found
   for wanted in phrase.chars {
+    invariant starts_like(found, phrase) == starts_like(rest, _rest)
+
     written = rest.next_char() else return false
     if not are_alike(wanted, written) { return false }
   }
