@@ -40,6 +40,25 @@ pub spec fn is_written_at(phrase: [u8], text: [u8], at: Int) -> Bool {
   0 <= at <= text.size and starts_like(text[at..], phrase)
 }
 
+// The unicode library doesn't claim that its list of pairs agrees with its folding. So the claims
+// that a match is found have this as a condition, and a test tries it on every code point.
+pub spec fn has_every_form() -> Bool {
+  opaque
+  is_sorted = every j in 0..alike_pairs.size {
+    every i in 0..j { alike_pairs[i].0 <= alike_pairs[j].0 }
+  }
+
+  is_sorted and every char: Char {
+    every form: Char { is_listed(char, form) }
+  }
+}
+
+spec fn is_listed(char: Char, form: Char) -> Bool {
+  if char != form and char.utf8_size() > 1 and are_alike(char, form) {
+    alike_pairs.has((char, form))
+  }
+}
+
 // Returns whether `phrase` is written at byte `at` of `text`.
 pub fn is_at(phrase: Str, text: Str, at: Size) -> Bool {
   claim if not phrase.is_empty() { result == is_written_at(phrase, text, at) }
@@ -69,26 +88,141 @@ fn are_alike(a: Char, b: Char) -> Bool {
 // Returns each way to write the first `size` bytes of `phrase`, or all of it if it's shorter. ASCII
 // letters are left as they are, since their two cases differ in a bit that's easy to ignore.
 pub fn openings(phrase: Str, size: Size) -> List<List<u8>> {
-  var spellings: List<List<u8>> = [[]], written = 0
+  claim every text: List<u8> {
+    if has_every_form() and starts_like(text, phrase) {
+      has_opening(result, text, min(size, phrase.size))
+    }
+  }
+
+  var spellings: List<List<u8>> = [[]], written: Size = 0
   for char in phrase.chars {
+    invariant written + _rest.size == phrase.size
+    invariant every text: List<u8> {
+      if has_every_form() and starts_like(text, phrase) {
+        starts_like(text[written..], _rest) and has_opening(spellings, text, written)
+      }
+    }
+
     if written >= size { break }
-    forms = forms_of(char)
-    spellings = spellings.flat_map(spelling => forms.map(form => concat([spelling, "{form}"])))
+    spellings = with_each_form(spellings, char, proof_only(written))
     written += char.utf8_size()
   }
 
+  spec whole = spellings
   for edit spelling in spellings { spelling.truncate(size) }
+  prove every k in 0..whole.size { spellings[k] == whole[k][..min(size, whole[k].size)] }
   spellings
+}
+
+// One of the openings is the text's first `size` bytes, apart from ASCII capitals.
+pub spec fn has_opening(openings: [List<u8>], text: [u8], size: Int) -> Bool {
+  0 <= size <= text.size and any opening in openings { text[..size].equals_no_case_ascii(opening) }
+}
+
+fn with_each_form(spellings: [List<u8>], char: Char, done: ProofOnly<Size>) -> List<List<u8>> {
+  claim every text: List<u8> {
+    if has_every_form()
+        and has_opening(spellings, text, done)
+        and starts_with_form(text[done..], char) {
+      has_opening(result, text, done + char.utf8_size())
+    }
+  }
+
+  forms = forms_of(char)
+  longer = spellings.flat_map(spelling => forms.map(form => concat([spelling, "{form}"])))
+  prove every spelling in spellings {
+    every form in forms { longer.has(spelling + utf8_of(Int(form))) }
+  }
+
+  prove every text: List<u8> {
+    if has_every_form()
+        and has_opening(spellings, text, done)
+        and starts_with_form(text[done..], char) {
+      has_opening(longer, text, done + char.utf8_size())
+    }
+  } by {
+    opening_grows(spellings, longer, forms, char, text, done)
+  }
+
+  longer
 }
 
 // Returns a mask for each byte of `phrase`, of the bits that no change of case would alter.
 pub fn fixed_bits(phrase: Str) -> List<u8> {
-  var fixed = phrase.bytes.map(byte => if byte.is_letter() { u8(0xdf) } else { u8(0xff) })
-  for (at, char) in unicode.char_indices(phrase) {
-    if char.utf8_size() == 1 { continue }
-    for form in forms_of(char) {
-      written = "{form}"
-      for i, byte in written.bytes { fixed[at + i] &= ~(byte ^ phrase[at + i]) }
+  claim result.size == phrase.size
+  claim every text: List<u8> {
+    if has_every_form() and starts_like(text, phrase) { has_fixed_bits(text, phrase, result) }
+  }
+
+  var fixed = List<u8>()
+  for char in phrase.chars {
+    invariant fixed.size <= phrase.size and _rest == phrase.bytes[fixed.size..]
+    invariant every text: List<u8> {
+      if has_every_form() and starts_like(text, phrase) {
+        starts_like(text[fixed.size..], _rest) and has_fixed_bits(text, phrase, fixed)
+      }
+    }
+
+    spec done = fixed
+    masks = fixed_bits_of(char)
+    fixed.extend(masks[..char.utf8_size()])
+    prove every text: List<u8> {
+      if has_every_form() and starts_like(text, phrase) { has_fixed_bits(text, phrase, fixed) }
+    } by {
+      first_char_is_encoded(text[done.size..])
+      first_char_is_encoded(phrase.bytes[done.size..])
+      prove starts_with_form(text[done.size..], char)
+    }
+  }
+
+  fixed
+}
+
+// The text has the phrase's bits under each mask, and begins its longer characters at the same
+// bytes.
+pub spec fn has_fixed_bits(text: [u8], phrase: [u8], masks: [u8]) -> Bool {
+  masks.size <= min(text.size, phrase.size) and every i in 0..masks.size {
+    ((text[i] ^ phrase[i]) & masks[i]) == 0 and (text[i] >= 0xc0) == (phrase[i] >= 0xc0)
+  }
+}
+
+fn fixed_bits_of(char: Char) -> [u8; 4] {
+  claim every form: Char {
+    if has_every_form() and are_alike(char, form) {
+      has_fixed_bits(utf8_of(Int(form)), utf8_of(Int(char)), result[..char.utf8_size()])
+    }
+  }
+
+  if char.utf8_size() == 1 {
+    prove every form: Char {
+      if are_alike(char, form) { u8(form).lower_ascii() == u8(char).lower_ascii() }
+    } by {
+      ascii_folds_plainly(u8(form))
+      ascii_folds_plainly(u8(char))
+    }
+
+    return [if u8(char).is_letter() { u8(0xdf) } else { u8(0xff) }; 4]
+  }
+
+  var fixed = [u8(0xff); 4]
+  own = "{char}"
+  forms = forms_of(char)
+  for k, form in forms {
+    invariant every earlier in forms[..k] {
+      every i in 0..min(own.size, earlier.utf8_size()) {
+        ((utf8_of(Int(earlier))[i] ^ own[i]) & fixed[i]) == 0
+      }
+    }
+
+    written = "{form}"
+    spec before = fixed
+    for i, byte in written.bytes {
+      invariant every j in i..4 { fixed[j] == before[j] }
+      invariant every j in 0..i {
+        j < own.size and fixed[j] == (before[j] & ~(written[j] ^ own[j]))
+      }
+
+      fixed[i] &= ~(byte ^ own[i])
     }
   }
 
@@ -96,11 +230,24 @@ pub fn fixed_bits(phrase: Str) -> List<u8> {
 }
 
 fn forms_of(char: Char) -> List<Char> {
+  claim result.has(char)
+  claim if has_every_form() and char.utf8_size() > 1 {
+    every form: Char {
+      if are_alike(char, form) { result.has(form) }
+    }
+  }
+
   var forms: List<Char> = [char]
   if char.utf8_size() == 1 { return forms }
 
+  proof unfold has_every_form()
   first = alike_pairs.partition_point(pair => pair.0 < char)
-  for (letter, form) in alike_pairs[first..] {
+  for k, (letter, form) in alike_pairs[first..] {
+    invariant forms.has(char)
+    invariant every i in first..first + k {
+      alike_pairs[i].0 == char and forms.has(alike_pairs[i].1)
+    }
+
     if letter != char { break }
     forms.push(form)
   }

@@ -34,16 +34,18 @@ test "the fixed bits are those that every case of a letter shares" {
   expect fixed_bits("я") == [0xfe, 0xdf]  // я is d1 8f, and Я is d0 af.
 }
 
-// If a form were missing, the screen would pass over a phrase that `is_at` accepts.
+// If a form were missing, the screen would pass over a phrase that `is_at` accepts. The proofs take
+// this as given, in `has_every_form`.
 test "every character beyond ASCII has all the forms that are alike" {
   var by_folding = Map<Char, List<Char>>()
-  for code in 0x80..0x2_0000 {  // No later plane has capitals.
+  for code in 0x80..0x11_0000 {
     char = Char.of(u32(code)) else continue
     folded = unicode.fold_char(char)
     if folded != char { by_folding.get_or_insert(folded, [folded]).push(char) }
   }
 
   expect by_folding.size > 1000
+  expect alike_pairs.map(pair => pair.0).is_sorted()
   for _, chars in by_folding {
     for char in chars.filter(each => each.utf8_size() > 1) {
       expect forms_of(char).sorted() == chars.filter(other => are_alike(char, other)).sorted()

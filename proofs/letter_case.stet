@@ -1,30 +1,8 @@
 part of letter_case
 
-// The unicode library doesn't claim what's in its tables, so the build works out these facts.
-const folds_ascii_plainly: Bool = check_ascii_folding()
-
-fn check_ascii_folding() -> Bool {
-  claim if result {
-    every code in 0..128 { folds_plainly(code) }
-  }
-
-  for code in 0..128 {
-    if unicode.fold_char(Char(u8(code))) != Char(u8(code).lower_ascii()) { return false }
-  }
-
-  true
-}
-
-spec fn folds_plainly(code: Int) -> Bool {
-  0 <= code < 128 and unicode.fold_char(Char(u8(code))) == Char(u8(code).lower_ascii())
-}
-
 proof fn ascii_folds_plainly(byte: u8) {
   require byte < 128
   claim unicode.fold_char(Char(byte)) == Char(byte.lower_ascii())
-
-  prove folds_ascii_plainly
-  prove folds_plainly(byte)
 }
 
 // Where only ASCII capitals can differ, comparing the bytes is enough.
@@ -82,5 +60,48 @@ proof fn rest_is_text(text: [u8], phrase: [u8]) {
     size = utf8_width(phrase[0])
     utf8_rest(text)
     rest_is_text(text[size..], phrase[size..])
+  }
+}
+
+spec fn starts_with_form(text: [u8], char: Char) -> Bool {
+  first_char(text) is some(form) and are_alike(char, form)
+}
+
+proof fn first_char_is_encoded(text: [u8]) {
+  claim if first_char(text) is some(char) {
+    char.utf8_size() == utf8_width(text[0]) and text[..char.utf8_size()] == utf8_of(Int(char))
+  }
+}
+
+proof fn opening_grows(
+  spellings: [List<u8>],
+  longer: [List<u8>],
+  forms: [Char],
+  char: Char,
+  text: [u8],
+  done: Int,
+) {
+  require has_opening(spellings, text, done) and starts_with_form(text[done..], char)
+  require forms.has(char)
+  require every form: Char {
+    if char.utf8_size() > 1 and are_alike(char, form) { forms.has(form) }
+  }
+
+  require every spelling in spellings {
+    every form in forms { longer.has(spelling + utf8_of(Int(form))) }
+  }
+
+  claim has_opening(longer, text, done + char.utf8_size())
+
+  first_char_is_encoded(text[done..])
+  if spellings.first_where(each => text[..done].equals_no_case_ascii(each)) is some(spelling)
+      and first_char(text[done..]) is some(form) {
+    if char.utf8_size() == 1 {
+      ascii_folds_plainly(u8(form))
+      ascii_folds_plainly(u8(char))
+      prove text[..done + 1].equals_no_case_ascii(spelling + utf8_of(Int(char)))
+    } else {
+      prove text[..done + char.utf8_size()].equals_no_case_ascii(spelling + utf8_of(Int(form)))
+    }
   }
 }
