@@ -6,7 +6,9 @@
 // A letter here is the low five bits of a byte. That ignores ASCII capitals at no cost, and it only
 // adds false candidates, since each one is compared in full afterward.
 
-import ./letter_case
+part proofs/cues
+
+import ./letter_case { has_every_form, starts_like }
 
 pub const letter_count = 32
 pub const letter_bits: u8 = letter_count - 1
@@ -14,12 +16,22 @@ pub const cue_size = 7
 
 // A window is eight letters, one in each byte, with the first in the lowest.
 pub const window_bits: u64 = 0x1f1f_1f1f_1f1f_1f1f
+pub const cue_bits = window_bits >> 8
 
 // A window fits a cue if it equals `letters` in the bits of `known`. The other bits lie past the
 // phrase's end, or depend on its capitals. The phrase starts `distance` bytes before the window.
 pub data Cue { letters: u64, known: u64, distance: Size }
+  where (known & ~cue_bits) == 0 and (letters & ~known) == 0
 
 pub inline fn Cue.fits(self, window: u64) -> Bool { (window & @known) == @letters }
+
+// However a text writes this phrase, the cue is there, at its distance from the start.
+pub spec fn Cue.is_in(self, phrase: [u8], stride: Stride) -> Bool {
+  opaque
+  @distance < phrase.size and every text: List<u8> {
+    if has_every_form() and starts_like(text, phrase) { @fits(window_of(text, @distance, stride)) }
+  }
+}
 
 // How many bytes there are from one letter to the next. Half of the bytes in a script such as
 // Cyrillic say almost nothing, so there only the even positions are read. Each of its characters
@@ -30,6 +42,8 @@ pub type Stride = Int where 1 <= it <= 2
 pub const first_lead_byte: u8 = 0xc0
 
 pub fn stride_for(phrases: [Str]) -> Stride {
+  claim every phrase in phrases { phrase.is_empty() or result <= phrase.size }
+
   // A single byte could fall between the even positions.
   if phrases.any(phrase => phrase.size < 2) { return 1 }
 
@@ -37,18 +51,70 @@ pub fn stride_for(phrases: [Str]) -> Stride {
   if 3 * two_byte_count > phrases.sum(phrase => phrase.size) { 2 } else { 1 }
 }
 
+// The letter that's read at this byte, which is 0 past the end of the text.
+pub spec fn letter_at(text: [u8], at: Int, stride: Stride) -> u8 {
+  byte = text.get(at) else 0
+  (if stride == 2 and byte >= first_lead_byte { text.get(at + 1) else 0 } else { byte })
+    & letter_bits
+}
+
+// The seven letters from this byte on, which are all that a cue can know.
+pub spec fn window_of(text: [u8], at: Int, stride: Stride) -> u64 {
+  opaque
+
+  claim (result & ~cue_bits) == 0
+  claim every j in 0..cue_size {
+    letter_in(result, j) == letter_at(text, at + j * stride, stride)
+  }
+
+  packed(
+    letter_at(text, at, stride),
+    letter_at(text, at + stride, stride),
+    letter_at(text, at + 2 * stride, stride),
+    letter_at(text, at + 3 * stride, stride),
+    letter_at(text, at + 4 * stride, stride),
+    letter_at(text, at + 5 * stride, stride),
+    letter_at(text, at + 6 * stride, stride),
+  )
+}
+
+pub spec fn letter_in(window: u64, j: Int) -> u8 {
+  if 0 <= j < 8 { u8.wrap(window >> (8 * j)) } else { 0 }
+}
+
 // Returns the window at this byte, with zeros for the letters past the end of the text.
 pub inline fn window_at(text: [u8], at: Size, stride: Stride) -> u64 {
+  claim (result & cue_bits) == window_of(text, at, stride) by {
+    prove every j in 0..cue_size {
+      letter_in(result, j) == letter_at(text, at + j * stride, stride)
+    } by {
+      cases stride, j
+    }
+
+    same_letters(result, window_of(text, at, stride))
+  }
+
   if stride == 1 { return bytes_at(text, at) & window_bits }
   letters_of_pairs(bytes_at(text, at)) | (letters_of_pairs(bytes_at(text, at + 8)) << 32)
 }
 
 inline fn bytes_at(text: [u8], at: Int) -> u64 {
+  require at >= 0
+  claim every j in 0..8 { letter_in(result, j) == (text.get(at + j) else 0) }
+
   text.le64(at) else text[min(at, text.size)..].load_le64_padded()
 }
 
 // Returns the letters of four pairs of bytes.
 inline fn letters_of_pairs(pairs: u64) -> u64 {
+  claim result >> 32 == 0
+  claim every j in 0..4 {
+    first = letter_in(pairs, 2 * j)
+    letter_in(result, j)
+      == ((if first >= first_lead_byte { letter_in(pairs, 2 * j + 1) } else { first })
+        & letter_bits)
+  }
+
   leads = (pairs >> 7) & (pairs >> 6) & 0x0001_0001_0001_0001
   wide = (pairs ^ ((pairs ^ (pairs >> 8)) & (leads * 0xff))) & 0x001f_001f_001f_001f
   halves = (wide | (wide >> 8)) & 0x0000_ffff_0000_ffff
@@ -57,16 +123,46 @@ inline fn letters_of_pairs(pairs: u64) -> u64 {
 
 // The letters that are read from a phrase if the first is at byte `skipped`, and the bits of each
 // that no change of case would alter.
-pub type Spelling { phrase: Str, skipped: Size, stride: Stride, letters: List<u8>, known: List<u8> }
-  where known.size == letters.size
+pub type Spelling {
+  pub readonly phrase: Str,
+  pub readonly skipped: Size,
+  pub readonly stride: Stride,
+  letters: List<u8>,
+  known: List<u8>,
+} where known.size == letters.size
+  claim @letters.size == 0 or @skipped + (@letters.size - 1) * @stride < @phrase.size
+  claim @skipped >= @phrase.size or @letters.size > 0
+  claim every text: List<u8> {
+    if has_every_form() and starts_like(text, @phrase) {
+      has_letters(text, @skipped, @stride, @letters, @known)
+    }
+  }
 
 pub fn Spelling.new(phrase: Str, skipped: Size, stride: Stride) -> Spelling {
+  claim result.phrase == phrase, result.skipped == skipped, result.stride == stride
+
   fixed = letter_case.fixed_bits(phrase)
   var letters = List<u8>(), known = List<u8>()
-  for at in skipped..phrase.size by stride {
+  while skipped + letters.size * stride < phrase.size {
+    invariant known.size == letters.size
+    invariant letters.size == 0 or skipped + (letters.size - 1) * stride < phrase.size
+    invariant every text: List<u8> {
+      if letter_case.has_fixed_bits(text, phrase, fixed) {
+        has_letters(text, skipped, stride, letters, known)
+      }
+    }
+
+    at = skipped + letters.size * stride
     source = if stride == 2 and phrase[at] >= first_lead_byte { at + 1 } else { at }
     letters.push(phrase[source] & fixed[source] & letter_bits)
     known.push(fixed[source] & letter_bits)
+    prove every text: List<u8> {
+      if letter_case.has_fixed_bits(text, phrase, fixed) {
+        has_letters(text, skipped, stride, letters, known)
+      }
+    } by {
+      letter_is_fixed(text, phrase, fixed, at, stride, source)
+    }
   }
 
   Spelling { phrase, skipped, stride, letters, known }
@@ -76,12 +172,32 @@ pub fn Spelling.size(self) -> Size { @letters.size }
 
 // Returns the cue of up to `size` letters that starts at this one.
 pub fn Spelling.cue(self, at: Size, size: Size) -> Cue {
+  require at < @size(), size <= cue_size
+  claim result.is_in(@phrase, @stride), result.distance == @skipped + at * @stride
+
   end = min(at + size, @letters.size)
-  Cue {
-    letters: @letters[at..end].load_le64_padded(),
-    known: @known[at..end].load_le64_padded(),
+  cue = Cue {
+    letters: word_of(@letters[at..end]),
+    known: word_of(@known[at..end]),
     distance: @byte_of(at),
   }
+
+  prove every text: List<u8> {
+    if has_letters(text, @skipped, @stride, @letters, @known) {
+      cue.fits(window_of(text, cue.distance, @stride))
+    }
+  } by {
+    letters_fit(text, @skipped, @stride, @letters, @known, at, end, cue)
+  }
+
+  proof unfold cue.is_in(@phrase, @stride)
+  cue
+}
+
+fn word_of(letters: [u8]) -> u64 {
+  claim is_word_of(result, letters)
+
+  letters.load_le64_padded()
 }
 
 fn Spelling.byte_of(self, letter: Size) -> Size { @skipped + letter * @stride }
@@ -126,6 +242,7 @@ pub data Choice { at: Size, size: Size, commonness: F64 }
 // Returns each choice of this many letters that the phrase offers.
 pub fn Tally.choices(self, spelling: Spelling, size: Size) -> List<Choice> {
   require size >= run_size
+  claim every choice in result { choice.size == size and choice.at + size <= spelling.size() }
 
   counts = List.filled_by(max(spelling.size() - run_size + 1, 0), at => {
     @runs[@run_number(spelling, at)]

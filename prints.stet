@@ -8,11 +8,10 @@
 // a pair of prints, and a position only passes if the one four letters before it matched too.
 
 import masks
-import ./cues { Cue, cue_size, window_bits }
+import ./cues { Cue, cue_bits, cue_size }
 
 pub const pair_gap = 4
 
-const cue_bits = window_bits >> 8
 const multiplier: u32 = 0x9e37_79b1
 
 // An emptier table has room for more pairs, and a fuller one leaves more of the cache.
