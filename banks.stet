@@ -4,7 +4,9 @@
 // entry is set if a cue in group g can have that letter there. A position passes if some group
 // accepts all five of its letters, though they may come from different cues.
 
-import ./cues { Cue, cue_size, letter_count }
+part proofs/banks
+
+import ./cues { Cue, cue_size, letter_count, letter_in, window_in }
 
 pub const bank_letters = 5
 const groups_per_bank = 8
@@ -18,6 +20,27 @@ const table_size = 2 * letter_count
 const max_mixed_share = 0.002
 
 pub type Bank { pub readonly tables: [[u8; table_size]; bank_letters] }
+  claim every place in 0..bank_letters {
+    every k in 0..table_size { @tables[place][k] == @tables[place][k % letter_count] }
+  }
+
+pub spec fn Bank.passes(self, window: u64) -> Bool {
+  opaque
+  first_three = @entry(window, 0) & @entry(window, 1) & @entry(window, 2)
+  (first_three & @entry(window, 3) & @entry(window, 4)) != 0
+}
+
+spec fn Bank.entry(self, window: u64, place: Int) -> u8 {
+  require 0 <= place < bank_letters
+
+  @tables[place][letter_in(window, place) & 31]
+}
+
+pub spec fn Bank.looks_for(self, cue: Cue) -> Bool {
+  every window: u64 {
+    if cue.fits(window) { @passes(window) }
+  }
+}
 
 // For each place in a cue, a bit for each letter that's accepted there.
 type LetterSets = [u32; bank_letters]
@@ -28,10 +51,20 @@ type Group { sets: LetterSets = [0; bank_letters], share: F64 = 0.0 }
 // Returns as many banks as the cues need, and at least one. `shares` says how frequent each letter
 // is.
 pub fn banks_for(cues: [Cue], shares: [F64]) -> List<Bank> {
+  claim every cue in cues {
+    any bank in result { bank.looks_for(cue) }
+  }
+
   var banks = List<Bank>(), groups = [Group {}; groups_per_bank], mixed_share = 0.0
 
   // Short cues come first, since they have the most need of a group to themselves.
-  for cue in cues.sorted_by(cue => (cue.known.bit_width(), cue.letters.swap_bytes())) {
+  sorted = cues.sorted_by(cue => (cue.known.bit_width(), cue.letters.swap_bytes()))
+  for i, cue in sorted {
+    invariant every earlier in sorted[..i] {
+      (any bank in banks { bank.looks_for(earlier) })
+        or any g in 0..groups_per_bank { groups[g].has(earlier) }
+    }
+
     alone = Group {}.with_cue(cue, shares)
     joined = groups.map(group => group.joined(alone, shares))
     added = List.filled_by(groups_per_bank, g => joined[g].share - groups[g].share - alone.share)
@@ -39,10 +72,12 @@ pub fn banks_for(cues: [Cue], shares: [F64]) -> List<Bank> {
     mixed_share += max(added[best], 0.0)
     if mixed_share <= max_mixed_share {
       groups[best] = joined[best]
+      prove groups[best].has(cue)
     } else {
       banks.push(Bank.new(groups))
       (groups, mixed_share) = ([Group {}; groups_per_bank], 0.0)
       groups[0] = alone
+      prove groups[0].has(cue)
     }
   }
 
@@ -51,23 +86,48 @@ pub fn banks_for(cues: [Cue], shares: [F64]) -> List<Bank> {
 }
 
 fn Group.with_cue(self, cue: Cue, shares: [F64]) -> Group {
+  claim result.has(cue)
+
   var sets = @sets
   for place in 0..bank_letters {
+    invariant every earlier in 0..place { has_letters(sets[earlier], cue, earlier, letter_count) }
+
     wanted = cue.letters.le_bytes()[place]
     known = cue.known.le_bytes()[place]
-    for letter in 0..letter_count { sets[place] |= u32((u8(letter) & known) == wanted) << letter }
+    prove wanted == letter_in(cue.letters, place) and known == letter_in(cue.known, place)
+    var set = sets[place]
+    for letter in 0..letter_count {
+      invariant has_letters(set, cue, place, letter)
+
+      proof set_bit_if32(set, letter, (u8(letter) & known) == wanted)
+      set |= if (u8(letter) & known) == wanted { u32(1) << letter } else { 0 }
+    }
+
+    sets[place] = set
   }
 
   Group.of(sets, shares)
 }
 
 fn Group.joined(self, other: Group, shares: [F64]) -> Group {
+  claim every cue: Cue {
+    if @has(cue) or other.has(cue) { result.has(cue) }
+  }
+
   var sets = @sets
   for place in 0..bank_letters { sets[place] |= other.sets[place] }
+  prove every place in 0..bank_letters {
+    every k in 0..32 {
+      has_bit32(sets[place], k) == (has_bit32(@sets[place], k) or has_bit32(other.sets[place], k))
+    }
+  }
+
   Group.of(sets, shares)
 }
 
 fn Group.of(sets: LetterSets, shares: [F64]) -> Group {
+  claim result.sets == sets
+
   var share = 1.0
   for set in sets {
     if set == u32.max_value() { continue }
@@ -84,18 +144,55 @@ fn Group.of(sets: LetterSets, shares: [F64]) -> Group {
 }
 
 fn Bank.new(groups: [Group; groups_per_bank]) -> Bank {
-  var tables = [[u8(0); table_size]; bank_letters]
-  for g, group in groups {
-    for place, set in group.sets {
-      for k in 0..table_size { tables[place][k] |= u8((set >> (k % letter_count)) & 1) << g }
+  claim every cue: Cue {
+    every g in 0..groups_per_bank {
+      if groups[g].has(cue) { result.looks_for(cue) }
     }
+  } by {
+    group_is_looked_for(result, groups, g, cue)
+  }
+
+  var tables = [[u8(0); table_size]; bank_letters]
+  for place in 0..bank_letters {
+    invariant every earlier in 0..place { is_table_for(tables[earlier], groups, earlier) }
+
+    tables[place] = table_for(groups, place)
   }
 
   Bank { tables }
 }
 
+fn table_for(groups: [Group; groups_per_bank], place: Size) -> [u8; table_size] {
+  require place < bank_letters
+  claim is_table_for(result, groups, place)
+
+  var table = [u8(0); table_size]
+  for letter in 0..letter_count {
+    invariant every k in 0..letter {
+      is_entry_for(table[k], groups, place, k) and table[k + letter_count] == table[k]
+    }
+
+    table[letter] = entry_for(groups, place, letter)
+    table[letter + letter_count] = table[letter]
+  }
+
+  table
+}
+
+// Returns a bit for each group that accepts this letter at this place.
+fn entry_for(groups: [Group; groups_per_bank], place: Size, letter: Size) -> u8 {
+  require place < bank_letters, letter < letter_count
+  claim is_entry_for(result, groups, place, letter)
+
+  var entry = u8(0)
+  for g in 0..groups_per_bank { entry |= u8((groups[g].sets[place] >> letter) & 1) << g }
+  entry
+}
+
 // Returns a copy that a vector loop can keep in registers.
 pub inline fn Bank.loaded(self) -> Bank {
+  claim result == self
+
   var tables = [[u8(0); table_size]; bank_letters]
   for place in 0..bank_letters {
     for k in 0..table_size { tables[place][k] = @tables[place][k] }
@@ -106,8 +203,14 @@ pub inline fn Bank.loaded(self) -> Bank {
 
 // Returns the groups that accept each of 64 positions. Row j has the letter that's j further on.
 pub inline fn Bank.accepting(self, rows: [[u8; 64]; cue_size]) -> [u8; 64] {
+  claim every k in 0..64 { (result[k] != 0) == @passes(window_in(rows, k)) } by {
+    unfold @passes(window_in(rows, k))
+  }
+
   var groups = [u8(0xff); 64]
   for place in 0..bank_letters {
+    invariant every k in 0..64 { groups[k] == @groups_up_to(window_in(rows, k), place) }
+
     var entries = [u8(0); table_size]
     for k in 0..table_size { entries[k] = @tables[place][k] }
     for k in 0..64 { groups[k] &= entries[rows[place][k] & (table_size - 1)] }

@@ -82,6 +82,17 @@ pub spec fn letter_in(window: u64, j: Int) -> u8 {
   if 0 <= j < 8 { u8.wrap(window >> (8 * j)) } else { 0 }
 }
 
+// The window at position k of a block. Row j has the letter that's j further on than each position.
+pub spec fn window_in(rows: [[u8; 64]; cue_size], k: Int) -> u64 {
+  opaque
+
+  require 0 <= k < 64
+  claim (result & ~cue_bits) == 0
+  claim every j in 0..cue_size { letter_in(result, j) == (rows[j][k] & letter_bits) }
+
+  packed(rows[0][k], rows[1][k], rows[2][k], rows[3][k], rows[4][k], rows[5][k], rows[6][k])
+}
+
 // Returns the window at this byte, with zeros for the letters past the end of the text.
 pub inline fn window_at(text: [u8], at: Size, stride: Stride) -> u64 {
   claim (result & cue_bits) == window_of(text, at, stride) by {
