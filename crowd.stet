@@ -5,7 +5,9 @@
 // A cue's first four letters pick a word of 32 bits. A cue of seven letters sets the bit that the
 // other three pick, and a shorter one sets a bit that depends on the four alone.
 
-import ./cues { Cue, cue_size }
+part proofs/crowd
+
+import ./cues { Cue, are_shifted, cue_size, letter_in, window_in }
 
 const multiplier: u32 = 0x9e37_79b1
 const words_per_entry = 16
@@ -20,46 +22,128 @@ pub type Crowd { shift: Shift, words: List<u32> } where (u32.max_value() >> shif
 
 type Shift = Int where 1 <= it < 32
 
+pub spec fn Crowd.passes(self, window: u64) -> Bool {
+  opaque
+  hash = hash_of(u32.wrap(window))
+  @has(hash, 0) or @has(hash, tail_of(window))
+}
+
+pub spec fn Crowd.looks_for(self, cue: Cue) -> Bool {
+  every window: u64 {
+    if cue.fits(window) { @passes(window) }
+  }
+}
+
 pub fn can_take(cue: Cue) -> Bool {
   (head_bits & ~u32.wrap(cue.known)).count_ones() <= max_unknown_bits
 }
 
 pub fn Crowd.new(members: [Cue]) -> Crowd {
   require members.all(can_take)
+  claim every cue in members { result.looks_for(cue) }
 
-  var entries = List<(u32, u8)>()
-  for cue in members {
-    tails = tail_hashes(cue)
-    for head in variants(u32.wrap(cue.letters), head_bits & ~u32.wrap(cue.known)) {
-      for tail in tails { entries.push((hash_of(head), tail)) }
-    }
+  entries = members.flat_map(cue => entries_for(cue))
+  prove every cue in members {
+    every entry in entries_for(cue) { entries.has(entry) }
   }
 
+  prove every cue in members { are_enough(entries, cue) }
   size = min(entries.size * words_per_entry, members.size * max_words_per_cue)
   bits = size.bit_width().clamp(1, 31)
   var crowd = Crowd { shift: 32 - bits, words: List.filled(1 << bits, u32(0)) }
-  for (hash, tail) in entries {
-    crowd.words[hash >> crowd.shift] |= u32(1) << bit_of(hash, tail)
+  for i, (hash, tail) in entries {
+    invariant every earlier in entries[..i] { crowd.has(earlier.0, earlier.1) }
+
+    crowd.add(hash, tail)
   }
 
+  prove every cue in members { crowd.looks_for(cue) } by { entries_suffice(crowd, entries, cue) }
   crowd
+}
+
+fn Crowd.add(edit self, hash: u32, tail: u8) {
+  claim @has(hash, tail)
+  claim every other: (u32, u8) {
+    if (old self).has(other.0, other.1) { @has(other.0, other.1) }
+  }
+
+  proof set_bit_if32(@words[hash >> @shift], bit_of(hash, tail), true)
+  @words[hash >> @shift] |= u32(1) << bit_of(hash, tail)
+}
+
+// Returns the hashes of the first four letters and of the last three, for each way to fit the cue.
+fn entries_for(cue: Cue) -> List<(u32, u8)> {
+  claim are_enough(result, cue)
+
+  heads = variants(u32.wrap(cue.letters), head_bits & ~u32.wrap(cue.known))
+  tails = tail_hashes(cue)
+  entries = heads.flat_map(head => tails.map(tail => (hash_of(head), tail)))
+  prove every head in heads {
+    every tail in tails { entries.has((hash_of(head), tail)) }
+  }
+
+  prove every window: u64 {
+    if cue.fits(window) { has_entry(entries, window) }
+  } by {
+    head = u32.wrap(window) & head_bits
+    prove (head & ~(head_bits & ~u32.wrap(cue.known))) == u32.wrap(cue.letters)
+    prove heads.has(head)
+    prove hash_of(head) == hash_of(u32.wrap(window))
+  }
+
+  entries
 }
 
 // Every position is also looked up with a hash of 0, so that stands for any last three letters.
 fn tail_hashes(cue: Cue) -> List<u8> {
+  claim every window: u64 {
+    if cue.fits(window) { result.has(0) or result.has(tail_of(window)) }
+  }
+
   unknown = tail_bits & ~u32.wrap(cue.known >> 32)
   if unknown.count_ones() >= 5 { return [0] }
-  variants(u32.wrap(cue.letters >> 32), unknown).map(tail => {
-    [x, y, z, _] = tail.le_bytes()
-    tail_hash(x, y, z)
-  })
+  tails = variants(u32.wrap(cue.letters >> 32), unknown)
+  hashes = tails.map(tail => hash_of_tail(tail))
+  prove every window: u64 {
+    if cue.fits(window) { hashes.has(tail_of(window)) }
+  } by {
+    tail = u32.wrap(window >> 32) & tail_bits
+    prove (tail & ~unknown) == u32.wrap(cue.letters >> 32)
+    prove tails.has(tail)
+  }
+
+  hashes
+}
+
+fn hash_of_tail(tail: u32) -> u8 {
+  [x, y, z, _] = tail.le_bytes()
+  tail_hash(x, y, z)
 }
 
 // Returns `letters` with each combination of the `unknown` bits set.
 fn variants(letters: u32, unknown: u32) -> List<u32> {
+  claim every variant: u32 {
+    if (variant & ~unknown) == letters { result.has(variant) }
+  }
+
   var all: List<u32> = [letters]
   for bit in 0..32 {
+    invariant every variant: u32 {
+      if is_variant(variant, letters, unknown, bit) { all.has(variant) }
+    }
+
+    spec fewer = all
     if ((unknown >> bit) & 1) == 1 { all += all.map(variant => variant | (u32(1) << bit)) }
+    prove every variant in fewer { all.has(variant) }
+    prove if ((unknown >> bit) & 1) == 1 {
+      every variant in fewer { all.has(variant | (u32(1) << bit)) }
+    }
+
+    prove every variant: u32 {
+      if is_variant(variant, letters, unknown, bit + 1) { all.has(variant) }
+    } by {
+      one_more_bit(variant, letters, unknown, bit)
+    }
   }
 
   all
@@ -74,20 +158,70 @@ inline fn bit_of(hash: u32, tail: u8) -> u32 { ((hash >> 11) +% u32(tail)) & 31 
 
 // Returns 1 for each of 64 positions where a cue might be. Row j has the letter j further on.
 pub inline fn Crowd.accepting(self, rows: [[u8; 64]; cue_size]) -> [u8; 64] {
+  claim if are_shifted(rows) {
+    every k in 0..64 { (result[k] != 0) == @passes(window_in(rows, k)) }
+  }
+
   var tails = [u8(0); 64], passed = [u32(0); 16], accepted = [u8(0); 64]
   for k in 0..64 { tails[k] = tail_hash(rows[4][k], rows[5][k], rows[6][k]) }
   for phase in 0..4 {
-    var hashes = [u32(0); 16], slots = [i32(0); 16], words = [u32(0); 16]
-    for k in 0..16 { hashes[k] = hash_of(rows[phase].load_le32(4 * k)) }
-    for k in 0..16 { slots[k] = i32(hashes[k] >> @shift) }
-    for k in 0..16 { words[k] = @words[slots[k]] }
-    for k in 0..16 {
-      tail = u8.wrap(tails.load_le32(4 * k) >> (8 * phase))
-      either = (words[k] >> bit_of(hashes[k], 0)) | (words[k] >> bit_of(hashes[k], tail))
-      passed[k] |= (either & 1) << (8 * phase)
+    invariant if are_shifted(rows) {
+      every k in 0..16 { @has_phases(passed[k], rows, k, phase) }
+    }
+
+    found = @accepting_phase(rows, tails, phase)
+    spec before = passed
+    for k in 0..16 { passed[k] |= found[k] << (8 * phase) }
+    prove if are_shifted(rows) {
+      every k in 0..16 { @has_phases(passed[k], rows, k, phase + 1) }
+    } by {
+      prove every k in 0..16 { @has_phases(passed[k], rows, k, phase + 1) } by {
+        one_more_byte(before[k], found[k], phase)
+      }
     }
   }
 
   for k in 0..16 { accepted.store_le32(4 * k, passed[k]) }
+  prove every k in 0..64 { accepted[k] == letter_in(passed[k / 4], k % 4) }
   accepted
+}
+
+// The same for every fourth position, starting from `phase`.
+inline fn Crowd.accepting_phase(
+  self,
+  rows: [[u8; 64]; cue_size],
+  tails: [u8; 64],
+  phase: Size,
+) -> [u32; 16] {
+  require phase < 4
+  proved require every k in 0..64 { tails[k] == tail_hash(rows[4][k], rows[5][k], rows[6][k]) }
+  claim every k in 0..16 { result[k] <= 1 }
+  claim if are_shifted(rows) {
+    every k in 0..16 { (result[k] != 0) == @passes(window_in(rows, 4 * k + phase)) }
+  }
+
+  var hashes = [u32(0); 16], slots = [i32(0); 16], words = [u32(0); 16], found = [u32(0); 16]
+  for k in 0..16 { hashes[k] = hash_of(rows[phase].load_le32(4 * k)) }
+  for k in 0..16 { slots[k] = i32(hashes[k] >> @shift) }
+  for k in 0..16 { words[k] = @words[slots[k]] }
+  for k in 0..16 {
+    invariant every i in 0..k {
+      found[i] <= 1
+        and (found[i] != 0) == (@has(hashes[i], 0) or @has(hashes[i], tails[4 * i + phase]))
+    }
+
+    tail = u8.wrap(tails.load_le32(4 * k) >> (8 * phase))
+    prove tail == tails[4 * k + phase] by { cases phase }
+    prove words[k] == @words[hashes[k] >> @shift]
+    either = (words[k] >> bit_of(hashes[k], 0)) | (words[k] >> bit_of(hashes[k], tail))
+    found[k] = either & 1
+  }
+
+  prove every k in 0..16 {
+    if are_shifted(rows) { (found[k] != 0) == @passes(window_in(rows, 4 * k + phase)) }
+  } by {
+    lane_is_window(self, rows, k, phase)
+  }
+
+  found
 }

@@ -93,6 +93,19 @@ pub spec fn window_in(rows: [[u8; 64]; cue_size], k: Int) -> u64 {
   packed(rows[0][k], rows[1][k], rows[2][k], rows[3][k], rows[4][k], rows[5][k], rows[6][k])
 }
 
+// Each row is the first one, moved along by its number.
+pub spec fn are_shifted(rows: [[u8; 64]; cue_size]) -> Bool {
+  every j in 0..cue_size {
+    every k in 0..64 { (rows[j][k] & letter_bits) == letter_among(rows, j + k) }
+  }
+}
+
+pub spec fn letter_among(rows: [[u8; 64]; cue_size], at: Int) -> u8 {
+  require 0 <= at < 63 + cue_size
+
+  (if at < 64 { rows[0][at] } else { rows[at - 63][63] }) & letter_bits
+}
+
 // Returns the window at this byte, with zeros for the letters past the end of the text.
 pub inline fn window_at(text: [u8], at: Size, stride: Stride) -> u64 {
   claim (result & cue_bits) == window_of(text, at, stride) by {

@@ -1,0 +1,88 @@
+part of crowd
+
+spec fn Crowd.has(self, hash: u32, tail: u8) -> Bool {
+  has_bit32(@words[hash >> @shift], bit_of(hash, tail))
+}
+
+spec fn tail_of(window: u64) -> u8 { hash_of_tail(u32.wrap(window >> 32) & tail_bits) }
+
+spec fn has_entry(entries: [(u32, u8)], window: u64) -> Bool {
+  hash = hash_of(u32.wrap(window))
+  entries.has((hash, 0)) or entries.has((hash, tail_of(window)))
+}
+
+spec fn are_enough(entries: [(u32, u8)], cue: Cue) -> Bool {
+  every window: u64 {
+    if cue.fits(window) { has_entry(entries, window) }
+  }
+}
+
+proof fn entries_suffice(crowd: Crowd, entries: [(u32, u8)], cue: Cue) {
+  require are_enough(entries, cue), every entry in entries { crowd.has(entry.0, entry.1) }
+  claim crowd.looks_for(cue)
+
+  prove every window: u64 {
+    if cue.fits(window) { crowd.passes(window) }
+  } by {
+    prove has_entry(entries, window)
+    unfold crowd.passes(window)
+  }
+}
+
+// It differs from `letters` only in unknown bits below this one.
+spec fn is_variant(variant: u32, letters: u32, unknown: u32, bit: Int) -> Bool {
+  0 <= bit <= 32 and (variant & ~(unknown & u32.wrap(~(u64.max_value() <<% bit)))) == letters
+}
+
+proof fn one_more_bit(variant: u32, letters: u32, unknown: u32, bit: Int) {
+  require 0 <= bit < 32, is_variant(variant, letters, unknown, bit + 1)
+
+  spec without = variant & ~(u32(1) <<% bit)
+  claim is_variant(variant, letters, unknown, bit)
+    or (((unknown >> bit) & 1) == 1
+      and is_variant(without, letters, unknown, bit)
+      and variant == (without | (u32(1) << bit)))
+}
+
+// Byte p of the word says whether position 4k + p passes, for the first `count` of them.
+spec fn Crowd.has_phases(self, word: u32, rows: [[u8; 64]; cue_size], k: Int, count: Int) -> Bool {
+  0 <= k < 16 and every p in 0..4 {
+    (letter_in(word, p) != 0) == (p < count and @passes(window_in(rows, 4 * k + p)))
+  }
+}
+
+proof fn one_more_byte(word: u32, bit: u32, phase: Int) {
+  require 0 <= phase < 4, bit <= 1
+  claim every p in 0..4 {
+    (letter_in(word | (bit <<% (8 * phase)), p) != 0)
+      == (letter_in(word, p) != 0 or (p == phase and bit != 0))
+  }
+}
+
+proof fn lane_is_window(crowd: Crowd, rows: [[u8; 64]; cue_size], k: Int, phase: Int) {
+  require are_shifted(rows), 0 <= k < 16, 0 <= phase < 4
+
+  spec at = 4 * k + phase
+  spec hash = hash_of(rows[phase].load_le32(4 * k))
+  spec tail = tail_hash(rows[4][at], rows[5][at], rows[6][at])
+  claim crowd.passes(window_in(rows, at)) == (crowd.has(hash, 0) or crowd.has(hash, tail))
+
+  window = window_in(rows, at)
+  cues.run_is_in_window(rows, phase, at)
+  prove hash == hash_of(u32.wrap(window))
+  same_tail(window, rows[4][at], rows[5][at], rows[6][at])
+  same_bit(hash, tail, tail_of(window))
+  unfold crowd.passes(window)
+}
+
+proof fn same_tail(window: u64, x: u8, y: u8, z: u8) {
+  require letter_in(window, 4) == (x & 31),
+    letter_in(window, 5) == (y & 31),
+    letter_in(window, 6) == (z & 31)
+  claim (tail_hash(x, y, z) & 31) == (tail_of(window) & 31)
+}
+
+proof fn same_bit(hash: u32, a: u8, b: u8) {
+  require (a & 31) == (b & 31)
+  claim bit_of(hash, a) == bit_of(hash, b)
+}
