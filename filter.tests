@@ -3,8 +3,8 @@ import ./banks { bank_letters }
 import ./sieve { Sieve }
 
 fn Filter.candidates(self, text: [u8]) -> List<Int> {
-  var found = List<Int>()
-  @each_candidate(text, @first_block(text), at => found.push(at))
+  var found = List<Int>(), block = @first_block(text)
+  while not block.is_empty() { found.push(@next_candidate(text, edit block, proof_only(0))) }
   found
 }
 

@@ -87,9 +87,10 @@ inline fn Screen.search_with(self, chosen: Filter, text: Str, reached: Int) -> S
 }
 
 fn Screen.search_from(self, chosen: Filter, first: Block, text: Str, reached: Int) -> Search {
+  proved require chosen.resumes_at(first, text, 0)
   claim blackout.can_be_drawn(result.hidden, text)
 
-  found = @find(chosen, first, text, text.size, reached)
+  found = @find(chosen, first, text, 0, text.size, reached)
   Search { hidden: blackout.whole_characters(found.matches, text), candidates: found.candidates }
 }
 
@@ -101,7 +102,7 @@ fn Screen.search_in_pieces(self, chosen: Filter, text: Str, reached: Int, size: 
   pieces = parallel.filled_by(text.size.ceil_div(size), k => {
     end = min((k + 1) * size, text.size)
     first = chosen.first_block_from(screened_for(text, end), k * size)
-    @find(chosen, first, text, end, reached)
+    @find(chosen, first, text, k * size, end, reached)
   })
 
   var matches = Matches.new()
@@ -119,16 +120,33 @@ fn screened_for(text: Str, end: Size) -> [u8] { text.bytes.first_items(end + fil
 type Found { matches: Matches, candidates: Int }
 
 // Confirms the candidates from this block up to byte `end`. A match may reach past either.
-fn Screen.find(self, chosen: Filter, first: Block, text: Str, end: Size, reached: Int) -> Found {
-  var matches = Matches.new(), candidates = 0
-  chosen.each_candidate(screened_for(text, end), first, at => {
-    if at >= end { return }
+fn Screen.find(
+  self,
+  chosen: Filter,
+  first: Block,
+  text: Str,
+  _from: Size,
+  end: Size,
+  reached: Int,
+) -> Found {
+  spec screened_size = min(end + filter.cue_reach, text.size)
+  proved require chosen.resumes_at(first, text.bytes[..screened_size], _from)
+
+  screened = screened_for(text, end)
+  var matches = Matches.new(), candidates = 0, block = first
+  spec var done: Size = _from
+  while not block.is_empty() {
+    invariant chosen.resumes_at(block, screened, done)
+
+    at = chosen.next_candidate(screened, edit block, proof_only(done))
+    if at >= end { break }
+    spec done = at + 1
     candidates += 1
     @sieve.each_cue(text, at, (start, mark) => {
       size = @buckets.longest_spoiler(text, start, mark, reached)
       if size > 0 { matches.add(Stretch { start, end: start + size }) }
     })
-  })
+  }
 
   Found { matches, candidates }
 }
