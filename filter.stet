@@ -60,7 +60,14 @@ spec fn Filter.passes_alone(self, window: u64, phase: Phase) -> Bool {
   @passes_without_prints(window) or @prints.matches_alone(window, phase)
 }
 
-pub spec fn Filter.passes_without_prints(self, window: u64) -> Bool {
+// A bank or the crowd looks for this cue.
+pub spec fn Filter.looks_for(self, cue: Cue) -> Bool {
+  every window: u64 {
+    if cue.fits(window) { @passes_without_prints(window) }
+  }
+}
+
+spec fn Filter.passes_without_prints(self, window: u64) -> Bool {
   @first_bank.passes(window) or (@overflow is some(overflow) and overflow.passes(window))
 }
 

@@ -113,6 +113,17 @@ pub fn Prints.add(edit self, sign: Sign) -> Bool {
   true
 }
 
+// Adds a sign from the table that this one was emptied from, so there's always room for it.
+pub fn Prints.add_again(edit self, sign: Sign, _full: Prints) {
+  proved require @is_part_of(_full), _full.looks_for(sign)
+  claim @is_part_of(_full), @looks_for(sign)
+  claim every other: Sign {
+    if (old self).looks_for(other) { @looks_for(other) }
+  }
+
+  _ = @add(sign)
+}
+
 fn Prints.fill(edit self, place: Place, held: u8) {
   claim @shift == old @shift, @slots.size == old @slots.size
   claim every slot in 0..@slots.size {

@@ -1,11 +1,14 @@
 // Chooses cues for a book's phrases, builds the filters that look for them, and says which phrases
 // a candidate might belong to.
 
+part proofs/sieve
+
 import ./banks { bank_letters, banks_for }
 import ./crowd { Crowd }
-import ./cues { Choice, Cue, Spelling, Stride, Tally, cue_size, window_bits }
+import ./cues { Choice, Cue, Spelling, Stride, Tally, cue_size, window_bits, window_of }
 import ./filter { Filter, Overflow }
 import ./index { Index }
+import ./letter_case { has_every_form, is_written_at }
 import ./prints { Phase, Prints, Sign, pair_gap }
 
 // Readers who are further on get filters with fewer phrases, which pass fewer candidates.
@@ -17,28 +20,45 @@ const most_for_banks = 128
 // Each different cue has a number of its own.
 pub type Mark = u32
 
-type MarkedCue { cue: Cue, mark: Mark }
+pub data MarkedCue { cue: Cue, mark: Mark }
 
 // Cues are filed under the bits that all of them know.
 type CueIndex { shared_bits: u64, cues: Index<MarkedCue> }
 
 // Filter k + 1 leaves out the phrases up to `chapters[k]`.
 pub type Sieve {
-  stride: Stride,
+  pub readonly stride: Stride,
   chapters: List<Int>,
   filters: List<Filter>,
   print_cues: CueIndex,
   other_cues: CueIndex,
 } where filters.size == chapters.size + 1
+  claim every filter in @filters { filter.stride == @stride }
 
 // One of the ways that a phrase will be looked for. Every place that it could start at has one.
 type Lookout { phrase: Size, way: Way }
 type Way = in_prints(Sign) | in_banks(Cue) | in_crowd(Cue)
 
+// Wherever this phrase starts, a cue with one of these marks is looked for, by every filter that a
+// reader before its chapter could get.
+pub spec fn Sieve.knows(self, phrase: [u8], chapter: Int, marks: [Mark]) -> Bool {
+  opaque
+  every skipped in 0..@stride {
+    every phase in 0..4 {
+      any way: Way {
+        way.suits(phrase, @stride, skipped, phase) and @uses(way, chapter, marks)
+      }
+    }
+  }
+}
+
 // Returns a sieve for these phrases and their chapters, and for each phrase the marks that may
 // announce it.
 pub fn Sieve.new(phrases: [Str], chapters: [Int]) -> (Sieve, List<List<Mark>>) {
   require chapters.size == phrases.size
+  proved require every phrase in phrases { not phrase.is_empty() }
+  claim result.1.size == phrases.size
+  claim every i in 0..phrases.size { result.0.knows(phrases[i], chapters[i], result.1[i]) }
 
   stride = cues.stride_for(phrases)
   spellings = List.filled_by(phrases.size * stride, i => {
@@ -46,16 +66,56 @@ pub fn Sieve.new(phrases: [Str], chapters: [Int]) -> (Sieve, List<List<Mark>>) {
   })
 
   tally = Tally.new(spellings)
-  lookouts = lookouts_for(spellings, stride, tally)
+  (lookouts, all_prints) = lookouts_for(spellings, stride, tally)
   cutoffs = cutoffs_for(chapters)
   filters = List.filled_by(cutoffs.size + 1, k => {
     needed = lookouts.filter(each => k == 0 or chapters[each.phrase] > cutoffs[k - 1])
-    filter_of(needed, stride, Prints.new(spellings.size), tally)
+    filter_of(needed, stride, all_prints, tally)
   })
 
+  (print_cues, other_cues, announced) = marks_for(lookouts, phrases.size)
+  sieve = Sieve { stride, chapters: cutoffs, filters, print_cues, other_cues }
+  prove every lookout in lookouts { lookout.phrase < phrases.size }
+  prove every lookout in lookouts {
+    every k in 0..sieve.filters.size {
+      if k == 0 or chapters[lookout.phrase] > sieve.chapters[k - 1] {
+        lookout.way.is_in(sieve.filters[k])
+      }
+    }
+  }
+
+  prove every lookout in lookouts {
+    sieve.uses(lookout.way, chapters[lookout.phrase], announced[lookout.phrase])
+  }
+
+  prove every i in 0..phrases.size { sieve.knows(phrases[i], chapters[i], announced[i]) } by {
+    prove every skipped in 0..stride { has_lookouts(lookouts, i, phrases[i], stride, skipped) } by {
+      n = i * stride + skipped
+      prove n / stride == i and n % stride == skipped and n < spellings.size by { cases stride }
+      prove has_lookouts(lookouts, n / stride, spellings[n].phrase, stride, spellings[n].skipped)
+    }
+
+    unfold sieve.knows(phrases[i], chapters[i], announced[i])
+  }
+
+  (sieve, announced)
+}
+
+// Numbers the cues. It returns those in the prints, the others, and the marks of each phrase.
+fn marks_for(lookouts: [Lookout], phrase_count: Size) -> (CueIndex, CueIndex, List<List<Mark>>) {
+  claim result.2.size == phrase_count
+  claim every lookout in lookouts {
+    lookout.phrase < phrase_count and any mark in result.2[lookout.phrase] {
+      result.0.has(lookout.way.cue(), mark) or result.1.has(lookout.way.cue(), mark)
+    }
+  }
+
   var in_prints = Map<Cue, Mark>(), others = Map<Cue, Mark>()
-  var announced = List.filled(phrases.size, List<Mark>())
-  for lookout in lookouts {
+  var announced = List.filled(phrase_count, List<Mark>())
+  for i, lookout in lookouts {
+    invariant announced.size == phrase_count
+    invariant every earlier in lookouts[..i] { is_marked(earlier, in_prints, others, announced) }
+
     unused = Mark(in_prints.size + others.size)
     mark = match lookout.way {
       :in_prints(sign) => in_prints.get_or_insert(sign.cue, unused)
@@ -65,8 +125,7 @@ pub fn Sieve.new(phrases: [Str], chapters: [Int]) -> (Sieve, List<List<Mark>>) {
     announced[lookout.phrase].push_unique(mark)
   }
 
-  (print_cues, other_cues) = (CueIndex.new(in_prints), CueIndex.new(others))
-  (Sieve { stride, chapters: cutoffs, filters, print_cues, other_cues }, announced)
+  (CueIndex.new(in_prints), CueIndex.new(others), announced)
 }
 
 // Returns rising chapters that divide the phrases about evenly.
@@ -79,21 +138,53 @@ fn cutoffs_for(chapters: [Int]) -> List<Int> {
 }
 
 // A phrase has a spelling for each byte of the stride, and each of those has a sign for each phase.
-fn lookouts_for(spellings: [Spelling], stride: Stride, tally: Tally) -> List<Lookout> {
+// It also returns the prints of all of those signs.
+fn lookouts_for(spellings: [Spelling], stride: Stride, tally: Tally) -> (List<Lookout>, Prints) {
+  proved require every spelling in spellings {
+    spelling.stride == stride and spelling.skipped < stride
+  }
+
+  claim every i in 0..spellings.size {
+    has_lookouts(result.0, i / stride, spellings[i].phrase, stride, spellings[i].skipped)
+  }
+
+  claim are_printed(result.0, result.1)
+
   var taken = Prints.new(spellings.size), lookouts = List<Lookout>(), left = List<Size>()
 
   // The shortest go first, since they have the fewest cues to choose from.
-  for i in spellings.sorted_indexes((a, b) => a.size() < b.size()) {
+  order = spellings.sorted_indexes((a, b) => a.size() < b.size())
+  for done, i in order {
+    invariant are_printed(lookouts, taken)
+    invariant every n in order[..done] {
+      left.has(n)
+        or has_lookouts(lookouts, n / stride, spellings[n].phrase, stride, spellings[n].skipped)
+    }
+
+    spec before = lookouts
     if add_signs(edit taken, spellings[i], tally) is some(signs) {
-      for sign in signs {
-        lookouts.push(Lookout { phrase: i / stride, way: :in_prints(sign) })
+      added = signs.map(sign => Lookout { phrase: i / stride, way: :in_prints(sign) })
+      lookouts.extend(added)
+      prove every phase in 0..4 {
+        lookouts[before.size + phase]
+          == Lookout { phrase: i / stride, way: :in_prints(signs[phase]) }
       }
+
+      prove has_lookouts(lookouts, i / stride, spellings[i].phrase, stride, spellings[i].skipped)
+      prove every lookout in before { lookouts.has(lookout) }
     } else {
       left.push(i)
     }
   }
 
-  for i in left {
+  prove every n in 0..spellings.size { order.has(n) }
+  for done, i in left {
+    invariant are_printed(lookouts, taken)
+    invariant every n in 0..spellings.size {
+      left[done..].has(n)
+        or has_lookouts(lookouts, n / stride, spellings[n].phrase, stride, spellings[n].skipped)
+    }
+
     cue = rarest_cue(spellings[i], cue_size, tally)
     way: Way = if left.size > most_for_banks and crowd.can_take(cue) {
       :in_crowd(cue)
@@ -101,18 +192,37 @@ fn lookouts_for(spellings: [Spelling], stride: Stride, tally: Tally) -> List<Loo
       :in_banks(rarest_cue(spellings[i], bank_letters, tally))
     }
 
+    spec before = lookouts
     lookouts.push(Lookout { phrase: i / stride, way })
+    prove every lookout in before { lookouts.has(lookout) }
+    prove every phase in 0..4 {
+      lookouts[before.size].way.suits(spellings[i].phrase, stride, spellings[i].skipped, phase)
+    }
+
+    prove has_lookouts(lookouts, i / stride, spellings[i].phrase, stride, spellings[i].skipped)
   }
 
-  lookouts
+  (lookouts, taken)
 }
 
 // Adds a sign for each phase that the phrase could start in, or returns none if one has no room.
 fn add_signs(edit taken: Prints, spelling: Spelling, tally: Tally) -> List<Sign>? {
+  proved require spelling.skipped < spelling.stride
+  claim every sign: Sign {
+    if (old taken).looks_for(sign) { taken.looks_for(sign) }
+  }
+
+  claim if result is some(signs) { signs.size == 4 and are_signs_for(signs, spelling, taken) }
+
   var choices = tally.choices(spelling, pair_gap + cue_size) + tally.choices(spelling, cue_size)
   choices.sort_by(choice => choice.commonness)
   var signs = List<Sign>()
   for phase in 0..4 {
+    invariant signs.size == phase and are_signs_for(signs, spelling, taken)
+    invariant every sign: Sign {
+      if (old taken).looks_for(sign) { taken.looks_for(sign) }
+    }
+
     signs.push(try add_sign(edit taken, spelling, phase, choices))
   }
 
@@ -121,11 +231,33 @@ fn add_signs(edit taken: Prints, spelling: Spelling, tally: Tally) -> List<Sign>
 
 // Adds the first choice that has room, as a pair of cues or a single one.
 fn add_sign(edit taken: Prints, spelling: Spelling, phase: Phase, choices: [Choice]) -> Sign? {
+  proved require spelling.skipped < spelling.stride
+  proved require every choice in choices {
+    choice.size == cue_size or choice.size == pair_gap + cue_size
+  }
+
+  claim every sign: Sign {
+    if (old taken).looks_for(sign) { taken.looks_for(sign) }
+  }
+
+  claim if result is some(sign) {
+    taken.looks_for(sign)
+      and Way.in_prints(sign).suits(spelling.phrase, spelling.stride, spelling.skipped, phase)
+  }
+
   for choice in choices {
+    invariant every sign: Sign {
+      if (old taken).looks_for(sign) { taken.looks_for(sign) }
+    }
+
     sign = Sign {
       cue: spelling.cue(choice.at + choice.size - cue_size, cue_size),
       partner: if choice.size > cue_size { spelling.cue(choice.at, cue_size) } else { none },
       phase: (phase + choice.at) % 4,
+    }
+
+    prove Way.in_prints(sign).suits(spelling.phrase, spelling.stride, spelling.skipped, phase) by {
+      cases spelling.stride, choice.size > cue_size
     }
 
     if taken.add(sign) { return sign }
@@ -136,22 +268,41 @@ fn add_sign(edit taken: Prints, spelling: Spelling, phase: Phase, choices: [Choi
 
 // A phrase with fewer letters than `size` is its own cue.
 fn rarest_cue(spelling: Spelling, size: Size, tally: Tally) -> Cue {
+  proved require spelling.skipped < spelling.stride
+  claim result.is_in(spelling.phrase, spelling.stride),
+    result.distance % spelling.stride == spelling.skipped
+
   choices = tally.choices(spelling, size)
   spelling.cue(choices.min_by(choice => choice.commonness)?.at else 0, size)
 }
 
-fn filter_of(lookouts: [Lookout], stride: Stride, take held: Prints, tally: Tally) -> Filter {
-  var bank_cues = Set<Cue>(), crowd_cues = List<Cue>()
-  for lookout in lookouts {
+fn filter_of(lookouts: [Lookout], stride: Stride, all_prints: Prints, tally: Tally) -> Filter {
+  proved require are_printed(lookouts, all_prints)
+  claim result.stride == stride
+  claim every lookout in lookouts { lookout.way.is_in(result) }
+
+  var held = all_prints.emptied(), bank_cues = Set<Cue>(), crowd_cues = List<Cue>()
+  for i, lookout in lookouts {
+    invariant held.is_part_of(all_prints)
+    invariant every earlier in lookouts[..i] {
+      match earlier.way {
+        :in_prints(sign) => held.looks_for(sign)
+        :in_banks(cue) => bank_cues.has(cue)
+        :in_crowd(cue) => crowd_cues.has(cue)
+      }
+    }
+
     match lookout.way {
-      :in_prints(sign) => if not held.add(sign) { panic("it had room among all of the signs") }
+      :in_prints(sign) => held.add_again(sign, all_prints)
       :in_banks(cue) => { bank_cues.add(cue) }
       :in_crowd(cue) => crowd_cues.push(cue)
     }
   }
 
   var more_banks = banks_for(bank_cues.keys(), tally.letter_shares())
+  spec all_banks = more_banks
   first_bank = more_banks.remove(0)
+  prove every bank in all_banks { bank == first_bank or more_banks.has(bank) }
   many = if crowd_cues.is_empty() { none } else { some(Crowd.new(crowd_cues)) }
   overflow = if more_banks.is_empty() and many is none {
     none
@@ -159,34 +310,76 @@ fn filter_of(lookouts: [Lookout], stride: Stride, take held: Prints, tally: Tall
     some(Overflow { more_banks, crowd: many })
   }
 
-  Filter { stride, prints: held, first_bank, overflow }
+  filter = Filter { stride, prints: held, first_bank, overflow }
+  prove every cue in bank_cues.keys() { filter.looks_for(cue) }
+  prove every cue in crowd_cues { filter.looks_for(cue) }
+  filter
 }
 
 fn CueIndex.new(marks: Map<Cue, Mark>) -> CueIndex {
-  var shared_bits = window_bits
-  for cue, _ in marks { shared_bits &= cue.known }
+  claim every cue, mark in marks { result.has(cue, mark) }
+
   all = marks.map((cue, mark) => MarkedCue { cue, mark })
-  CueIndex { shared_bits, cues: Index.new(all, marked => marked.cue.letters & shared_bits) }
+  var shared_bits = window_bits
+  for i, marked in all {
+    invariant every earlier in all[..i] { (shared_bits & ~earlier.cue.known) == 0 }
+
+    shared_bits &= marked.cue.known
+  }
+
+  index = CueIndex { shared_bits, cues: Index.new(all, marked => marked.cue.letters & shared_bits) }
+  prove every marked in all { index.has(marked.cue, marked.mark) } by {
+    prove index.cues.items_near(marked.cue.letters & shared_bits).has(marked)
+  }
+
+  prove every cue, mark in marks { all.has(MarkedCue { cue, mark }) }
+  index
+}
+
+// This filter leaves out no phrase from a chapter after `reached`.
+pub spec fn Sieve.serves(self, chosen: Filter, reached: Int) -> Bool {
+  opaque
+
+  claim if result { chosen.stride == @stride }
+
+  any k in 0..@filters.size {
+    identical(chosen, @filters[k]) and (k == 0 or @chapters[k - 1] <= reached)
+  }
 }
 
 // Returns the filter that looks for every phrase.
-pub inline fn Sieve.full_filter(self) -> read Filter { @filters[0] }
+pub inline fn Sieve.full_filter(self) -> read Filter {
+  claim every reached: Int { @serves(result, reached) } by { unfold @serves(result, reached) }
+
+  @filters[0]
+}
 
 // Returns a filter that looks for the phrases from chapters after `reached`, and few others.
 pub inline fn Sieve.filter_for(self, reached: Int) -> read Filter {
+  claim @serves(result, reached) by { unfold @serves(result, reached) }
+
   @filters[@chapters.partition_point(chapter => chapter <= reached)]
 }
 
-// Visits each cue that's at this candidate, with the byte that its phrase would start at.
-pub inline fn Sieve.each_cue(self, text: [u8], at: Size, visit: fn(Size, Mark)) {
-  window = cues.window_at(text, at, @stride)
-  @print_cues.each_fitting(window, at, visit)
-  @other_cues.each_fitting(window, at, visit)
+pub spec fn Sieve.has(self, marked: MarkedCue) -> Bool {
+  @print_cues.has(marked.cue, marked.mark) or @other_cues.has(marked.cue, marked.mark)
 }
 
-inline fn CueIndex.each_fitting(self, window: u64, at: Size, visit: fn(Size, Mark)) {
-  for marked in @cues.near(window & @shared_bits) {
-    cue = marked.cue
-    if cue.fits(window) and cue.distance <= at { visit(at - cue.distance, marked.mark) }
+// Returns each cue that fits this window, among a few others, in two parts.
+pub inline fn Sieve.cues_near(self, window: u64) -> ([MarkedCue], [MarkedCue]) {
+  claim every marked: MarkedCue {
+    if @has(marked) and marked.cue.fits(window) { result.0.has(marked) or result.1.has(marked) }
   }
+
+  (@print_cues.near(window), @other_cues.near(window))
+}
+
+inline fn CueIndex.near(self, window: u64) -> [MarkedCue] {
+  claim every marked: MarkedCue {
+    if @has(marked.cue, marked.mark) and marked.cue.fits(window) { result.has(marked) }
+  } by {
+    prove (window & @shared_bits) == (marked.cue.letters & @shared_bits)
+  }
+
+  @cues.near(window & @shared_bits)
 }

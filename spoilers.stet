@@ -11,8 +11,9 @@ pub module
 import parallel
 import ./blackout { Matches }
 import ./buckets { Buckets, Member }
+import ./cues
 import ./filter { Block, Filter }
-import ./sieve { Sieve }
+import ./sieve { MarkedCue, Sieve }
 
 // A large text is searched on several cores, in pieces of this many bytes.
 const piece_size = 256 * 1024
@@ -142,11 +143,35 @@ fn Screen.find(
     if at >= end { break }
     spec done = at + 1
     candidates += 1
-    @sieve.each_cue(text, at, (start, mark) => {
-      size = @buckets.longest_spoiler(text, start, mark, reached)
-      if size > 0 { matches.add(Stretch { start, end: start + size }) }
-    })
+    @confirm(edit matches, text, at, reached)
   }
 
   Found { matches, candidates }
+}
+
+// Adds the matches whose cues are at this candidate.
+inline fn Screen.confirm(self, edit matches: Matches, text: Str, at: Size, reached: Int) {
+  window = cues.window_at(text, at, @sieve.stride)
+  (print_cues, other_cues) = @sieve.cues_near(window)
+  @confirm_among(print_cues, window, edit matches, text, at, reached)
+  @confirm_among(other_cues, window, edit matches, text, at, reached)
+}
+
+inline fn Screen.confirm_among(
+  self,
+  near: [MarkedCue],
+  window: u64,
+  edit matches: Matches,
+  text: Str,
+  at: Size,
+  reached: Int,
+) {
+  for marked in near {
+    cue = marked.cue
+    if cue.fits(window) and cue.distance <= at {
+      start = at - cue.distance
+      size = @buckets.longest_spoiler(text, start, marked.mark, reached)
+      if size > 0 { matches.add(Stretch { start, end: start + size }) }
+    }
+  }
 }

@@ -108,3 +108,20 @@ proof fn same_run(run: u32, window: u64, skipped: Int) {
     cases skipped
   }
 }
+
+pub proof fn cue_is_there(cue: Cue, phrase: [u8], stride: Stride, text: Str, start: Int) {
+  require cue.is_in(phrase, stride),
+    has_every_form(),
+    letter_case.is_written_at(phrase, text, start)
+  claim cue.distance < phrase.size, cue.fits(window_of(text, start + cue.distance, stride))
+
+  rest = text.bytes[start..]
+  unfold cue.is_in(phrase, stride)
+  prove cue.fits(window_of(rest, cue.distance, stride))
+  prove every j in 0..cue_size {
+    letter_at(rest, cue.distance + j * stride, stride)
+      == letter_at(text, start + cue.distance + j * stride, stride)
+  }
+
+  same_letters(window_of(rest, cue.distance, stride), window_of(text, start + cue.distance, stride))
+}

@@ -154,3 +154,30 @@ proof fn resumes_earlier(filter: Filter, text: [u8], block: Block, from: Int, la
     filter.resumes_at(block, text, later)
   claim filter.resumes_at(block, text, from)
 }
+
+pub proof fn sign_makes_candidate(filter: Filter, sign: prints.Sign, text: [u8], at: Int) {
+  spec stride = filter.stride
+  spec earlier = at - pair_gap * stride
+
+  require filter.prints.looks_for(sign),
+    0 <= at < text.size,
+    at % stride == 0,
+    sign.phase == at / stride % 4
+  require sign.cue.fits(window_of(text, at, stride))
+  require if sign.partner is some(partner) {
+    earlier >= 0 and partner.fits(window_of(text, earlier, stride))
+  }
+
+  claim filter.is_candidate(text, at)
+
+  prints.sign_matches(
+    filter.prints,
+    sign,
+    window_of(text, at, stride),
+    window_of(text, earlier, stride),
+  )
+  prove if earlier >= 0 { earlier / stride % 4 == sign.phase } by { cases stride }
+  unfold filter.has_print_at(text, at)
+  unfold filter.has_print_at(text, earlier)
+  unfold filter.is_candidate(text, at)
+}
