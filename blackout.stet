@@ -22,7 +22,7 @@ pub fn Matches.new() -> Matches { Matches { stretches: [] } }
 // Adds a match, and joins it to those that it overlaps or touches. Matches are found in the order
 // of their cues, so it may start before earlier ones, but it can't end before they start.
 pub fn Matches.add(edit self, found: Stretch) {
-  require if @stretches.last() is some(last) { last.start <= found.end }
+  proved require if @stretches.last() is some(last) { last.start <= found.end }
 
   // The match is covered, and so is all that was covered before, and nothing else.
   claim holds(@stretches, found)
@@ -44,6 +44,36 @@ pub fn Matches.add(edit self, found: Stretch) {
   }
 
   @stretches.push(Stretch { start, end })
+}
+
+// Adds the matches of a later piece of the text.
+pub fn Matches.add_all(edit self, later: Matches) {
+  proved require every earlier in @stretches {
+    every stretch in later.stretches { earlier.start <= stretch.end }
+  }
+
+  claim is_union(self, old self, later)
+
+  for i, stretch in later.stretches {
+    invariant every at: Int {
+      covers(@stretches, at) == (covers(old @stretches, at) or covers(later.stretches[..i], at))
+    }
+
+    invariant every each in @stretches {
+      (old @stretches).has(each) or any k in 0..i { each.start <= later.stretches[k].start }
+    }
+
+    @add(stretch)
+  }
+}
+
+pub spec fn is_union(both: Matches, first: Matches, second: Matches) -> Bool {
+  (every at: Int {
+    covers(both.stretches, at) == (covers(first.stretches, at) or covers(second.stretches, at))
+  })
+    and every stretch in both.stretches {
+      first.stretches.has(stretch) or any other in second.stretches { stretch.start <= other.start }
+    }
 }
 
 spec fn holds(stretches: [Stretch], inner: Stretch) -> Bool {
@@ -186,8 +216,13 @@ fn Blackout.add(edit self, stretch: Stretch) {
   }
 }
 
+// The text with a block for each character that's in a stretch.
+pub spec fn blacked_out(text: Str, stretches: [Stretch]) -> [u8] {
+  blacked_out_start(text, stretches) + text.bytes[min(end_of(stretches), text.size)..]
+}
+
 // The text up to the end of the last stretch, with a block for each character that's in one.
-pub spec fn blacked_out_start(text: Str, stretches: [Stretch]) -> [u8] {
+spec fn blacked_out_start(text: Str, stretches: [Stretch]) -> [u8] {
   last = stretches.last() else return []
   earlier = stretches[..stretches.size - 1]
   visible = text.slice(end_of(earlier), last.start) else ""
@@ -195,12 +230,12 @@ pub spec fn blacked_out_start(text: Str, stretches: [Stretch]) -> [u8] {
   blacked_out_start(text, earlier) + visible.bytes + block.bytes.repeat(character_count(hidden))
 }
 
-pub spec fn end_of(stretches: [Stretch]) -> Int { stretches.last()?.end else 0 }
+spec fn end_of(stretches: [Stretch]) -> Size { stretches.last()?.end else 0 }
 
 // Returns the text with a block in place of each character in these stretches.
 pub fn with_blocks(text: Str, stretches: [Stretch]) -> Text {
   require stretches.all(each => text.slice(each.start, each.end) is not none)
-  claim result.bytes == blacked_out_start(text, stretches) + text.bytes[end_of(stretches)..]
+  claim result.bytes == blacked_out(text, stretches)
 
   var shown = "", at: Size = 0
   shown.reserve(text.size + (block.size - 1) * stretches.sum(each => each.end - each.start))

@@ -100,3 +100,14 @@ pub fn character_end(text: Str, at: Size) -> Size {
 
   end
 }
+
+// If a range of whole characters has one byte of a character, it has them all.
+pub proof fn stays_inside(text: Str, start: Int, end: Int, inside: Int, at: Int) {
+  require is_divided(text), is_between_characters(text, start), is_between_characters(text, end)
+  require 0 <= start <= inside < end <= text.size, 0 <= at < text.size
+  require character_of(text, inside) == character_of(text, at)
+  claim start <= at < end
+
+  prove character_of(text, inside) >= start
+  prove if at >= end { character_of(text, at) >= end }
+}

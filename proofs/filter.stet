@@ -181,3 +181,34 @@ pub proof fn sign_makes_candidate(filter: Filter, sign: prints.Sign, text: [u8],
   unfold filter.has_print_at(text, earlier)
   unfold filter.is_candidate(text, at)
 }
+
+// Cutting the text off `cue_reach` bytes past `end` changes no candidate before `end`.
+pub proof fn reach_is_enough(filter: Filter, text: [u8], end: Size) {
+  spec screened = text[..min(end + cue_reach, text.size)]
+  claim every at in 0..end {
+    filter.is_candidate(screened, at) == filter.is_candidate(text, at)
+  } by {
+    partner = at - pair_gap * filter.stride
+    window_is_whole(text, screened.size, at, filter.stride)
+    if partner >= 0 { window_is_whole(text, screened.size, partner, filter.stride) }
+    unfold filter.has_print_at(screened, at)
+    unfold filter.has_print_at(text, at)
+    unfold filter.has_print_at(screened, partner)
+    unfold filter.has_print_at(text, partner)
+    unfold filter.is_candidate(screened, at)
+    unfold filter.is_candidate(text, at)
+  }
+}
+
+proof fn window_is_whole(text: [u8], size: Int, at: Int, stride: Stride) {
+  require 0 <= at, 0 <= size <= text.size, size == text.size or at + cue_size * stride <= size
+  claim window_of(text[..size], at, stride) == window_of(text, at, stride)
+
+  prove every j in 0..cue_size {
+    letter_at(text[..size], at + j * stride, stride) == letter_at(text, at + j * stride, stride)
+  } by {
+    cases stride
+  }
+
+  cues.same_letters(window_of(text[..size], at, stride), window_of(text, at, stride))
+}
