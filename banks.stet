@@ -77,7 +77,6 @@ pub fn banks_for(cues: [Cue], shares: [F64]) -> List<Bank> {
       banks.push(Bank.new(groups))
       (groups, mixed_share) = ([Group {}; groups_per_bank], 0.0)
       groups[0] = alone
-      prove groups[0].has(cue)
     }
   }
 
@@ -94,12 +93,10 @@ fn Group.with_cue(self, cue: Cue, shares: [F64]) -> Group {
 
     wanted = cue.letters.le_bytes()[place]
     known = cue.known.le_bytes()[place]
-    prove wanted == letter_in(cue.letters, place) and known == letter_in(cue.known, place)
     var set = sets[place]
     for letter in 0..letter_count {
       invariant has_letters(set, cue, place, letter)
 
-      proof set_bit_if32(set, letter, (u8(letter) & known) == wanted)
       set |= if (u8(letter) & known) == wanted { u32(1) << letter } else { 0 }
     }
 
@@ -153,11 +150,7 @@ fn Bank.new(groups: [Group; groups_per_bank]) -> Bank {
   }
 
   var tables = [[u8(0); table_size]; bank_letters]
-  for place in 0..bank_letters {
-    invariant every earlier in 0..place { is_table_for(tables[earlier], groups, earlier) }
-
-    tables[place] = table_for(groups, place)
-  }
+  for place in 0..bank_letters { tables[place] = table_for(groups, place) }
 
   Bank { tables }
 }
@@ -168,10 +161,6 @@ fn table_for(groups: [Group; groups_per_bank], place: Size) -> [u8; table_size] 
 
   var table = [u8(0); table_size]
   for letter in 0..letter_count {
-    invariant every k in 0..letter {
-      is_entry_for(table[k], groups, place, k) and table[k + letter_count] == table[k]
-    }
-
     table[letter] = entry_for(groups, place, letter)
     table[letter + letter_count] = table[letter]
   }
@@ -203,9 +192,7 @@ pub inline fn Bank.loaded(self) -> Bank {
 
 // Returns the groups that accept each of 64 positions. Row j has the letter that's j further on.
 pub inline fn Bank.accepting(self, rows: [[u8; 64]; cue_size]) -> [u8; 64] {
-  claim every k in 0..64 { (result[k] != 0) == @passes(window_in(rows, k)) } by {
-    unfold @passes(window_in(rows, k))
-  }
+  claim every k in 0..64 { (result[k] != 0) == @passes(window_in(rows, k)) }
 
   var groups = [u8(0xff); 64]
   for place in 0..bank_letters {

@@ -33,11 +33,7 @@ pub fn Matches.add(edit self, found: Stretch) {
 
   var start = found.start, end = found.end
   while @stretches.last() is some(last) and start <= last.end {
-    invariant are_apart(@stretches)
     invariant if @stretches.last() is some(top) { top.start <= end }
-    invariant every at: Int {
-      (covers(@stretches, at) or start <= at < end) == (covers(old @stretches, at) or found.has(at))
-    }
 
     (start, end) = (min(start, last.start), max(end, last.end))
     @stretches.pop()
@@ -54,17 +50,7 @@ pub fn Matches.add_all(edit self, later: Matches) {
 
   claim is_union(self, old self, later)
 
-  for i, stretch in later.stretches {
-    invariant every at: Int {
-      covers(@stretches, at) == (covers(old @stretches, at) or covers(later.stretches[..i], at))
-    }
-
-    invariant every each in @stretches {
-      (old @stretches).has(each) or any k in 0..i { each.start <= later.stretches[k].start }
-    }
-
-    @add(stretch)
-  }
+  for stretch in later.stretches { @add(stretch) }
 }
 
 pub spec fn is_union(both: Matches, first: Matches, second: Matches) -> Bool {
@@ -133,13 +119,6 @@ pub fn whole_characters(matches: Matches, text: Str) -> List<Stretch> {
 
   var blackout = Blackout.new(text)
   for i, stretch in matches.stretches {
-    invariant blackout.text == text
-    invariant if has_sound_characters(text) {
-      every at: Int {
-        if covers(blackout.stretches, at) { touches_character(matches.stretches, text, at) }
-      }
-    }
-
     // In a large text, the matches have left the cache since they were found.
     if matches.stretches.get(i + 8) is some(later) {
       text.bytes.prefetch(later.start)
@@ -185,15 +164,6 @@ fn Blackout.hide(edit self, found: Stretch) {
   start = done + character_start(rest, max(found.start - done, 0))
   end = done + character_end(rest, found.end - done)
   prove if has_sound_characters(@text) { characters.reads_the_same_from(@text, done) }
-  prove if has_sound_characters(@text) {
-    every at in start..found.start { character_of(@text, at) == character_of(@text, found.start) }
-  }
-
-  prove if has_sound_characters(@text) {
-    every at in found.end..end {
-      character_of(@text, at) == character_of(@text, found.end - 1)
-    }
-  }
 
   @add(Stretch { start, end })
 }
@@ -263,7 +233,6 @@ inline fn add_blocks(edit shown: Text, count: Size) {
     proof repeats_join(now, blocks_at_once - now)
     proof repeats_join(count - left, now)
     prove blocks.bytes == block.bytes.repeat(blocks_at_once)
-    prove blocks.bytes[..now * block.size] == block.bytes.repeat(now)
     shown.add(blocks[..now * block.size])
     left -= now
   }

@@ -93,8 +93,7 @@ fn entries_for(member: Member, start: Size) -> List<Entry> {
   claim has_keys(result, member)
 
   end = start + member.text.size
-  buckets = buckets_for(member.text)
-  entries = buckets.flat_map(bucket => {
+  buckets_for(member.text).flat_map(bucket => {
     member.marks.map(mark => Entry {
       key: key_of(bucket, mark),
       chapter: member.chapter,
@@ -102,14 +101,6 @@ fn entries_for(member: Member, start: Size) -> List<Entry> {
       end,
     })
   })
-
-  prove every bucket in buckets {
-    every mark in member.marks {
-      entries.has(Entry { key: key_of(bucket, mark), chapter: member.chapter, start, end })
-    }
-  }
-
-  entries
 }
 
 // Capitals beyond ASCII can put a phrase in several buckets. One of one or two letters belongs in
@@ -126,20 +117,11 @@ fn buckets_for(phrase: Str) -> List<u32> {
   spec known = min(phrase.size, bucket_letters)
   prove every text: List<u8> {
     if letter_case.has_opening(openings, text, known) { buckets.has(bucket_of(text, known)) }
-  } by {
-    if openings.find_where(each => text[..known].equals_no_case_ascii(each)) is some(k) {
-      capitals_share_a_bucket(text, openings[k])
-      prove buckets[k] == bucket_of(openings[k], bucket_letters)
-    }
   }
 
   buckets.sort()
   buckets.dedup()
   for missing in min(phrase.size, bucket_letters)..bucket_letters {
-    invariant every text: List<u8> {
-      if has_every_form() and starts_like(text, phrase) { buckets.has(bucket_of(text, missing)) }
-    }
-
     buckets = with_any_letter(buckets, missing)
   }
 

@@ -88,15 +88,7 @@ pub fn character_end(text: Str, at: Size) -> Size {
   }
 
   var end = character_start(text, at)
-  while end < at {
-    invariant text.is_boundary(end)
-    invariant if is_divided(text) { is_between_characters(text, end) }
-    invariant if is_divided(text) {
-      every later in at..end { character_of(text, later) == character_of(text, at - 1) }
-    }
-
-    end += unicode.first_graphemes(text[end..], 1).size
-  }
+  while end < at { end += unicode.first_graphemes(text[end..], 1).size }
 
   end
 }
@@ -107,7 +99,4 @@ pub proof fn stays_inside(text: Str, start: Int, end: Int, inside: Int, at: Int)
   require 0 <= start <= inside < end <= text.size, 0 <= at < text.size
   require character_of(text, inside) == character_of(text, at)
   claim start <= at < end
-
-  prove character_of(text, inside) >= start
-  prove if at >= end { character_of(text, at) >= end }
 }

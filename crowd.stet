@@ -51,11 +51,7 @@ pub fn Crowd.new(members: [Cue]) -> Crowd {
   size = min(entries.size * words_per_entry, members.size * max_words_per_cue)
   bits = size.bit_width().clamp(1, 31)
   var crowd = Crowd { shift: 32 - bits, words: List.filled(1 << bits, u32(0)) }
-  for i, (hash, tail) in entries {
-    invariant every earlier in entries[..i] { crowd.has(earlier.0, earlier.1) }
-
-    crowd.add(hash, tail)
-  }
+  for (hash, tail) in entries { crowd.add(hash, tail) }
 
   prove every cue in members { crowd.looks_for(cue) } by { entries_suffice(crowd, entries, cue) }
   crowd
@@ -67,7 +63,6 @@ fn Crowd.add(edit self, hash: u32, tail: u8) {
     if (old self).has(other.0, other.1) { @has(other.0, other.1) }
   }
 
-  proof set_bit_if32(@words[hash >> @shift], bit_of(hash, tail), true)
   @words[hash >> @shift] |= u32(1) << bit_of(hash, tail)
 }
 
@@ -86,7 +81,6 @@ fn entries_for(cue: Cue) -> List<(u32, u8)> {
     if cue.fits(window) { has_entry(entries, window) }
   } by {
     head = u32.wrap(window) & head_bits
-    prove (head & ~(head_bits & ~u32.wrap(cue.known))) == u32.wrap(cue.letters)
     prove heads.has(head)
     prove hash_of(head) == hash_of(u32.wrap(window))
   }
@@ -108,7 +102,6 @@ fn tail_hashes(cue: Cue) -> List<u8> {
     if cue.fits(window) { hashes.has(tail_of(window)) }
   } by {
     tail = u32.wrap(window >> 32) & tail_bits
-    prove (tail & ~unknown) == u32.wrap(cue.letters >> 32)
     prove tails.has(tail)
   }
 
@@ -128,13 +121,8 @@ fn variants(letters: u32, unknown: u32) -> List<u32> {
 
   var all: List<u32> = [letters]
   for bit in 0..32 {
-    invariant every variant: u32 {
-      if is_variant(variant, letters, unknown, bit) { all.has(variant) }
-    }
-
     spec fewer = all
     if ((unknown >> bit) & 1) == 1 { all += all.map(variant => variant | (u32(1) << bit)) }
-    prove every variant in fewer { all.has(variant) }
     prove if ((unknown >> bit) & 1) == 1 {
       every variant in fewer { all.has(variant | (u32(1) << bit)) }
     }
@@ -211,7 +199,7 @@ inline fn Crowd.accepting_phase(
     }
 
     tail = u8.wrap(tails.load_le32(4 * k) >> (8 * phase))
-    prove tail == tails[4 * k + phase] by { cases phase }
+    prove tail == tails[4 * k + phase]
     prove words[k] == @words[hashes[k] >> @shift]
     either = (words[k] >> bit_of(hashes[k], 0)) | (words[k] >> bit_of(hashes[k], tail))
     found[k] = either & 1

@@ -111,8 +111,6 @@ pub inline fn window_at(text: [u8], at: Size, stride: Stride) -> u64 {
   claim (result & cue_bits) == window_of(text, at, stride) by {
     prove every j in 0..cue_size {
       letter_in(result, j) == letter_at(text, at + j * stride, stride)
-    } by {
-      cases stride, j
     }
 
     same_letters(result, window_of(text, at, stride))
@@ -168,7 +166,6 @@ pub fn Spelling.new(phrase: Str, skipped: Size, stride: Stride) -> Spelling {
   fixed = letter_case.fixed_bits(phrase)
   var letters = List<u8>(), known = List<u8>()
   while skipped + letters.size * stride < phrase.size {
-    invariant known.size == letters.size
     invariant letters.size == 0 or skipped + (letters.size - 1) * stride < phrase.size
     invariant every text: List<u8> {
       if letter_case.has_fixed_bits(text, phrase, fixed) {
@@ -214,7 +211,6 @@ pub fn Spelling.cue(self, at: Size, size: Size) -> Cue {
     letters_fit(text, @skipped, @stride, @letters, @known, at, end, cue)
   }
 
-  proof unfold cue.is_in(@phrase, @stride)
   cue
 }
 

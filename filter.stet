@@ -143,12 +143,7 @@ pub inline fn Filter.next_candidate(
   at = block.next - (block_size - masks.first_set_bit(block.candidates)) * @stride
   block.candidates = masks.clear_first_set_bit(block.candidates)
   proof first_is_taken(self, text, whole, block, from, at)
-  if block.is_empty() {
-    spec end = block.next
-    block = @block_after(text, block)
-    proof resumes_earlier(self, text, block, at + 1, end)
-  }
-
+  if block.is_empty() { block = @block_after(text, block) }
   at
 }
 
@@ -162,8 +157,6 @@ simd fn Filter.screen_bytes(self, text: [u8], from: Size, before: u64) -> Block 
   bank = @first_bank.loaded()
   var at = from, matched = before
   while at + block_reach <= text.size {
-    invariant from <= at, @can_resume(text, at, matched), @has_none_in(text, from, at)
-
     text.prefetch(at + read_ahead)
     candidates = @screen_at(text, at, bank, rows_of(text[at..]), edit matched)
     at += block_size
@@ -172,8 +165,6 @@ simd fn Filter.screen_bytes(self, text: [u8], from: Size, before: u64) -> Block 
   }
 
   while at < text.size {
-    invariant from <= at, @can_resume(text, at, matched), @has_none_in(text, from, at)
-
     text.prefetch(at + read_ahead)
     rest = text[at..]
     candidates =
@@ -196,7 +187,6 @@ simd fn Filter.screen_pairs(self, text: [u8], from: Size, before: u64) -> Block 
   bank = @first_bank.loaded()
   var at = from, matched = before, letters = padded_pairs(text, from)
   while at + 4 * block_size <= text.size {
-    invariant from <= at, @can_resume(text, at, matched), @has_none_in(text, from, at)
     invariant are_letters(letters, text, at)
 
     next = letters_of_pairs(
@@ -204,7 +194,6 @@ simd fn Filter.screen_pairs(self, text: [u8], from: Size, before: u64) -> Block 
       padded_bytes(text[at + 3 * block_size..at + 4 * block_size]),
     )
 
-    prove are_letters(next, text, at + 2 * block_size)
     text.prefetch(at + read_ahead)
     text.prefetch(at + read_ahead + block_size)
     candidates = @screen_at(text, at, bank, joined_rows(letters, next), edit matched)
@@ -215,7 +204,6 @@ simd fn Filter.screen_pairs(self, text: [u8], from: Size, before: u64) -> Block 
   }
 
   while at < text.size {
-    invariant from <= at, @can_resume(text, at, matched), @has_none_in(text, from, at)
     invariant are_letters(letters, text, at)
 
     next = padded_pairs(text, at + 2 * block_size)
@@ -278,16 +266,6 @@ inline fn letters_of_pairs(first: [u8; block_size], second: [u8; block_size]) ->
     }
 
     for k in 0..32 {
-      invariant every h in 0..half {
-        every i in 0..32 {
-          u8.wrap(wide[h][i]) == letter_of_pair(pairs[h][2 * i], pairs[h][2 * i + 1])
-        }
-      }
-
-      invariant every i in 0..k {
-        u8.wrap(wide[half][i]) == letter_of_pair(pairs[half][2 * i], pairs[half][2 * i + 1])
-      }
-
       pair = pairs[half].load_le16(2 * k)
       wide[half][k] = if (pair & 0xff) >= first_lead_byte { pair >> 8 } else { pair }
     }
@@ -316,33 +294,15 @@ inline fn Filter.screen_at(
   groups = @groups_accepting(first_bank, rows)
   matched = @prints.matching(rows)
   in_groups = masks.bitmask_x64(k => groups[k] != 0)
-  spec earlier = before
   pairs = prints.paired(matched.any, replace(edit before, matched.any))
   candidates = matched.alone | in_groups | pairs
   proof prints_are_remembered(self, _text, _at, matched.any)
-  prove every k in 0..block_size {
-    has_bit(candidates, k)
-      == (has_bit(matched.alone, k) or has_bit(in_groups, k) or has_bit(pairs, k))
-  }
 
   prove every k in 0..block_size {
     if @is_candidate(_text, _at + k * @stride) { has_bit(candidates, k) }
   } by {
     unfold @is_candidate(_text, _at + k * @stride)
-    prove (_at + k * @stride) / @stride % 4 == k % 4 by { cases @stride }
-    prove has_bit(in_groups, k) == @passes_without_prints(window_in(rows, k))
-    prove if k >= pair_gap {
-      has_bit(matched.any, k - pair_gap)
-        == @has_print_at(_text, _at + k * @stride - pair_gap * @stride)
-    } by {
-      cases @stride
-    }
-
-    prove if k < pair_gap and @has_print_at(_text, _at + k * @stride - pair_gap * @stride) {
-      has_bit(earlier, k + block_size - pair_gap)
-    } by {
-      cases @stride
-    }
+    prove (_at + k * @stride) / @stride % 4 == k % 4
   }
 
   candidates

@@ -130,9 +130,6 @@ fn with_each_form(spellings: [List<u8>], char: Char, done: ProofOnly<Size>) -> L
 
   forms = forms_of(char)
   longer = spellings.flat_map(spelling => forms.map(form => concat([spelling, "{form}"])))
-  prove every spelling in spellings {
-    every form in forms { longer.has(spelling + utf8_of(Int(form))) }
-  }
 
   prove every text: List<u8> {
     if has_every_form()
@@ -240,10 +237,8 @@ fn forms_of(char: Char) -> List<Char> {
   var forms: List<Char> = [char]
   if char.utf8_size() == 1 { return forms }
 
-  proof unfold has_every_form()
   first = alike_pairs.partition_point(pair => pair.0 < char)
   for k, (letter, form) in alike_pairs[first..] {
-    invariant forms.has(char)
     invariant every i in first..first + k {
       alike_pairs[i].0 == char and forms.has(alike_pairs[i].1)
     }

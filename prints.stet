@@ -167,7 +167,6 @@ fn Prints.free_place(self, cue: Cue, phase: Phase) -> Place? {
 
   [a, b, c, _, x, y, z, _] = cue.letters.le_bytes()
   print = flipped(0, a, b, c, x, y, z)
-  proof unfold print_of(cue.letters)
   prove print == wanted
   if cue.known != cue_bits or print == vacant { return none }
 
@@ -206,7 +205,6 @@ pub inline fn Prints.matching(self, rows: [[u8; 64]; cue_size]) -> Matched {
       flipped(held[k], rows[0][k], rows[1][k], rows[2][k], rows[4][k], rows[5][k], rows[6][k])
   }
 
-  prove every k in 0..64 { held[k] == letter_in(gathered[k / 4], k % 4) }
   prove every k in 0..64 {
     held[k] == @byte(@slot_of(rows[3].load_le32(k - k % 4)), k % 4)
   }

@@ -155,7 +155,6 @@ fn lookouts_for(spellings: [Spelling], stride: Stride, tally: Tally) -> (List<Lo
   // The shortest go first, since they have the fewest cues to choose from.
   order = spellings.sorted_indexes((a, b) => a.size() < b.size())
   for done, i in order {
-    invariant are_printed(lookouts, taken)
     invariant every n in order[..done] {
       left.has(n)
         or has_lookouts(lookouts, n / stride, spellings[n].phrase, stride, spellings[n].skipped)
@@ -171,15 +170,12 @@ fn lookouts_for(spellings: [Spelling], stride: Stride, tally: Tally) -> (List<Lo
       }
 
       prove has_lookouts(lookouts, i / stride, spellings[i].phrase, stride, spellings[i].skipped)
-      prove every lookout in before { lookouts.has(lookout) }
     } else {
       left.push(i)
     }
   }
 
-  prove every n in 0..spellings.size { order.has(n) }
   for done, i in left {
-    invariant are_printed(lookouts, taken)
     invariant every n in 0..spellings.size {
       left[done..].has(n)
         or has_lookouts(lookouts, n / stride, spellings[n].phrase, stride, spellings[n].skipped)
@@ -192,12 +188,7 @@ fn lookouts_for(spellings: [Spelling], stride: Stride, tally: Tally) -> (List<Lo
       :in_banks(rarest_cue(spellings[i], bank_letters, tally))
     }
 
-    spec before = lookouts
     lookouts.push(Lookout { phrase: i / stride, way })
-    prove every lookout in before { lookouts.has(lookout) }
-    prove every phase in 0..4 {
-      lookouts[before.size].way.suits(spellings[i].phrase, stride, spellings[i].skipped, phase)
-    }
 
     prove has_lookouts(lookouts, i / stride, spellings[i].phrase, stride, spellings[i].skipped)
   }
@@ -218,11 +209,6 @@ fn add_signs(edit taken: Prints, spelling: Spelling, tally: Tally) -> List<Sign>
   choices.sort_by(choice => choice.commonness)
   var signs = List<Sign>()
   for phase in 0..4 {
-    invariant signs.size == phase and are_signs_for(signs, spelling, taken)
-    invariant every sign: Sign {
-      if (old taken).looks_for(sign) { taken.looks_for(sign) }
-    }
-
     signs.push(try add_sign(edit taken, spelling, phase, choices))
   }
 
@@ -246,18 +232,10 @@ fn add_sign(edit taken: Prints, spelling: Spelling, phase: Phase, choices: [Choi
   }
 
   for choice in choices {
-    invariant every sign: Sign {
-      if (old taken).looks_for(sign) { taken.looks_for(sign) }
-    }
-
     sign = Sign {
       cue: spelling.cue(choice.at + choice.size - cue_size, cue_size),
       partner: if choice.size > cue_size { spelling.cue(choice.at, cue_size) } else { none },
       phase: (phase + choice.at) % 4,
-    }
-
-    prove Way.in_prints(sign).suits(spelling.phrase, spelling.stride, spelling.skipped, phase) by {
-      cases spelling.stride, choice.size > cue_size
     }
 
     if taken.add(sign) { return sign }
@@ -283,7 +261,6 @@ fn filter_of(lookouts: [Lookout], stride: Stride, all_prints: Prints, tally: Tal
 
   var held = all_prints.emptied(), bank_cues = Set<Cue>(), crowd_cues = List<Cue>()
   for i, lookout in lookouts {
-    invariant held.is_part_of(all_prints)
     invariant every earlier in lookouts[..i] {
       match earlier.way {
         :in_prints(sign) => held.looks_for(sign)
@@ -300,9 +277,7 @@ fn filter_of(lookouts: [Lookout], stride: Stride, all_prints: Prints, tally: Tal
   }
 
   var more_banks = banks_for(bank_cues.keys(), tally.letter_shares())
-  spec all_banks = more_banks
   first_bank = more_banks.remove(0)
-  prove every bank in all_banks { bank == first_bank or more_banks.has(bank) }
   many = if crowd_cues.is_empty() { none } else { some(Crowd.new(crowd_cues)) }
   overflow = if more_banks.is_empty() and many is none {
     none
@@ -327,13 +302,7 @@ fn CueIndex.new(marks: Map<Cue, Mark>) -> CueIndex {
     shared_bits &= marked.cue.known
   }
 
-  index = CueIndex { shared_bits, cues: Index.new(all, marked => marked.cue.letters & shared_bits) }
-  prove every marked in all { index.has(marked.cue, marked.mark) } by {
-    prove index.cues.items_near(marked.cue.letters & shared_bits).has(marked)
-  }
-
-  prove every cue, mark in marks { all.has(MarkedCue { cue, mark }) }
-  index
+  CueIndex { shared_bits, cues: Index.new(all, marked => marked.cue.letters & shared_bits) }
 }
 
 // This filter leaves out no phrase from a chapter after `reached`.
@@ -349,14 +318,14 @@ pub spec fn Sieve.serves(self, chosen: Filter, reached: Int) -> Bool {
 
 // Returns the filter that looks for every phrase.
 pub inline fn Sieve.full_filter(self) -> read Filter {
-  claim every reached: Int { @serves(result, reached) } by { unfold @serves(result, reached) }
+  claim every reached: Int { @serves(result, reached) }
 
   @filters[0]
 }
 
 // Returns a filter that looks for the phrases from chapters after `reached`, and few others.
 pub inline fn Sieve.filter_for(self, reached: Int) -> read Filter {
-  claim @serves(result, reached) by { unfold @serves(result, reached) }
+  claim @serves(result, reached)
 
   @filters[@chapters.partition_point(chapter => chapter <= reached)]
 }

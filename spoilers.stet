@@ -225,9 +225,7 @@ fn Screen.find(
     at = chosen.next_candidate(screened, edit block, proof_only(done))
     if at >= end { break }
     candidates += 1
-    spec before = matches
     @confirm(edit matches, text, at, reached)
-    prove @has_found(matches, chosen, text, _from, at + 1, reached)
     spec done = at + 1
   }
 
@@ -283,15 +281,15 @@ inline fn Screen.confirm_among(
         prove every byte in start..start + size { is_spoiled(@phrases, text, reached, byte) }
         spec before = matches
         matches.add(Stretch { start, end: start + size })
+
+        // The stretch that it joins lies across this candidate, which keeps the next one in order.
         prove every stretch in matches.stretches {
           before.stretches.has(stretch) or stretch.has(at)
         }
 
+        // All that's newly covered is in the match.
         prove @has_grown(before, matches, text, at, reached)
-        proof growth_adds_up(self, old matches, before, matches, text, at, reached)
       }
-
-      prove @has_confirmed(matches, marked, text, at, reached)
     }
   }
 }

@@ -48,22 +48,6 @@ proof fn group_is_looked_for(bank: Bank, groups: [Group; groups_per_bank], g: In
       letter = letter_in(window, place) & 31
       prove (letter & letter_in(cue.known, place)) == letter_in(cue.letters, place)
       prove is_entry_for(bank.tables[place][letter], groups, place, letter)
-      prove has_bit32(groups[g].sets[place], letter)
     }
-
-    all_have_bit(
-      bank.entry(window, 0),
-      bank.entry(window, 1),
-      bank.entry(window, 2),
-      bank.entry(window, 3),
-      bank.entry(window, 4),
-      g,
-    )
-    unfold bank.passes(window)
   }
-}
-
-proof fn all_have_bit(a: u8, b: u8, c: u8, d: u8, e: u8, g: Int) {
-  require has_bit(a, g), has_bit(b, g), has_bit(c, g), has_bit(d, g), has_bit(e, g)
-  claim (a & b & c & d & e) != 0
 }

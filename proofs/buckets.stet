@@ -10,14 +10,6 @@ spec fn bucket_of(text: [u8], count: Int) -> u32 {
   first | (second <<% 8) | (third <<% 16)
 }
 
-proof fn capitals_share_a_bucket(text: [u8], opening: [u8]) {
-  require opening.size <= min(text.size, bucket_letters)
-  require text[..opening.size].equals_no_case_ascii(opening)
-  claim bucket_of(opening, bucket_letters) == bucket_of(text, opening.size)
-
-  prove every i in 0..opening.size { letter_at(opening, i) == letter_at(text, i) }
-}
-
 proof fn one_more_letter(text: [u8], place: Int) {
   require 0 <= place < bucket_letters
   claim letter_at(text, place) < 32
@@ -82,23 +74,11 @@ spec fn is_filed(index: Index<Entry>, texts: [u8], member: Member, mark: Mark) -
 proof fn entries_stay(entries: [Entry], added: [Entry], texts: [u8], more: [u8], member: Member) {
   require has_entries(entries, texts, member)
   claim has_entries(entries + added, texts + more, member)
-
-  prove every entry in entries {
-    if entry.is_for(member, texts) { entry.is_for(member, texts + more) }
-  }
-
-  prove every key: u64 {
-    if has_entry(entries, texts, member, key) {
-      has_entry(entries + added, texts + more, member, key)
-    }
-  }
 }
 
 proof fn entries_are_added(entries: [Entry], added: [Entry], texts: [u8], member: Member) {
   require has_keys(added, member), every entry in added { entry.is_for(member, texts) }
   claim has_entries(entries + added, texts, member)
-
-  prove every entry in added { has_entry(entries + added, texts, member, entry.key) }
 }
 
 proof fn filter_keeps_order(entries: [Entry], keep: fn(Entry) -> Bool) {
@@ -108,7 +88,5 @@ proof fn filter_keeps_order(entries: [Entry], keep: fn(Entry) -> Bool) {
   if entries.last() is some(last) {
     earlier = entries[..entries.size - 1]
     filter_keeps_order(earlier, keep)
-    prove every entry in earlier.filter(keep) { entry.size() >= last.size() }
-    prove entries.filter(keep) == earlier.filter(keep) + if keep(last) { [last] } else { [] }
   }
 }

@@ -20,13 +20,6 @@ spec fn are_enough(entries: [(u32, u8)], cue: Cue) -> Bool {
 proof fn entries_suffice(crowd: Crowd, entries: [(u32, u8)], cue: Cue) {
   require are_enough(entries, cue), every entry in entries { crowd.has(entry.0, entry.1) }
   claim crowd.looks_for(cue)
-
-  prove every window: u64 {
-    if cue.fits(window) { crowd.passes(window) }
-  } by {
-    prove has_entry(entries, window)
-    unfold crowd.passes(window)
-  }
 }
 
 // It differs from `letters` only in unknown bits below this one.
@@ -69,10 +62,8 @@ proof fn lane_is_window(crowd: Crowd, rows: [[u8; 64]; cue_size], k: Int, phase:
 
   window = window_in(rows, at)
   cues.run_is_in_window(rows, phase, at)
-  prove hash == hash_of(u32.wrap(window))
   same_tail(window, rows[4][at], rows[5][at], rows[6][at])
   same_bit(hash, tail, tail_of(window))
-  unfold crowd.passes(window)
 }
 
 proof fn same_tail(window: u64, x: u8, y: u8, z: u8) {

@@ -39,7 +39,6 @@ proof fn letter_is_fixed(
     == (phrase[source] & fixed[source] & letter_bits)
 
   prove letter_at(text, at, stride) == (text[source] & letter_bits)
-  prove ((text[source] ^ phrase[source]) & fixed[source]) == 0
 }
 
 proof fn letters_fit(
@@ -58,13 +57,6 @@ proof fn letters_fit(
   claim cue.fits(window_of(text, cue.distance, stride))
 
   window = window_of(text, cue.distance, stride)
-  prove every j in 0..cue_size {
-    (letter_in(window, j) & letter_in(cue.known, j)) == letter_in(cue.letters, j)
-  } by {
-    prove cue.distance + j * stride == skipped + (at + j) * stride
-    prove letter_in(window, j) == letter_at(text, skipped + (at + j) * stride, stride)
-    cases at + j < end
-  }
 
   fits_by_letters(window, cue)
 }
@@ -92,7 +84,6 @@ pub proof fn run_is_in_window(rows: [[u8; 64]; cue_size], row: Int, k: Int) {
     (letter_in(run, i) & letter_bits) == letter_in(window, skipped + i)
   } by {
     prove (rows[row][k - k % 4 + i] & letter_bits) == letter_among(rows, k + skipped + i)
-    prove (rows[skipped + i][k] & letter_bits) == letter_among(rows, k + skipped + i)
   }
 
   same_run(run, window, skipped)
@@ -116,12 +107,6 @@ pub proof fn cue_is_there(cue: Cue, phrase: [u8], stride: Stride, text: Str, sta
   claim cue.distance < phrase.size, cue.fits(window_of(text, start + cue.distance, stride))
 
   rest = text.bytes[start..]
-  unfold cue.is_in(phrase, stride)
-  prove cue.fits(window_of(rest, cue.distance, stride))
-  prove every j in 0..cue_size {
-    letter_at(rest, cue.distance + j * stride, stride)
-      == letter_at(text, start + cue.distance + j * stride, stride)
-  }
 
   same_letters(window_of(rest, cue.distance, stride), window_of(text, start + cue.distance, stride))
 }

@@ -42,12 +42,7 @@ proof fn rows_are_windows(rows: Rows, text: [u8], at: Int, stride: Stride) {
   claim every k in 0..block_size {
     window_in(rows, k) == window_of(text, at + k * stride, stride)
   } by {
-    prove every j in 0..cue_size { at + (j + k) * stride == at + k * stride + j * stride }
     cues.same_letters(window_in(rows, k), window_of(text, at + k * stride, stride))
-  }
-
-  prove every n in 0..block_reach {
-    cues.letter_among(rows, n) == letter_at(text, at + n * stride, stride)
   }
 }
 
@@ -64,13 +59,6 @@ proof fn prints_are_remembered(filter: Filter, text: [u8], at: Int, matched: u64
   }
 
   claim filter.can_resume(text, at + block_size * stride, matched) by { cases stride }
-
-  prove every k in 0..block_size {
-    has_bit(matched, k) == filter.has_print_at(text, at + k * stride)
-  } by {
-    prove (at + k * stride) / stride % 4 == k % 4 by { cases stride }
-    unfold filter.has_print_at(text, at + k * stride)
-  }
 }
 
 // Between `from` and `to`, both in the block at `start`, the mask has no bit and so no candidate.
@@ -85,8 +73,8 @@ proof fn none_without_bits(filter: Filter, text: [u8], start: Int, from: Int, to
   claim filter.has_none_in(text, from, to)
 
   prove every at in from..to { not filter.is_candidate(text, at) } by {
-    prove at == start + (at - start) / stride * stride by { cases stride }
-    prove 0 <= (at - start) / stride < block_size by { cases stride }
+    prove at == start + (at - start) / stride * stride
+    prove 0 <= (at - start) / stride < block_size
   }
 }
 
@@ -109,11 +97,7 @@ proof fn block_is_screened(
     filter.resumes_at(Block { next, candidates, matched }, text, from)
   }
 
-  prove start % filter.stride == 0 by { cases filter.stride }
-  if candidates == 0 {
-    zero_has_no_bits()
-    none_without_bits(filter, text, start, start, next)
-  }
+  if candidates == 0 { none_without_bits(filter, text, start, start, next) }
 }
 
 proof fn first_is_taken(filter: Filter, text: [u8], whole: Block, rest: Block, from: Int, at: Int) {
@@ -131,28 +115,10 @@ proof fn first_is_taken(filter: Filter, text: [u8], whole: Block, rest: Block, f
     filter.resumes_at(rest, text, at + 1)
   }
 
-  prove start % filter.stride == 0 by { cases filter.stride }
-  prove every k in 0..block_size {
-    (start + k * filter.stride < at) == (k < first)
-      and (start + k * filter.stride > at) == (k > first)
-  } by {
-    cases filter.stride
-  }
+  prove start % filter.stride == 0
 
-  prove from <= at
   none_without_bits(filter, text, start, max(from, start), at)
-  if rest.is_empty() {
-    zero_has_no_bits()
-    prove every k in first + 1..block_size { not has_bit(whole.candidates, k) }
-    none_without_bits(filter, text, start, at + 1, rest.next)
-  }
-}
-
-proof fn resumes_earlier(filter: Filter, text: [u8], block: Block, from: Int, later: Int) {
-  require from <= later,
-    filter.has_none_in(text, from, later),
-    filter.resumes_at(block, text, later)
-  claim filter.resumes_at(block, text, from)
+  if rest.is_empty() { none_without_bits(filter, text, start, at + 1, rest.next) }
 }
 
 pub proof fn sign_makes_candidate(filter: Filter, sign: prints.Sign, text: [u8], at: Int) {
@@ -176,10 +142,6 @@ pub proof fn sign_makes_candidate(filter: Filter, sign: prints.Sign, text: [u8],
     window_of(text, at, stride),
     window_of(text, earlier, stride),
   )
-  prove if earlier >= 0 { earlier / stride % 4 == sign.phase } by { cases stride }
-  unfold filter.has_print_at(text, at)
-  unfold filter.has_print_at(text, earlier)
-  unfold filter.is_candidate(text, at)
 }
 
 // Cutting the text off `cue_reach` bytes past `end` changes no candidate before `end`.
@@ -189,26 +151,11 @@ pub proof fn reach_is_enough(filter: Filter, text: [u8], end: Size) {
     filter.is_candidate(screened, at) == filter.is_candidate(text, at)
   } by {
     partner = at - pair_gap * filter.stride
-    window_is_whole(text, screened.size, at, filter.stride)
     if partner >= 0 { window_is_whole(text, screened.size, partner, filter.stride) }
-    unfold filter.has_print_at(screened, at)
-    unfold filter.has_print_at(text, at)
-    unfold filter.has_print_at(screened, partner)
-    unfold filter.has_print_at(text, partner)
-    unfold filter.is_candidate(screened, at)
-    unfold filter.is_candidate(text, at)
   }
 }
 
 proof fn window_is_whole(text: [u8], size: Int, at: Int, stride: Stride) {
   require 0 <= at, 0 <= size <= text.size, size == text.size or at + cue_size * stride <= size
   claim window_of(text[..size], at, stride) == window_of(text, at, stride)
-
-  prove every j in 0..cue_size {
-    letter_at(text[..size], at + j * stride, stride) == letter_at(text, at + j * stride, stride)
-  } by {
-    cases stride
-  }
-
-  cues.same_letters(window_of(text[..size], at, stride), window_of(text, at, stride))
 }

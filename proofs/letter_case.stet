@@ -16,13 +16,7 @@ proof fn ascii_capitals(text: [u8], phrase: [u8]) {
 
   if phrase.size > 0 {
     size = utf8_width(phrase[0])
-    utf8_rest(phrase)
     ascii_capitals(text[size..], phrase[size..])
-    if phrase[0] < 128 { ascii_folds_plainly(phrase[0]) }
-    if text[0] < 128 { ascii_folds_plainly(text[0]) }
-    prove if text.equals_no_case_ascii(phrase) and size > 1 {
-      every i in 0..size { text[i] == phrase[i] }
-    }
   }
 }
 
@@ -34,7 +28,6 @@ proof fn only_the_start_matters(text: [u8], phrase: [u8]) {
   if first_char(phrase) is not none {
     size = utf8_width(phrase[0])
     only_the_start_matters(text[size..], phrase[size..])
-    prove text[..phrase.size][size..] == text[size..][..phrase.size - size]
   }
 }
 
@@ -45,10 +38,7 @@ proof fn match_is_a_slice(phrase: [u8], text: [u8], at: Int) {
     text.is_boundary(at) and text.is_boundary(at + phrase.size)
   }
 
-  if starts_like(text[at..], phrase) {
-    utf8_chars_cut(text, at)
-    rest_is_text(text[at..], phrase)
-  }
+  if starts_like(text[at..], phrase) { rest_is_text(text[at..], phrase) }
 }
 
 proof fn rest_is_text(text: [u8], phrase: [u8]) {
@@ -58,7 +48,6 @@ proof fn rest_is_text(text: [u8], phrase: [u8]) {
 
   if phrase.size > 0 {
     size = utf8_width(phrase[0])
-    utf8_rest(text)
     rest_is_text(text[size..], phrase[size..])
   }
 }
@@ -93,14 +82,9 @@ proof fn opening_grows(
 
   claim has_opening(longer, text, done + char.utf8_size())
 
-  first_char_is_encoded(text[done..])
   if spellings.first_where(each => text[..done].equals_no_case_ascii(each)) is some(spelling)
       and first_char(text[done..]) is some(form) {
-    if char.utf8_size() == 1 {
-      ascii_folds_plainly(u8(form))
-      ascii_folds_plainly(u8(char))
-      prove text[..done + 1].equals_no_case_ascii(spelling + utf8_of(Int(char)))
-    } else {
+    if char.utf8_size() > 1 {
       prove text[..done + char.utf8_size()].equals_no_case_ascii(spelling + utf8_of(Int(form)))
     }
   }

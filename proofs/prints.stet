@@ -57,10 +57,6 @@ proof fn lane_is_window(prints: Prints, rows: [[u8; 64]; cue_size], k: Int, held
 
   window = window_in(rows, k)
   cues.run_is_in_window(rows, 3, k)
-  unfold slot_at(window, k % 4, prints.shift)
-  prove held == prints.byte(prints.slot_for(window, k % 4), k % 4)
-  unfold print_of(window)
-  prove every j in 0..cue_size { letter_in(window, j) == (rows[j][k] & 31) }
   prove left == (held ^ print_of(window))
   flipping_compares(held, print_of(window))
 }

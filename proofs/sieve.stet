@@ -112,11 +112,6 @@ pub proof fn match_is_announced(
   stride = sieve.stride
   skipped = start % stride
   phase = (start + skipped) / stride % 4
-  unfold sieve.knows(phrase, chapter, marks)
-  unfold sieve.serves(chosen, reached)
-  prove any way: Way {
-    way.suits(phrase, stride, skipped, phase) and sieve.uses(way, chapter, marks)
-  }
 
   prove every way: Way {
     if way.suits(phrase, stride, skipped, phase) and sieve.uses(way, chapter, marks) {
@@ -127,13 +122,7 @@ pub proof fn match_is_announced(
       }
     }
   } by {
-    prove way.is_in(chosen)
     way_finds(chosen, way, phrase, text, start)
-    prove every mark in marks {
-      if sieve.has(MarkedCue { cue: way.cue(), mark }) {
-        sieve.announces(chosen, MarkedCue { cue: way.cue(), mark }, text, start)
-      }
-    }
   }
 }
 
@@ -148,12 +137,6 @@ proof fn way_finds(chosen: Filter, way: Way, phrase: [u8], text: Str, start: Int
   claim chosen.is_candidate(text, at)
 
   cues.cue_is_there(way.cue(), phrase, stride, text, start)
-  prove at % stride == 0 by { cases stride }
-  if way is :in_prints(sign) {
-    prove sign.phase == at / stride % 4 by { cases stride }
-    if sign.partner is some(partner) { cues.cue_is_there(partner, phrase, stride, text, start) }
-    filter.sign_makes_candidate(chosen, sign, text, at)
-  } else {
-    unfold chosen.is_candidate(text, at)
-  }
+  prove at % stride == 0
+  if way is :in_prints(sign) { filter.sign_makes_candidate(chosen, sign, text, at) }
 }

@@ -92,20 +92,6 @@ spec fn Screen.has_found(
     }
 }
 
-proof fn growth_adds_up(
-  screen: Screen,
-  first: Matches,
-  second: Matches,
-  third: Matches,
-  text: Str,
-  at: Int,
-  reached: Int,
-) {
-  require screen.has_grown(first, second, text, at, reached),
-    screen.has_grown(second, third, text, at, reached)
-  claim screen.has_grown(first, third, text, at, reached)
-}
-
 proof fn pieces_join(
   screen: Screen,
   first: Matches,
@@ -202,7 +188,5 @@ proof fn later_hides_less(
         if character_of(text, other) == character_of(text, at) { stretch.has(at) }
       }
     }
-  } by {
-    characters.stays_inside(text, stretch.start, stretch.end, other, at)
   }
 }
