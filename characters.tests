@@ -50,3 +50,15 @@ fn check_characters(text: Str) {
 test "every text has sound characters" (picks: List<u8>) {
   check_characters(picks.first_items(16).map(pick => pieces[pick % pieces.size]).join(""))
 }
+
+type ShortText = Text where it.size <= 48
+
+test "so does a text of any code points" (text: ShortText) { check_characters(text) }
+
+test "and so does each run of three of the pieces" {
+  for first in pieces {
+    for second in pieces {
+      for third in pieces { check_characters("{first}{second}{third}") }
+    }
+  }
+}
