@@ -21,7 +21,7 @@ pub fn Matches.new() -> Matches { Matches { stretches: [] } }
 
 // Adds a match, and joins it to those that it overlaps or touches. Matches are found in the order
 // of their cues, so it may start before earlier ones, but it can't end before they start.
-pub fn Matches.add(edit self, found: Stretch) {
+internal fn Matches.add(edit self, found: Stretch) {
   proved require if @stretches.last() is some(last) { last.start <= found.end }
 
   // The match is covered, and so is all that was covered before, and nothing else.
@@ -43,7 +43,7 @@ pub fn Matches.add(edit self, found: Stretch) {
 }
 
 // Adds the matches of a later piece of the text.
-pub fn Matches.add_all(edit self, later: Matches) {
+internal fn Matches.add_all(edit self, later: Matches) {
   proved require every earlier in @stretches {
     every stretch in later.stretches { earlier.start <= stretch.end }
   }

@@ -128,7 +128,7 @@ inline fn Filter.block_after(self, text: [u8], last: Block) -> Block {
 }
 
 // Returns the byte of the block's first candidate, and leaves it with those that follow.
-pub inline fn Filter.next_candidate(
+internal inline fn Filter.next_candidate(
   self,
   text: [u8],
   edit block: Block,

@@ -54,7 +54,7 @@ pub spec fn Sieve.knows(self, phrase: [u8], chapter: Int, marks: [Mark]) -> Bool
 
 // Returns a sieve for these phrases and their chapters, and for each phrase the marks that may
 // announce it.
-pub fn Sieve.new(phrases: [Str], chapters: [Int]) -> (Sieve, List<List<Mark>>) {
+internal fn Sieve.new(phrases: [Str], chapters: [Int]) -> (Sieve, List<List<Mark>>) {
   require chapters.size == phrases.size
   proved require every phrase in phrases { not phrase.is_empty() }
   claim result.1.size == phrases.size

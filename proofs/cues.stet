@@ -104,9 +104,18 @@ pub proof fn cue_is_there(cue: Cue, phrase: [u8], stride: Stride, text: Str, sta
   require cue.is_in(phrase, stride),
     has_every_form(),
     letter_case.is_written_at(phrase, text, start)
+  require text.size <= Size.max_items()
   claim cue.distance < phrase.size, cue.fits(window_of(text, start + cue.distance, stride))
 
+  // The cue is in the text that starts with the phrase.
   rest = text.bytes[start..]
+  prove cue.fits(window_of(rest, cue.distance, stride)) by { unfold cue.is_in(phrase, stride) }
+
+  // What comes before that changes none of its letters.
+  prove every j in 0..cue_size {
+    letter_at(rest, cue.distance + j * stride, stride)
+      == letter_at(text, start + cue.distance + j * stride, stride)
+  }
 
   same_letters(window_of(rest, cue.distance, stride), window_of(text, start + cue.distance, stride))
 }

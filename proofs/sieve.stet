@@ -103,6 +103,7 @@ pub proof fn match_is_announced(
 ) {
   require sieve.serves(chosen, reached), sieve.knows(phrase, chapter, marks), chapter > reached
   require has_every_form(), is_written_at(phrase, text, start)
+  require text.size <= Size.max_items()
   claim any marked: MarkedCue {
     marks.has(marked.mark)
       and marked.cue.distance < phrase.size
@@ -132,6 +133,8 @@ proof fn way_finds(chosen: Filter, way: Way, phrase: [u8], text: Str, start: Int
 
   require has_every_form(), is_written_at(phrase, text, start), way.is_in(chosen)
   require way.suits(phrase, stride, start % stride, (start + start % stride) / stride % 4)
+
+  require text.size <= Size.max_items()
 
   claim way.cue().distance < phrase.size, way.cue().fits(window_of(text, at, stride))
   claim chosen.is_candidate(text, at)

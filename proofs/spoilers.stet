@@ -113,6 +113,7 @@ proof fn pieces_join(
 // Some candidate leads to each byte that a plain search would find.
 proof fn spoilers_are_reached(screen: Screen, chosen: Filter, text: Str, reached: Int) {
   require screen.sieve.serves(chosen, reached)
+  require text.size <= Size.max_items()
   claim every byte in 0..text.size {
     if has_every_form() and is_spoiled(screen.phrases, text, reached, byte) {
       any at in 0..text.size {
@@ -147,6 +148,7 @@ proof fn match_is_reached(
 ) {
   require screen.sieve.serves(chosen, reached), has_every_form(), screen.buckets.members.has(member)
   require member.is_spoiler_at(text, start, reached), start <= byte < start + member.text.size
+  require text.size <= Size.max_items()
   claim any at in 0..text.size {
     chosen.is_candidate(text, at) and screen.leads_to(text, at, reached, byte)
   }
