@@ -71,25 +71,49 @@ every comment's stretches and blacked-out text, and searches each discussion who
 |-|-|-|-|-|
 | With AVX-512 | 0.47 s | 90 ns | 110 ns | 2 ms |
 
-With only AVX2 the day takes 1.5 s. Other processors give the same answers, and haven't been timed.
+With only AVX2 the day takes 1.5 s. Other processors run the same source, but haven't been tested
+or timed.
 A screen of 500 phrases takes 1 to 3 ms to build, and 0.4 MB in English or 0.9 MB in Russian.
 
 bench/odd_inputs.stet times tiny texts and unusual books. The slowest to screen are those with
 hundreds of phrases that have no good cue, such as DNA, at about 4 ns a byte.
 
 ## What's proved, and what's tested
-Proved, for calls that return:
+The proofs cover every book, text and reader, from `Screen.new` through the vector loops, the
+buckets and the pieces of a large text, for calls that return. `should_hide` in spoilers.stet says
+what `hidden` and `search` have to return.
+
+Proved outright:
 - The stretches are in order, lie inside the text, never overlap or touch, and never split a code
   point.
-- Joining a match to the others leaves all of them covered, and so does widening them to whole
-  characters. Finding the matches, and passing each one to those two steps, is only tested.
+- `blacked_out` is the text with a run of blocks in place of each of `hidden`'s stretches. That a run
+  has one block for each character is only tested.
 - `Screen.new` fails exactly when a phrase is empty.
 
+The unicode library claims too little for the other rules, so their proofs have two conditions,
+which are only tested:
+
+| Proved | If |
+|-|-|
+| Every occurrence of a phrase from a later chapter is hidden, in any capitals. | A |
+| Every hidden character has some part of such an occurrence. | B |
+| No stretch splits a character as a reader sees it. | B |
+| Moving ahead in the book never has `hidden` hide anything that was visible. | A and B |
+
+- **A** (`has_every_form`): our table of capitals is sorted, and has every pair beyond ASCII that the
+  library folds together and that's the same size. That's tested on every code point.
+- **B** (`has_sound_characters`): the library's calls and our short cuts agree on where the text's
+  characters start, even if it's cut at one. That's tested on short generated texts.
+
+The proofs stop at the source, so they trust the compiler's vector instructions. They also take the
+library's word for what a capital or a character is.
+
 Only tested:
-- The stretches are exactly those of a plain search, and never split a character of several code
-  points. They're compared on generated books in several scripts, and in the built program on
-  32 MB of discussion and on English and Russian comments.
-- Moving ahead in the book never hides anything that was visible.
-- `blacked_out` puts one block in place of each hidden character.
-- The vector screen picks the same candidates as one that takes a position at a time.
-- No input makes it panic. Indexes and sums that aren't proved are checked as it runs.
+- The answers of all three calls are those of a plain search that shares none of the package's code,
+  on generated books in several scripts. The stretches are also compared with the text in pieces.
+- Optimized builds give those answers too, on 32 MB of discussion and on English and Russian
+  comments. test/large_texts.sh runs one with AVX-512, if the machine has it, and one without.
+- The count of candidates, which doesn't depend on the reader's chapter. The vector screen is proved
+  to miss no candidate, but that it adds none is only tested.
+- Every call returns, and none panics. Indexes, sums and `require` lines that aren't proved are
+  checked as it runs.
