@@ -33,3 +33,29 @@ test "a candidate in a Greek book is compared with few of its cues" {
   phrases = any_phrases(edit rng, "αβγδεζηθικλμνξοπρςστυφχψω    ", phrase_count, (6, 20))
   expect wasted_cues(phrases) <= most_wasted
 }
+
+// Capitals change different bits in each of these. Scripts of four bytes a letter aren't here,
+// since the bytes that cues are filed by don't hold even one of their letters.
+const alphabets: List<Text> = [
+  "abcdefghijklmnopqrstuvwxyz", "aábcčdďeéěfghiíjklmnňoópqrřsštťuúůvwxyýzž",
+  "aàảãáạăằắâầấbcdđeèéêềếghiíklmnoòóôồốơờớpqrstuùúưừứvxy", "αάβγδεέζηήθιίκλμνξοόπρςστυύφχψωώ",
+  "абвгдеёжзийклмнопрстуфхцчшщъыьэюя", "աբգդեզէըթժիլխծկհձղճմյնշոչպջռսվտրցւփքօֆ",
+  "აბგდევზთიკლმნოპჟრსტუფქღყშჩცძწჭხჯჰ", "אבגדהוזחטיכלמנסעפצקרשת",
+  "あいうえおかきくけこさしすせそたちつてとなにぬねのはひふへほまみむめも",
+]
+
+fn expect_few_wasted_cues(letters: Str, odd_letters: Str, odd_size: Int, seed: Int) {
+  var rng = random.new(seed)
+  phrases = any_phrases(edit rng, "{letters}    ", phrase_count - 1, (6, 20))
+  odd = any_phrases(edit rng, odd_letters, 1, (odd_size, odd_size))
+  expect wasted_cues(phrases + odd) <= most_wasted
+}
+
+test "a phrase of one letter doesn't slow the search for the others, in any alphabet" {
+  expect_few_wasted_cues(each(alphabets), "Q", 1, 1)
+}
+
+test "nor does any other phrase, in any other alphabet" (book: u8, other: u8, size: u8, seed: Int) {
+  (letters, odd_letters) = (alphabets[book % alphabets.size], alphabets[other % alphabets.size])
+  expect_few_wasted_cues(letters, odd_letters, 1 + size % 12, seed)
+}
