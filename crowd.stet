@@ -7,7 +7,7 @@
 
 part proofs/crowd
 
-import ./cues { Cue, are_shifted, cue_size, letter_in, window_in }
+import ./cues { Cue, are_shifted, cue_size, letter_in, variants, window_in }
 
 const multiplier: u32 = 0x9e37_79b1
 const words_per_entry = 16
@@ -111,30 +111,6 @@ fn tail_hashes(cue: Cue) -> List<u8> {
 fn hash_of_tail(tail: u32) -> u8 {
   [x, y, z, _] = tail.le_bytes()
   tail_hash(x, y, z)
-}
-
-// Returns `letters` with each combination of the `unknown` bits set.
-fn variants(letters: u32, unknown: u32) -> List<u32> {
-  claim every variant: u32 {
-    if (variant & ~unknown) == letters { result.has(variant) }
-  }
-
-  var all: List<u32> = [letters]
-  for bit in 0..32 {
-    spec fewer = all
-    if ((unknown >> bit) & 1) == 1 { all += all.map(variant => variant | (u32(1) << bit)) }
-    prove if ((unknown >> bit) & 1) == 1 {
-      every variant in fewer { all.has(variant | (u32(1) << bit)) }
-    }
-
-    prove every variant: u32 {
-      if is_variant(variant, letters, unknown, bit + 1) { all.has(variant) }
-    } by {
-      one_more_bit(variant, letters, unknown, bit)
-    }
-  }
-
-  all
 }
 
 inline fn hash_of(head: u32) -> u32 { (head & head_bits) *% multiplier }

@@ -22,7 +22,8 @@ pub type Mark = u32
 
 pub data MarkedCue { cue: Cue, mark: Mark }
 
-// Cues are filed under the bits that all of them know.
+// Cues are filed under the bits that all of them know. Capitals or one short phrase could leave
+// none, so each is filed with every start that it could have.
 type CueIndex { shared_bits: u64, cues: Index<MarkedCue> }
 
 // Filter k + 1 leaves out the phrases up to `chapters[k]`.
@@ -106,7 +107,7 @@ fn marks_for(lookouts: [Lookout], phrase_count: Size) -> (CueIndex, CueIndex, Li
   claim result.2.size == phrase_count
   claim every lookout in lookouts {
     lookout.phrase < phrase_count and any mark in result.2[lookout.phrase] {
-      result.0.has(lookout.way.cue(), mark) or result.1.has(lookout.way.cue(), mark)
+      result.0.finds(lookout.way.cue(), mark) or result.1.finds(lookout.way.cue(), mark)
     }
   }
 
@@ -292,9 +293,12 @@ fn filter_of(lookouts: [Lookout], stride: Stride, all_prints: Prints, tally: Tal
 }
 
 fn CueIndex.new(marks: Map<Cue, Mark>) -> CueIndex {
-  claim every cue, mark in marks { result.has(cue, mark) }
+  claim every cue, mark in marks { result.finds(cue, mark) }
 
-  all = marks.map((cue, mark) => MarkedCue { cue, mark })
+  all = marks.entry_list().flat_map(entry => {
+    entry.key.with_each_start().map(cue => MarkedCue { cue, mark: entry.value })
+  })
+
   var shared_bits = window_bits
   for i, marked in all {
     invariant every earlier in all[..i] { (shared_bits & ~earlier.cue.known) == 0 }

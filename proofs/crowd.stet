@@ -22,21 +22,6 @@ proof fn entries_suffice(crowd: Crowd, entries: [(u32, u8)], cue: Cue) {
   claim crowd.looks_for(cue)
 }
 
-// It differs from `letters` only in unknown bits below this one.
-spec fn is_variant(variant: u32, letters: u32, unknown: u32, bit: Int) -> Bool {
-  0 <= bit <= 32 and (variant & ~(unknown & u32.wrap(~(u64.max_value() <<% bit)))) == letters
-}
-
-proof fn one_more_bit(variant: u32, letters: u32, unknown: u32, bit: Int) {
-  require 0 <= bit < 32, is_variant(variant, letters, unknown, bit + 1)
-
-  spec without = variant & ~(u32(1) <<% bit)
-  claim is_variant(variant, letters, unknown, bit)
-    or (((unknown >> bit) & 1) == 1
-      and is_variant(without, letters, unknown, bit)
-      and variant == (without | (u32(1) << bit)))
-}
-
 // Byte p of the word says whether position 4k + p passes, for the first `count` of them.
 spec fn Crowd.has_phases(self, word: u32, rows: [[u8; 64]; cue_size], k: Int, count: Int) -> Bool {
   0 <= k < 16 and every p in 0..4 {

@@ -119,3 +119,18 @@ pub proof fn cue_is_there(cue: Cue, phrase: [u8], stride: Stride, text: Str, sta
 
   same_letters(window_of(rest, cue.distance, stride), window_of(text, start + cue.distance, stride))
 }
+
+// It differs from `letters` only in unknown bits below this one.
+spec fn is_variant(variant: u32, letters: u32, unknown: u32, bit: Int) -> Bool {
+  0 <= bit <= 32 and (variant & ~(unknown & u32.wrap(~(u64.max_value() <<% bit)))) == letters
+}
+
+proof fn one_more_bit(variant: u32, letters: u32, unknown: u32, bit: Int) {
+  require 0 <= bit < 32, is_variant(variant, letters, unknown, bit + 1)
+
+  spec without = variant & ~(u32(1) <<% bit)
+  claim is_variant(variant, letters, unknown, bit)
+    or (((unknown >> bit) & 1) == 1
+      and is_variant(without, letters, unknown, bit)
+      and variant == (without | (u32(1) << bit)))
+}

@@ -26,14 +26,24 @@ spec fn Way.is_in(self, filter: Filter) -> Bool {
 }
 
 spec fn Sieve.uses(self, way: Way, chapter: Int, marks: [Mark]) -> Bool {
-  (any mark in marks { @has(MarkedCue { cue: way.cue(), mark }) }) and every k in 0..@filters.size {
-    if k == 0 or chapter > @chapters[k - 1] { way.is_in(@filters[k]) }
-  }
+  (any mark in marks {
+    @print_cues.finds(way.cue(), mark) or @other_cues.finds(way.cue(), mark)
+  })
+    and every k in 0..@filters.size {
+      if k == 0 or chapter > @chapters[k - 1] { way.is_in(@filters[k]) }
+    }
 }
 
 spec fn CueIndex.has(self, cue: Cue, mark: Mark) -> Bool {
   (@shared_bits & ~cue.known) == 0
     and @cues.items_near(cue.letters & @shared_bits).has(MarkedCue { cue, mark })
+}
+
+// It has a cue with this mark for each window that fits this one.
+spec fn CueIndex.finds(self, cue: Cue, mark: Mark) -> Bool {
+  every window: u64 {
+    if cue.fits(window) { @has(cue.with_start_of(window), mark) }
+  }
 }
 
 spec fn has_lookouts(
@@ -124,6 +134,10 @@ pub proof fn match_is_announced(
     }
   } by {
     way_finds(chosen, way, phrase, text, start)
+    cue = way.cue().with_start_of(window_of(text, start + way.cue().distance, stride))
+    prove any mark in marks {
+      sieve.announces(chosen, MarkedCue { cue, mark }, text, start)
+    }
   }
 }
 
