@@ -301,7 +301,6 @@ inline fn Filter.screen_at(
   prove every k in 0..block_size {
     if @is_candidate(_text, _at + k * @stride) { has_bit(candidates, k) }
   } by {
-    unfold @is_candidate(_text, _at + k * @stride)
     prove (_at + k * @stride) / @stride % 4 == k % 4
   }
 

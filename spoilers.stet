@@ -266,6 +266,7 @@ inline fn Screen.confirm_among(
   }
 
   for i, marked in near {
+    // Only spoilers have been added, and each cue so far has led to all of its own.
     invariant @has_grown(old matches, matches, text, at, reached)
     invariant every earlier in near[..i] {
       if earlier.cue.fits(window) { @has_confirmed(matches, earlier, text, at, reached) }
@@ -278,6 +279,7 @@ inline fn Screen.confirm_among(
 
       // A phrase's own cue lies inside it, so the match ends after the earlier ones start.
       if size > cue.distance {
+        // The match is all spoiler.
         prove every byte in start..start + size { is_spoiled(@phrases, text, reached, byte) }
         spec before = matches
         matches.add(Stretch { start, end: start + size })

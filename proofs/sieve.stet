@@ -154,6 +154,5 @@ proof fn way_finds(chosen: Filter, way: Way, phrase: [u8], text: Str, start: Int
   claim chosen.is_candidate(text, at)
 
   cues.cue_is_there(way.cue(), phrase, stride, text, start)
-  prove at % stride == 0
   if way is :in_prints(sign) { filter.sign_makes_candidate(chosen, sign, text, at) }
 }
