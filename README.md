@@ -75,8 +75,15 @@ With only AVX2 the day takes 1.5 s. Other processors run the same source, but ha
 or timed.
 A screen of 500 phrases takes 1 to 3 ms to build, and 0.4 MB in English or 0.9 MB in Russian.
 
-bench/odd_inputs.stet times tiny texts and unusual books. The slowest to screen are those with
-hundreds of phrases that have no good cue, such as DNA, at about 4 ns a byte.
+bench/odd_inputs.stet times tiny texts and unusual books. A book is slower to screen if its phrases
+have no good cues. These are rough times on one core, for 500 invented phrases:
+
+| Book | ns a byte |
+|-|-|
+| Greek, Czech, Armenian or DNA | 1 to 10 |
+| A script of three bytes a letter and few letters, such as Hindi, Thai, Georgian or kana | 8 to 35 |
+| Russian, Greek or Armenian, if any phrase is a single byte, such as "Q" | 10 to 30 |
+| A script of four bytes a letter, such as Adlam | 80 |
 
 ## What's proved, and what's tested
 The proofs cover every book, text and reader, from `Screen.new` through the vector loops, the

@@ -22,6 +22,10 @@ fn main() {
   time_alphabet("Chinese", chinese, 500, 2, 6)
   time_alphabet("Polish", "aąbcćdeęfghijklłmnńoóprsśtuwyzźż".char_list(), 500, 8, 30)
   time_alphabet("Armenian", "աբգդեզէըթժիլխծկհձղճմյնշոչպջռսվտրցւփքօֆ".char_list(), 500, 8, 30)
+  time_alphabet("Greek", "αβγδεζηθικλμνξοπρςστυφχψω".char_list(), 500, 8, 30)
+  time_alphabet("Japanese kana", "のにはをたがでてとしれさあるいうかなっ".char_list(), 500, 8, 30)
+  russian = "абвгдеёжзийклмнопрстуфхцчшщъыьэюя".char_list()
+  time_alphabet("Russian and Q", russian, 500, 8, 30, also: [Phrase { text: "Q", chapter: 1 }])
   time_alphabet("DNA", "ACGT".char_list(), 500, 12, 30)
 
   all_a = "a".repeat(text_size)
@@ -30,12 +34,19 @@ fn main() {
 }
 
 // Searches random letters for random phrases, in pieces that are too small to share among cores.
-fn time_alphabet(name: Str, letters: [Char], count: Int, shortest: Int, longest: Int) {
+fn time_alphabet(
+  name: Str,
+  letters: [Char],
+  count: Int,
+  shortest: Int,
+  longest: Int,
+  also: [Phrase] = [],
+) {
   var rng = random.new(1)
   phrases = List.filled_by(count, _ => {
     size = rng.between(shortest, longest)
     Phrase { text: any_text(edit rng, letters, size), chapter: 1 }
-  })
+  }) + also
 
   piece_count = text_size / (1000 * letters[0].utf8_size())
   pieces = List.filled_by(piece_count, _ => any_text(edit rng, letters, 1000))
