@@ -1,6 +1,15 @@
 # Notes
 
 ## Open questions
+- **Should a spoiler be hidden when it's typed a little differently?** The spec asks for exactly a
+  plain search, so we show it. "Mara drowns" stays visible with a line break, two spaces or a
+  no-break space in it. So does "Mara’s twin" for "Mara's twin", and "Élodie" with a separate accent.
+  Treating those as the same would hide more spoilers, but no longer be a plain search.
+- **Are Turkish, German or Greek books expected?** Capitals are our call, and we miss "KATİL" for
+  "katil", "KIZI" for "kızı", "GROSSVATER" for "Großvater" and "ΠΕΘΑΙΝΕΙ" for "πεθαίνει". An app can
+  list those too. Catching them here would need matches that differ in size from their phrases.
+- **Should a phrase with stray whitespace be trimmed or refused?** We take it as written. So one that
+  kept the CR from its line in a file hides almost nothing, and " " hides every space, with no warning.
 - **What is a "character"?** The spec wants exactly what a plain search finds, and also no split
   characters. The two disagree when a match ends inside what a reader sees as one character, as
   "cafe" does in a "café" whose accent is a separate code point. We hide the whole character.

@@ -35,9 +35,12 @@ To protect the chapter that a reader is partway through, pass the last one that 
 ## What matches
 - A phrase matches anywhere, even inside a word, so "poison" hides the start of "poisoned". It can
   be as short as one character.
-- Capitals are ignored in any script, by Unicode's simple case folding. The exceptions are the few
-  forms whose size in UTF-8 differs from their partner's, such as ẞ for ß.
-- Spaces, punctuation and accents have to be the same. List a phrase twice to catch both ' and ’.
+- Capitals are ignored by Unicode's simple case folding, where both forms are the same size in UTF-8.
+  That misses some everyday ones: Turkish İ for i and I for ı, German SS or ẞ for ß, and Greek
+  capitals that drop their accents. So "katil" doesn't hide "KATİL".
+- Spaces, line breaks, punctuation and accents have to be the same, and a phrase isn't trimmed. ' isn't
+  ’, and é isn't an e with a separate accent.
+- To catch another spelling, list it as a phrase too.
 - Matches that overlap or touch make one stretch. A stretch grows to cover whole characters as a
   reader sees them, such as a letter with its accents, a flag or a joined emoji.
 
@@ -102,8 +105,8 @@ which are only tested:
 
 | Proved | If |
 |-|-|
-| Every occurrence of a phrase from a later chapter is hidden, in any capitals. | A |
-| Every hidden character has some part of such an occurrence. | B |
+| Every match of a phrase from a later chapter is hidden, as "What matches" defines one. | A |
+| Every hidden character has some part of such a match. | B |
 | No stretch splits a character as a reader sees it. | B |
 | Moving ahead in the book never has `hidden` hide anything that was visible. | A and B |
 
@@ -121,6 +124,8 @@ Only tested:
 - Optimized builds give those answers too, on 32 MB of discussion and on English and Russian
   comments. test/large_texts.sh runs one with AVX-512, if the machine has it, and one without.
 - The count of candidates, which doesn't depend on the reader's chapter. The vector screen is proved
-  to miss no candidate, but that it adds none is only tested.
+  to miss no candidate. That it adds none is only tested, and it may add up to four at the start of
+  each piece of a large text.
+- A candidate is compared with few cues that don't fit it, in nine alphabets. No speed is proved.
 - Every call returns, and none panics. Indexes, sums and `require` lines that aren't proved are
   checked as it runs.

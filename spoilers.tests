@@ -57,6 +57,22 @@ test "a phrase matches inside a word, however short it is" {
   expect screen.hidden_texts("poisoned Iraq É 死者") == ["poison", "q", "É", "死"]
 }
 
+test "a spelling that README.md says is missed is only hidden once it's listed" {
+  (phrase, written) = each(
+    ("katil", "KATİL"),
+    ("kızı", "KIZI"),
+    ("Großvater", "GROSSVATER"),
+    ("πεθαίνει", "ΠΕΘΑΙΝΕΙ"),
+    ("Élodie", "E\u{301}lodie"),
+    ("Mara drowns", "Mara\ndrowns"),
+    ("Mara drowns\r", "Mara drowns"),
+    ("Mara's twin", "Mara’s twin"),
+  )
+
+  expect screen_of([(phrase, 1)]).hidden_texts(written) == []
+  expect screen_of([(phrase, 1), (written, 1)]).hidden_texts(written) == [written]
+}
+
 test "a phrase of any size is found at any offset, up to the very end" {
   for size in [1, 2, 3, 4, 6, 7, 8, 9, 33, 41] {
     phrase = "the ferryman was her father the whole time".first_bytes(size)
