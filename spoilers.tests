@@ -181,6 +181,10 @@ test "an empty phrase is refused" {
   expect EmptyPhrase { index: 1 }.text() == "the phrase at index 1 is empty"
 }
 
+test "the earliest empty phrase is the one that's named" {
+  expect screen_of([("a", 7), ("", 7), ("b", 7), ("", 7), ("c", 7)]) fails EmptyPhrase { index: 1 }
+}
+
 test "a name that opens many phrases isn't a candidate by itself" {
   twists = ["drowns", "is a spy", "forged the will", "burns it all", "goes blind", "confesses"]
   screen = Screen.new(twists.map(twist => Phrase { text: "Brother Cuthbert {twist}", chapter: 1 }))
