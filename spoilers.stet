@@ -78,6 +78,9 @@ pub spec fn Screen.should_hide(self, stretches: [Stretch], text: Str, reached: I
 pub fn Screen.new(phrases: [Phrase]) -> Screen fails EmptyPhrase {
   claim fails == phrases.any(phrase => phrase.text.is_empty())
   claim if succeeds { result.phrases == phrases }
+  claim if fails EmptyPhrase { index } {
+    phrases[index].text.is_empty() and not phrases[..index].any(phrase => phrase.text.is_empty())
+  }
 
   for index, phrase in phrases {
     if phrase.text.is_empty() { fail EmptyPhrase { index } }
