@@ -1,0 +1,49 @@
+// Which books are refused, and what an app is told.
+
+import spoilers { Phrase, Screen, Stretch }
+
+fn screen_of(phrases: [Text]) -> Screen {
+  Screen.new(phrases.map(text => Phrase { text, chapter: 7 }))
+}
+
+fn message_for(phrases: [Text]) -> Text? {
+  _ = screen_of(phrases) catch refusal { return "{refusal}" }
+  none
+}
+
+test "a phrase with a stray character at either end is refused" {
+  expect message_for(["the twin\r", "Mara drowns\r"])
+    == "the phrase at index 0 ends with a stray U+000D"
+  expect message_for(["\u{feff}the twin\r", "Mara drowns"])
+    == "the phrase at index 0 starts with a stray U+FEFF"
+  expect message_for(["the twin", "Mara drowns\t", "", "spy"])
+    == "the phrase at index 1 ends with a stray U+0009"
+  expect message_for(["the twin", "\u{feff}", "spy"])
+    == "the phrase at index 1 starts with a stray U+FEFF"
+  expect message_for(["the twin", "\nspy"]) == "the phrase at index 1 starts with a stray U+000A"
+}
+
+test "a phrase that's only whitespace is refused" {
+  blank = each(" ", "\r", "\r\n", "\u{a0}\u{3000}")
+  expect message_for(["the twin", blank, "spy"]) == "the phrase at index 1 is only whitespace"
+}
+
+test "a space at either end of a phrase has to be in the text too" {
+  screen = screen_of([" heir "])
+  expect screen.hidden("their heir is", 4) == [Stretch { start: 5, end: 11 }]
+  expect screen.blacked_out("their heir is", 4) == "their██████is"
+  expect screen.hidden("the heir.", 4) == []
+}
+
+test "a stray character inside a phrase is taken as written" {
+  stray = each("\t", "\n", "\r", "\u{feff}")
+  phrase = "Mara{stray}drowns"
+  expect screen_of([phrase]).hidden("{phrase}, Mara drowns", 4)
+    == [Stretch { start: 0, end: phrase.size }]
+}
+
+test "a book with no phrases is accepted, and so is a text with stray characters" {
+  expect screen_of([]).hidden("\u{feff}Mara drowns\r\n", 4) == []
+  expect screen_of(["Mara drowns"]).hidden("\u{feff}Mara drowns\r\n", 4)
+    == [Stretch { start: 3, end: 14 }]
+}
