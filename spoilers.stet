@@ -15,6 +15,7 @@ import ./blackout { Matches, covers }
 import ./buckets { Buckets, Member }
 import ./characters { character_of, has_sound_characters }
 import ./cues
+import ./damage { is_damaged }
 import ./filter { Block, Filter }
 import ./letter_case { has_every_form, is_written_at }
 import ./sieve { MarkedCue, Sieve }
@@ -76,7 +77,7 @@ pub spec fn Screen.should_hide(self, stretches: [Stretch], text: Str, reached: I
 }
 
 pub fn Screen.new(phrases: [Phrase]) -> Screen fails EmptyPhrase {
-  claim fails == phrases.any(phrase => phrase.text.is_empty())
+  claim fails == phrases.any(phrase => is_damaged(phrase.text))
   claim if succeeds { result.phrases == phrases }
   claim if fails EmptyPhrase { index } {
     phrases[index].text.is_empty() and not phrases[..index].any(phrase => phrase.text.is_empty())

@@ -57,6 +57,34 @@ pub fn plain_blacked_out(phrases: [Phrase], text: Str, reached: Int) -> Text {
   shown
 }
 
+// Unicode's White_Space, written out.
+fn is_white_space(char: Char) -> Bool {
+  Int(char) is 0x9..=0xd | 0x20 | 0x85 | 0xa0 | 0x1680 | 0x2000..=0x200a | 0x2028 | 0x2029 | 0x202f
+    | 0x205f | 0x3000
+}
+
+const strays: List<(Text, Text)> = [
+  ("\t", "U+0009"),
+  ("\n", "U+000A"),
+  ("\r", "U+000D"),
+  ("\u{feff}", "U+FEFF"),
+]
+
+// Returns the words that a refusal of this phrase should end with, or none if it's to be accepted.
+pub fn plain_complaint(phrase: Str) -> Text? {
+  if phrase.is_empty() { return "is empty" }
+  if phrase.char_list().all(is_white_space) { return "is only whitespace" }
+  for (stray, name) in strays {
+    if phrase.starts_with(stray) { return "starts with a stray {name}" }
+  }
+
+  for (stray, name) in strays {
+    if phrase.ends_with(stray) { return "ends with a stray {name}" }
+  }
+
+  none
+}
+
 // Each alphabet is small, so that phrases share their openings and overlap often.
 const alphabets: List<List<Text>> = [
   ["a", "b"],

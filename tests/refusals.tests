@@ -1,6 +1,8 @@
 // Which books are refused, and what an app is told.
 
+import random
 import spoilers { Phrase, Screen, Stretch }
+import ./books { plain_complaint }
 
 fn screen_of(phrases: [Text]) -> Screen {
   Screen.new(phrases.map(text => Phrase { text, chapter: 7 }))
@@ -46,4 +48,59 @@ test "a book with no phrases is accepted, and so is a text with stray characters
   expect screen_of([]).hidden("\u{feff}Mara drowns\r\n", 4) == []
   expect screen_of(["Mara drowns"]).hidden("\u{feff}Mara drowns\r\n", 4)
     == [Stretch { start: 3, end: 14 }]
+}
+
+fn plain_message_for(phrases: [Text]) -> Text? {
+  for index, phrase in phrases {
+    if plain_complaint(phrase) is some(complaint) {
+      return "the phrase at index {index} {complaint}"
+    }
+  }
+
+  none
+}
+
+const pieces: List<Text> = [
+  "",
+  "a",
+  "я",
+  "𐐀",
+  "\u{301}",
+  "\t",
+  "\n",
+  "\r",
+  "\u{feff}",
+  // These are whitespace, but aren't stray.
+  " ",
+  "\u{b}",
+  "\u{c}",
+  "\u{85}",
+  "\u{a0}",
+  "\u{2028}",
+  "\u{3000}",
+  // These are neither, though they could be taken for one.
+  "\u{0}",
+  "\u{1f}",
+  "\u{180e}",
+  "\u{200b}",
+  "\u{2060}",
+  "\u{fffe}",
+]
+
+test "each phrase of up to three pieces is accepted, or refused for the first reason that applies" {
+  opening = each(pieces) + each(pieces)
+  for last in pieces {
+    expect message_for([opening + last]) == plain_message_for([opening + last])
+  }
+}
+
+test "a refusal names the earliest damaged phrase, wherever it is in a long book" (seed: Int) {
+  var rng = random.new(seed)
+  var phrases = List.filled_by(rng.between(1, 500), i => "twist {i}")
+  for _ in 0..rng.below(12) {
+    odd = List.filled_by(rng.below(5), _ => copy pieces[rng.below(pieces.size)]).join("")
+    phrases[rng.below(phrases.size)] = odd
+  }
+
+  expect message_for(phrases) == plain_message_for(phrases)
 }
