@@ -1,10 +1,45 @@
 // Tells whether a phrase was damaged on its way in, as by a file's line endings. Such a phrase
 // would hide almost nothing, or every space.
 
+pub type Damage = empty | only_whitespace | starts_with_stray(Char) | ends_with_stray(Char)
+
 // An empty phrase counts as all whitespace.
 pub spec fn is_damaged(phrase: Str) -> Bool {
   chars = phrase.char_list()
   chars.all(char => char.is_space()) or is_stray(chars[0]) or is_stray(chars[chars.size - 1])
+}
+
+// This reason is true of the phrase, and no earlier one is.
+pub spec fn Damage.is_first_reason_for(self, phrase: Str) -> Bool {
+  chars = phrase.char_list()
+  has_words = not chars.all(char => char.is_space())
+  match self {
+    :empty => phrase.is_empty()
+    :only_whitespace => not phrase.is_empty() and not has_words
+    :starts_with_stray(char) => has_words and is_stray(char) and chars[0] == char
+    :ends_with_stray(char) =>
+      has_words and not is_stray(chars[0]) and is_stray(char) and chars.last() == char
+  }
+}
+
+pub fn damage_to(phrase: Str) -> Damage? {
+  claim (result is not none) == is_damaged(phrase)
+  claim if result is some(reason) { reason.is_first_reason_for(phrase) }
+
+  var from_start = phrase, from_end = phrase
+  first = from_start.next_char() else return :empty
+
+  // `is_blank` won't do, since it counts zero-width characters too.
+  if phrase.chars.all(char => char.is_space()) { return :only_whitespace }
+  if is_stray(first) { return :starts_with_stray(first) }
+
+  last = from_end.next_back() else never
+
+  // Reading from the end gives the last of the characters that are read from the start.
+  proof utf8_chars_cut(phrase, from_end.size)
+  prove utf8_chars(phrase.bytes[from_end.size..]) == [Int(last)]
+  prove phrase.char_list().last() == last
+  if is_stray(last) { :ends_with_stray(last) } else { none }
 }
 
 // A space isn't one of these, since " heir " may be meant.

@@ -15,7 +15,7 @@ import ./blackout { Matches, covers }
 import ./buckets { Buckets, Member }
 import ./characters { character_of, has_sound_characters }
 import ./cues
-import ./damage { is_damaged }
+import ./damage { damage_to, is_damaged }
 import ./filter { Block, Filter }
 import ./letter_case { has_every_form, is_written_at }
 import ./sieve { MarkedCue, Sieve }
@@ -29,13 +29,29 @@ pub type Stretch = blackout.Stretch
 // Some words that give away the plot, and the chapter that reveals them.
 pub data Phrase { text: Text, chapter: Int }
 
-// The phrase at this index has no text. That's refused, since it's a sign that the real one was
-// lost.
-pub data EmptyPhrase { index: Int }
+// Why a phrase was refused. It's the first that applies of `:empty`, `:only_whitespace`,
+// `:starts_with_stray(char)` and `:ends_with_stray(char)`. The stray characters are tab, line feed,
+// carriage return and the byte order mark.
+pub type Damage = damage.Damage
 
-EmptyPhrase is Shown {
-  fn text(self) -> Text { "the phrase at index {@index} is empty" }
+// The earliest of a book's phrases that was damaged on its way in. That's refused, since the
+// spoiler that was meant would get through.
+pub data DamagedPhrase { index: Int, reason: Damage }
+
+DamagedPhrase is Shown {
+  fn text(self) -> Text {
+    complaint = match @reason {
+      :empty => "is empty"
+      :only_whitespace => "is only whitespace"
+      :starts_with_stray(char) => "starts with a stray {code_point_of(char)}"
+      :ends_with_stray(char) => "ends with a stray {code_point_of(char)}"
+    }
+
+    "the phrase at index {@index} {complaint}"
+  }
 }
+
+fn code_point_of(char: Char) -> Text { "U+{Int(char).hex(4).upper_ascii()}" }
 
 // What a search found, and how many of the text's positions needed a closer look.
 pub data Search { hidden: List<Stretch>, candidates: Int }
@@ -76,15 +92,16 @@ pub spec fn Screen.should_hide(self, stretches: [Stretch], text: Str, reached: I
     }
 }
 
-pub fn Screen.new(phrases: [Phrase]) -> Screen fails EmptyPhrase {
+pub fn Screen.new(phrases: [Phrase]) -> Screen fails DamagedPhrase {
   claim fails == phrases.any(phrase => is_damaged(phrase.text))
   claim if succeeds { result.phrases == phrases }
-  claim if fails EmptyPhrase { index } {
-    phrases[index].text.is_empty() and not phrases[..index].any(phrase => phrase.text.is_empty())
+  claim if fails DamagedPhrase { index, reason } {
+    reason.is_first_reason_for(phrases[index].text)
+      and not phrases[..index].any(phrase => is_damaged(phrase.text))
   }
 
   for index, phrase in phrases {
-    if phrase.text.is_empty() { fail EmptyPhrase { index } }
+    if damage_to(phrase.text) is some(reason) { fail DamagedPhrase { index, reason } }
   }
 
   chapters = phrases.map(phrase => phrase.chapter)

@@ -65,7 +65,6 @@ test "a spelling that README.md says is missed is only hidden once it's listed" 
     ("πεθαίνει", "ΠΕΘΑΙΝΕΙ"),
     ("Élodie", "E\u{301}lodie"),
     ("Mara drowns", "Mara\ndrowns"),
-    ("Mara drowns\r", "Mara drowns"),
     ("Mara's twin", "Mara’s twin"),
   )
 
@@ -128,7 +127,7 @@ test "a cue that reaches as far as it can into the next piece is found" {
   }
 }
 
-// Tabs move the whole text along, so that the pieces meet at each place in it. A tab is in no
+// Tabs move the whole text along, so that the pieces meet at each place in it. A tab starts no
 // phrase, and joins no character.
 fn expect_plain_answers_in_pieces(sample: books.Sample, reached: Int) {
   screen = Screen.new(sample.phrases)
@@ -174,15 +173,6 @@ test "blacking out puts one block in place of each character" {
 test "there's nothing to hide without phrases or text" {
   expect screen_of([]).search("some text", 0) == Search { hidden: [], candidates: 0 }
   expect screen_of([("a", 1)]).search("", 0) == Search { hidden: [], candidates: 0 }
-}
-
-test "an empty phrase is refused" {
-  expect screen_of([("twin", 1), ("", 2)]) fails EmptyPhrase { index: 1 }
-  expect EmptyPhrase { index: 1 }.text() == "the phrase at index 1 is empty"
-}
-
-test "the earliest empty phrase is the one that's named" {
-  expect screen_of([("a", 7), ("", 7), ("b", 7), ("", 7), ("c", 7)]) fails EmptyPhrase { index: 1 }
 }
 
 test "a name that opens many phrases isn't a candidate by itself" {

@@ -98,6 +98,8 @@ const alphabets: List<List<Text>> = [
   ["k", "K", "\u{212a}", "s", "\u{17f}", "ß", "ẞ", "ა", "Ა", "𐐀", "𐐨", "死"],
   ["e", "\u{301}", "\r", "\n", "🇫", "🇷", "👩", "\u{200d}", "\u{1100}", "\u{1161}", "\u{600}"],
   ["क", "\u{94d}", "\u{200d}", "\u{93f}", " "],
+  // A text can have the stray characters anywhere, and a phrase can have them inside it.
+  ["a", "B", "я", " ", "\u{a0}", "\u{3000}", "\t", "\n", "\r", "\u{feff}"],
 ]
 
 pub const last_chapter = 4
@@ -125,7 +127,12 @@ pub fn any_sample(seed: Int, max_phrases: Int = 8) -> Sample {
     })
   }
 
-  Sample { phrases, text }
+  Sample { phrases: undamaged(phrases), text }
+}
+
+// A book with any other phrase would be refused.
+pub fn undamaged(phrases: [Phrase]) -> List<Phrase> {
+  phrases.filter(phrase => plain_complaint(phrase.text) is none)
 }
 
 fn any_text(edit rng: random.Rng, alphabet: [Text], size: Int) -> Text {

@@ -2,7 +2,7 @@
 
 import spoilers { Phrase, Screen }
 import unicode
-import ./books { Sample, any_sample, last_chapter, plain_blacked_out, plain_hidden }
+import ./books { Sample, any_sample, last_chapter, plain_blacked_out, plain_hidden, undamaged }
 
 fn expect_plain_answers(sample: Sample) {
   screen = Screen.new(sample.phrases)
@@ -28,7 +28,7 @@ type Word = Text where it.size <= 64
 type Words = List<Word> where it.size <= 16
 
 test "the answers are those of a plain search, for any text" (words: Words, gap: Word) {
-  phrases = words.filter(word => not word.is_empty()).map(text => Phrase { text, chapter: 2 })
+  phrases = undamaged(words.map(text => Phrase { text, chapter: 2 }))
   expect_plain_answers(Sample { phrases, text: words.join(gap) })
 }
 

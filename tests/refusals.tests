@@ -1,7 +1,7 @@
 // Which books are refused, and what an app is told.
 
 import random
-import spoilers { Phrase, Screen, Stretch }
+import spoilers { DamagedPhrase, Phrase, Screen, Stretch }
 import ./books { plain_complaint }
 
 fn screen_of(phrases: [Text]) -> Screen {
@@ -11,6 +11,14 @@ fn screen_of(phrases: [Text]) -> Screen {
 fn message_for(phrases: [Text]) -> Text? {
   _ = screen_of(phrases) catch refusal { return "{refusal}" }
   none
+}
+
+test "an empty phrase is refused" {
+  expect message_for(["twin", ""]) == "the phrase at index 1 is empty"
+}
+
+test "the earliest empty phrase is the one that's named" {
+  expect message_for(["a", "", "b", "", "c"]) == "the phrase at index 1 is empty"
 }
 
 test "a phrase with a stray character at either end is refused" {
@@ -28,6 +36,13 @@ test "a phrase with a stray character at either end is refused" {
 test "a phrase that's only whitespace is refused" {
   blank = each(" ", "\r", "\r\n", "\u{a0}\u{3000}")
   expect message_for(["the twin", blank, "spy"]) == "the phrase at index 1 is only whitespace"
+}
+
+test "an app gets the index and the reason without reading the message" {
+  expect screen_of(["twin", ""]) fails DamagedPhrase { index: 1, reason: :empty }
+  expect screen_of(["\t", "spy"]) fails DamagedPhrase { index: 0, reason: :only_whitespace }
+  expect screen_of(["\tspy\r"]) fails DamagedPhrase { index: 0, reason: :starts_with_stray('\t') }
+  expect screen_of(["spy\r\n"]) fails DamagedPhrase { index: 0, reason: :ends_with_stray('\n') }
 }
 
 test "a space at either end of a phrase has to be in the text too" {

@@ -1,0 +1,10 @@
+import ./tests/books
+
+test "no other code point counts as whitespace, or as stray at either end" {
+  for code in 0..=0x10ffff {
+    char = Char.of(u32(code)) else continue
+    for phrase in ["{char}", "{char}a", "a{char}"] {
+      expect (damage_to(phrase) is none) == (books.plain_complaint(phrase) is none)
+    }
+  }
+}
