@@ -25,12 +25,30 @@ fn main() {
 
 | Call | What it does |
 |-|-|
-| `Screen.new(phrases)` | Prepares one book's phrases, for all of its readers. It fails if a phrase is empty. |
+| `Screen.new(phrases)` | Prepares one book's phrases, for all of its readers. It fails if a phrase is damaged. |
 | `hidden(text, reached)` | Returns the byte ranges that hold a phrase from a chapter after `reached`. |
 | `blacked_out(text, reached)` | Returns the text with a █ in place of each hidden character. |
 | `search(text, reached)` | Returns the same ranges, and how many positions needed a closer look. |
 
 To protect the chapter that a reader is partway through, pass the last one that they finished.
+
+## What's refused
+A phrase that kept the line ending from its file would hide almost nothing, and a blank one would
+hide every space. So `Screen.new` fails with `DamagedPhrase { index, reason }` for the earliest such
+phrase, counting from 0. The reason is the first of these that applies:
+
+| `reason` | The phrase | The failure reads |
+|-|-|-|
+| `:empty` | is empty | `the phrase at index N is empty` |
+| `:only_whitespace` | has only Unicode White_Space characters | `the phrase at index N is only whitespace` |
+| `:starts_with_stray(char)` | starts with a stray character | `the phrase at index N starts with a stray U+XXXX` |
+| `:ends_with_stray(char)` | ends with a stray character | `the phrase at index N ends with a stray U+XXXX` |
+
+The stray characters are tab (U+0009), line feed (U+000A), carriage return (U+000D) and the byte
+order mark (U+FEFF). A phrase may have them inside it, and a text is never refused.
+
+Every other phrase is taken as written, and nothing is trimmed. **A space at either end of a phrase
+has to be in the text too.** So " heir " is hidden in "their heir is", but not in "the heir."
 
 ## What matches
 - A phrase matches anywhere, even inside a word, so "poison" hides the start of "poisoned". It can
@@ -38,8 +56,8 @@ To protect the chapter that a reader is partway through, pass the last one that 
 - Capitals are ignored by Unicode's simple case folding, where both forms are the same size in UTF-8.
   That misses some everyday ones: Turkish İ for i and I for ı, German SS or ẞ for ß, and Greek
   capitals that drop their accents. So "katil" doesn't hide "KATİL".
-- Spaces, line breaks, punctuation and accents have to be the same, and a phrase isn't trimmed. ' isn't
-  ’, and é isn't an e with a separate accent.
+- Spaces, line breaks, punctuation and accents have to be the same. ' isn't ’, and é isn't an e with
+  a separate accent.
 - To catch another spelling, list it as a phrase too.
 - Matches that overlap or touch make one stretch. A stretch grows to cover whole characters as a
   reader sees them, such as a letter with its accents, a flag or a joined emoji.
@@ -98,7 +116,9 @@ Proved outright:
   point.
 - `blacked_out` is the text with a run of blocks in place of each of `hidden`'s stretches. That a run
   has one block for each character is only tested.
-- `Screen.new` fails exactly when a phrase is empty.
+- `Screen.new` fails exactly when a phrase is empty, is only whitespace, or starts or ends with a
+  stray character. It names the earliest such phrase, and the first reason that applies. Which
+  characters count as whitespace or as stray is only tested, on every code point.
 
 The unicode library claims too little for the other rules, so their proofs have two conditions,
 which are only tested:
@@ -127,5 +147,6 @@ Only tested:
   to miss no candidate. That it adds none is only tested, and it may add up to four at the start of
   each piece of a large text.
 - A candidate is compared with few cues that don't fit it, in nine alphabets. No speed is proved.
+- The wording of each refusal.
 - Every call returns, and none panics. Indexes, sums and `require` lines that aren't proved are
   checked as it runs.
