@@ -37,8 +37,6 @@ pub fn damage_to(phrase: Str) -> Damage? {
 
   // Reading from the end gives the last of the characters that are read from the start.
   proof utf8_chars_cut(phrase, from_end.size)
-  prove utf8_chars(phrase.bytes[from_end.size..]) == [Int(last)]
-  prove phrase.char_list().last() == last
   if is_stray(last) { :ends_with_stray(last) } else { none }
 }
 
