@@ -1,24 +1,45 @@
 # Notes
 
 ## Open questions
-None.
+- What counts as a `*` straight after a word? For now it's judged once the phrase is simplified, like
+  all else. So a skipped character, such as a soft hyphen, may come between them, and a `*` with an
+  accent or a variation selector counts. The keycap emoji and the full-width ＊ are only separators.
 
 ## Rules that must always hold
-1. No spoiler gets through. Every occurrence of a phrase from a chapter that I haven't reached is
-   hidden, even if it overlaps another or ends the text.
-2. Nothing else is hidden, apart from the rest of a character that a spoiler is part of.
-3. Moving ahead in the book never hides anything that I could see before.
-4. Blacking out never splits a character.
-5. The stretches come in order, lie inside the text, and never overlap or touch, so my app can draw
+On both screens:
+1. Moving ahead in the book never hides anything that I could see before.
+2. Blacking out never splits a character.
+3. The stretches come in order, lie inside the text, and never overlap or touch, so my app can draw
    them in one pass.
-6. Building a screen fails exactly when some phrase is empty, is only whitespace, or starts or ends
-   with a stray character: a tab, a line feed, a carriage return or a byte order mark.
-7. The failure names the earliest such phrase, and its reason.
+4. Building a screen fails exactly when some phrase is empty, is only whitespace, or starts or ends
+   with a stray character (a tab, a line feed, a carriage return or a byte order mark), or, for a
+   word screen alone, has no words.
+5. The failure names the earliest such phrase, and the first of those reasons that applies to it.
+
+On a plain screen:
+
+6. No spoiler gets through. Every occurrence of a phrase from a chapter that I haven't reached is
+   hidden, even if it overlaps another or ends the text.
+7. Nothing else is hidden, apart from the rest of a character that a spoiler is part of.
 8. Every phrase of a book that's accepted is taken as written. Nothing is trimmed.
+
+On a word screen:
+
+9. Every match from a chapter that I haven't reached is hidden, and nothing else, in a text of any
+   size. A phrase matches where its words are consecutive words of the text, and a word with a `*`
+   after it matches any that starts with it. A match runs from the first character of its first word
+   to the last character of its last.
+10. Two texts with the same simplified words have the same words hidden, however they're spaced,
+    punctuated, capitalized or accented.
 
 ## Other rules
 - A chapter can be any integer, so a prologue can be 0 or below.
-- A phrase that's listed under several chapters stays hidden until the last of them.
+- A phrase that's listed under several chapters stays hidden until the last of them. On a word
+  screen, so do phrases that have the same simplified words.
 - A phrase that the reader has reached doesn't shelter a later spoiler inside it.
+- Both screens accept a phrase that ends with a space, a no-break space or a zero-width space, if
+  nothing else is wrong with it.
+- A word starts with another if its simplified code points do, so `하*` matches 한, and `stras*`
+  matches Straße.
 - The count of candidates depends on the phrases and the text, and not on the reader's chapter.
 - That count reports the work done, so it may change when the screen does. The stretches never do.
