@@ -93,6 +93,16 @@ pub fn character_end(text: Str, at: Size) -> Size {
   end
 }
 
+// Returns the end of the character that starts at `start`. It never scans back, so going through a
+// whole text by this takes time in step with its size.
+pub inline fn end_of_character_at(text: Str, start: Size) -> Size {
+  require start < text.size
+
+  simple_end = start + if text[start] < 0x80 { 1 } else { 2 }
+  if begins_simple(text[start]) and is_simple_boundary(text, simple_end) { return simple_end }
+  start + unicode.first_graphemes(text[start..], 1).size
+}
+
 // If a range of whole characters has one byte of a character, it has them all.
 pub proof fn stays_inside(text: Str, start: Int, end: Int, inside: Int, at: Int) {
   require is_divided(text), is_between_characters(text, start), is_between_characters(text, end)

@@ -40,6 +40,12 @@ test "the short cuts agree with the unicode library" (picks: List<u8>) {
   for at in 0..=text.size {
     expect character_start(text, at) == unicode.grapheme_start(text, at)
   }
+
+  var start = 0
+  for character in unicode.graphemes(text) {
+    expect end_of_character_at(text, start) == start + character.size
+    start += character.size
+  }
 }
 
 // The claims about whole characters all rest on this.
