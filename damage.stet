@@ -1,7 +1,13 @@
 // Tells whether a phrase was damaged on its way in, as by a file's line endings. Such a phrase
 // would hide almost nothing, or every space.
 
-pub type Damage = empty | only_whitespace | starts_with_stray(Char) | ends_with_stray(Char)
+// Only a word screen refuses a phrase for having no words.
+pub type Damage =
+  | empty
+  | only_whitespace
+  | starts_with_stray(Char)
+  | ends_with_stray(Char)
+  | no_words
 
 // An empty phrase counts as all whitespace.
 pub spec fn is_damaged(phrase: Str) -> Bool {
@@ -9,16 +15,17 @@ pub spec fn is_damaged(phrase: Str) -> Bool {
   chars.all(char => char.is_space()) or is_stray(chars[0]) or is_stray(chars[chars.size - 1])
 }
 
-// This reason is true of the phrase, and no earlier one is.
+// This is one of the plain screen's reasons. It's true of the phrase, and no earlier one is.
 pub spec fn Damage.is_first_reason_for(self, phrase: Str) -> Bool {
   chars = phrase.char_list()
-  has_words = not chars.all(char => char.is_space())
+  has_content = not chars.all(char => char.is_space())
   match self {
     :empty => phrase.is_empty()
-    :only_whitespace => not phrase.is_empty() and not has_words
-    :starts_with_stray(char) => has_words and is_stray(char) and chars[0] == char
+    :only_whitespace => not phrase.is_empty() and not has_content
+    :starts_with_stray(char) => has_content and is_stray(char) and chars[0] == char
     :ends_with_stray(char) =>
-      has_words and not is_stray(chars[0]) and is_stray(char) and chars.last() == char
+      has_content and not is_stray(chars[0]) and is_stray(char) and chars.last() == char
+    :no_words => false
   }
 }
 

@@ -4,11 +4,12 @@
 //     screen = spoilers.Screen.new([spoilers.Phrase { text: "the twin", chapter: 9 }])
 //     for stretch in screen.hidden(review, reached: 4) { draw_bar(stretch.start, stretch.end) }
 //
-// A phrase matches anywhere, even inside a word, and capitals are ignored.
+// On a `Screen`, a phrase matches as it's written, even inside a word, and capitals are ignored. A
+// `WordScreen` has the same calls, and matches whole words however they're spaced or accented.
 
 pub module
 
-part proofs/spoilers
+part word_screen, proofs/spoilers
 
 import parallel
 import ./blackout { Matches, covers }
@@ -19,6 +20,9 @@ import ./damage { damage_to, is_damaged }
 import ./filter { Block, Filter }
 import ./letter_case { has_every_form, is_written_at }
 import ./sieve { MarkedCue, Sieve }
+import ./terms { terms_of }
+import ./trie { Partial, Trie }
+import ./words { word_after }
 
 // A large text is searched on several cores, in pieces of this many bytes.
 const piece_size = 256 * 1024
@@ -30,8 +34,8 @@ pub type Stretch = blackout.Stretch
 pub data Phrase { text: Text, chapter: Int }
 
 // Why a phrase was refused. It's the first that applies of `:empty`, `:only_whitespace`,
-// `:starts_with_stray(char)` and `:ends_with_stray(char)`. The stray characters are tab, line feed,
-// carriage return and the byte order mark.
+// `:starts_with_stray(char)`, `:ends_with_stray(char)` and, for a word screen, `:no_words`. The
+// stray characters are tab, line feed, carriage return and the byte order mark.
 pub type Damage = damage.Damage
 
 // The earliest of a book's phrases that was damaged on its way in. That's refused, since the
@@ -45,6 +49,7 @@ DamagedPhrase is Shown {
       :only_whitespace => "is only whitespace"
       :starts_with_stray(char) => "starts with a stray {code_point_of(char)}"
       :ends_with_stray(char) => "ends with a stray {code_point_of(char)}"
+      :no_words => "has no words"
     }
 
     "the phrase at index {@index} {complaint}"

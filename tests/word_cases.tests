@@ -1,0 +1,125 @@
+// What a word screen hides and refuses, in cases that were worked out by hand.
+
+import spoilers { DamagedPhrase, Phrase, Screen, Search, Stretch, WordScreen }
+
+fn book_of(phrases: [Text]) -> List<Phrase> { phrases.map(text => Phrase { text, chapter: 7 }) }
+
+fn screen_of(phrases: [Text]) -> WordScreen { WordScreen.new(book_of(phrases)) }
+
+fn ranges(stretches: [Stretch]) -> Text {
+  stretches.map(stretch => "{stretch.start}..{stretch.end}").join(" ")
+}
+
+test "the separators between a phrase's words don't matter" {
+  book = book_of(["Mara's father", "Mara drowns", "half-brother"])
+  screen = WordScreen.new(book)
+  text = "MARA’S  FATHER? Mara\r\n*drowns*, half brother"
+  expect ranges(screen.hidden(text, 4)) == "0..16 18..31 34..46"
+  expect screen.blacked_out(text, 4) == "██████████████? ████████████*, ████████████"
+  expect Screen.new(book).hidden(text, 4) == []
+  expect ranges(screen.hidden("I love Mara. Drowns me.", 4)) == "7..19"
+  expect screen.hidden("Mara never drowns, halfbrother", 4) == []
+}
+
+test "a phrase doesn't match inside a word" {
+  screen = screen_of(["heir", "dies"])
+  text = "Their studies: the heir's dog dies"
+  expect ranges(screen.hidden(text, 4)) == "19..23 30..34"
+  expect screen.blacked_out(text, 4) == "Their studies: the ████'s dog ████"
+}
+
+test "both screens accept a phrase that ends with some kind of space" {
+  book = book_of(["the twin\r ", "heir\u{a0}", "spy\u{200b}"])
+  expect ranges(WordScreen.new(book).hidden("the twin, heir, spy", 4)) == "0..8 10..14 16..19"
+  expect Screen.new(book).hidden("the twin, heir, spy", 4) == []
+}
+
+test "capitals, accents and skipped characters don't matter" {
+  screen = screen_of(["Élodie dies", "katil", "Großvater", "πεθαίνει"])
+  expect ranges(screen.hidden("Elodie dies", 4)) == "0..11"
+  expect ranges(screen.hidden("E\u{301}lodie dies", 4)) == "0..13"
+  expect screen.blacked_out("E\u{301}lodie dies", 4) == "█".repeat(11)
+  expect ranges(screen.hidden("KATİL", 4)) == "0..6"
+  expect ranges(screen.hidden("GROSSVATER", 4)) == "0..10"
+  expect ranges(screen.hidden("ΠΕΘΑΙΝΕΙ", 4)) == "0..16"
+  expect ranges(screen.hidden("\u{ad}ka\u{ad}til\u{ad}!", 4)) == "2..9"
+  expect screen.hidden("ka\u{ad}til\u{ad}ler", 4) == []
+}
+
+test "a star lets a word match every word that starts with it" {
+  book = book_of(["poison*", "Мар* утон*"])
+  screen = WordScreen.new(book)
+  expect ranges(screen.hidden("poison, Poisoned, unpoisoned", 4)) == "0..6 8..16"
+  expect ranges(screen.hidden("Мара утонула.", 4)) == "0..23"
+  expect ranges(screen.hidden("poisoned poison*", 4)) == "0..8 9..15"
+  expect ranges(Screen.new(book).hidden("poisoned poison*", 4)) == "9..16"
+}
+
+test "a stem may end inside a character, which is then hidden whole" {
+  expect screen_of(["하*", "stras*"]).blacked_out("한 Straße", 4) == "█ ██████"
+}
+
+test "a script without spaces is matched by characters, and matches that touch are joined" {
+  screen = screen_of(["犯人は兄", "Mara"])
+  expect ranges(screen.hidden("実は犯人は、兄だ", 4)) == "6..21"
+  expect screen.blacked_out("実は犯人は、兄だ", 4) == "実は█████だ"
+  expect ranges(screen.hidden("Mara犯人は兄", 4)) == "0..16"
+}
+
+test "only the later chapters are hidden, and every reader has the same candidates" {
+  screen = WordScreen.new([
+    Phrase { text: "the twin", chapter: 3 },
+    Phrase { text: "twin kill*", chapter: 9 },
+    Phrase { text: "kills Mara", chapter: 7 },
+  ])
+
+  (reached, expected) = each((2, "0..21"), (3, "4..21"), (7, "4..16"), (9, ""))
+  search = screen.search("The twin—kills Mara", reached)
+  expect ranges(search.hidden) == expected
+  expect search.candidates == 3
+}
+
+test "any number can be a chapter, and the same words are hidden until their last" {
+  screen = WordScreen.new([
+    Phrase { text: "first", chapter: Int.min_value() },
+    Phrase { text: "the heir", chapter: -2 },
+    Phrase { text: "The-Héir!", chapter: Int.max_value() },
+    Phrase { text: "the heir", chapter: 5 },
+  ])
+
+  text = "the first, the heir"
+  expect ranges(screen.hidden(text, each(Int.min_value(), 5, Int.max_value() - 1))) == "11..19"
+  expect screen.hidden(text, Int.max_value()) == []
+}
+
+test "there's nothing to hide without phrases or text" {
+  expect screen_of([]).search("some text", 4) == Search { hidden: [], candidates: 0 }
+  expect screen_of(["a*"]).search("", 4) == Search { hidden: [], candidates: 0 }
+}
+
+fn message_for(phrases: [Text]) -> Text? {
+  _ = screen_of(phrases) catch refusal { return "{refusal}" }
+  none
+}
+
+test "a phrase with no words is refused, by a word screen alone" {
+  phrases: List<Text> = ["the twin", each("?!", "*", "💀", "\u{ad}"), ""]
+  expect message_for(phrases) == "the phrase at index 1 has no words"
+  expect screen_of(phrases) fails DamagedPhrase { index: 1, reason: :no_words }
+  expect Screen.new(book_of(phrases)) fails DamagedPhrase { index: 2, reason: :empty }
+}
+
+test "having no words is the last reason" {
+  expect message_for(["the twin", "?!\r", ""]) == "the phrase at index 1 ends with a stray U+000D"
+  expect message_for(["the twin", "\t?!"]) == "the phrase at index 1 starts with a stray U+0009"
+  expect message_for([" ", "?!"]) == "the phrase at index 0 is only whitespace"
+  expect message_for(["", "?!"]) == "the phrase at index 0 is empty"
+}
+
+test "any number of separators can come between two words" {
+  screen = screen_of(["Mara drowns"])
+  text = "Mara{" ".repeat(2_000_000)}drowns"
+  expect ranges(screen.hidden(text, 4)) == "0..2000010"
+  expect screen.hidden("x{text}", 4) == []
+  expect screen.hidden("{text}x", 4) == []
+}
