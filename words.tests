@@ -1,5 +1,6 @@
 import random
-import ./tests/word_model { ModelWord, alphabets, any_text, model_words }
+import ./tests/books { any_text }
+import ./tests/word_model { ModelWord, alphabets, model_words }
 
 fn read_words(text: Str) -> List<ModelWord> {
   var words = List<ModelWord>()

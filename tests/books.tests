@@ -135,6 +135,6 @@ pub fn undamaged(phrases: [Phrase]) -> List<Phrase> {
   phrases.filter(phrase => plain_complaint(phrase.text) is none)
 }
 
-fn any_text(edit rng: random.Rng, alphabet: [Text], size: Int) -> Text {
+pub fn any_text(edit rng: random.Rng, alphabet: [Text], size: Int) -> Text {
   List.filled_by(size, _ => copy alphabet[rng.below(alphabet.size)]).join("")
 }

@@ -1,8 +1,9 @@
 // Which books are refused, and what an app is told.
 
 import random
-import spoilers { DamagedPhrase, Phrase, Screen, Stretch }
-import ./books { plain_complaint }
+import spoilers { DamagedPhrase, Phrase, Screen, Stretch, WordScreen }
+import ./books { any_text, plain_complaint }
+import ./word_model { model_complaint }
 
 fn screen_of(phrases: [Text]) -> Screen {
   Screen.new(phrases.map(text => Phrase { text, chapter: 7 }))
@@ -118,4 +119,22 @@ test "a refusal names the earliest damaged phrase, wherever it is in a long book
   }
 
   expect message_for(phrases) == plain_message_for(phrases)
+}
+
+test "so does a word screen's, whatever the reason" (seed: Int) {
+  var rng = random.new(seed)
+  var phrases = List.filled_by(rng.between(1, 100), i => Phrase { text: "twist {i}", chapter: 7 })
+  for _ in 0..rng.below(6) {
+    odd = any_text(edit rng, pieces, rng.below(5))
+    phrases[rng.below(phrases.size)].text = odd
+  }
+
+  for index, phrase in phrases {
+    complaint = model_complaint(phrase.text) else continue
+    expect WordScreen.new(phrases) fails refusal
+      and "{refusal}" == "the phrase at index {index} {complaint}"
+    return
+  }
+
+  expect WordScreen.new(phrases) succeeds
 }

@@ -1,7 +1,9 @@
 // What a word screen should do, worked out slowly. It shares none of the package's code.
 
 import random
+import spoilers { Phrase, Stretch }
 import unicode
+import ./books { Sample, any_text, last_chapter, plain_complaint }
 
 fn simplify(character: Str) -> Text {
   kept = unicode.nfd(character).char_list().filter(char => {
@@ -36,6 +38,73 @@ pub fn model_words(text: Str) -> List<ModelWord> {
   }
 
   words
+}
+
+// Returns the words that a refusal of this phrase should end with, or none if it's to be accepted.
+pub fn model_complaint(phrase: Str) -> Text? {
+  if plain_complaint(phrase) is some(complaint) { return complaint }
+  if model_words(phrase).is_empty() { "has no words" } else { none }
+}
+
+// Returns each word of a phrase, and whether a star comes straight after it.
+fn wanted_by(phrase: Str) -> List<(Text, Bool)> {
+  model_words(phrase).map(word => {
+    after = unicode.graphemes(phrase[word.end..]).map(simplify).filter(each => each != "")
+    (word.letters, after.size > 0 and after[0] == "*")
+  })
+}
+
+fn opens_with(words: [ModelWord], wanted: [(Text, Bool)]) -> Bool {
+  for i, (letters, has_star) in wanted {
+    word = words.get(i) else return false
+    if word.letters != letters and not (has_star and word.letters.starts_with(letters)) {
+      return false
+    }
+  }
+
+  true
+}
+
+// Tries every phrase at every word, and marks each byte that a match covers.
+fn model_matches(phrases: [Phrase], text: Str, reached: Int) -> List<Bool> {
+  var is_matched = List.filled(text.size, false)
+  words = model_words(text)
+  for phrase in phrases.filter(each => each.chapter > reached) {
+    wanted = wanted_by(phrase.text)
+    for i, word in words {
+      if opens_with(words[i..], wanted) {
+        is_matched[word.start..words[i + wanted.size - 1].end].fill(true)
+      }
+    }
+  }
+
+  is_matched
+}
+
+pub fn model_hidden(phrases: [Phrase], text: Str, reached: Int) -> List<Stretch> {
+  var stretches = List<Stretch>(), start = 0
+  for run in model_matches(phrases, text, reached).chunks_by(is_matched => is_matched) {
+    if run[0] { stretches.push(Stretch { start, end: start + run.size }) }
+    start += run.size
+  }
+
+  stretches
+}
+
+pub fn model_blacked_out(phrases: [Phrase], text: Str, reached: Int) -> Text {
+  is_matched = model_matches(phrases, text, reached)
+  var shown = "", at = 0
+  for character in unicode.graphemes(text) {
+    shown.add(if is_matched[at] { "█" } else { character })
+    at += character.size
+  }
+
+  shown
+}
+
+pub fn model_candidates(phrases: [Phrase], text: Str) -> Int {
+  wanted = phrases.map(phrase => wanted_by(phrase.text))
+  model_words(text).count(word => wanted.any(each => opens_with([word], each[..1])))
 }
 
 // Each alphabet is small, so that words repeat and often start with each other.
@@ -86,6 +155,26 @@ pub const alphabets: List<List<Text>> = [
   ["\u{600}", "\u{d4e}", "a", "𐐀", "𐐨", "🇫", "👩", "\u{200d}", "ℹ", "\u{0}", "\n", " ", "*"],
 ]
 
-pub fn any_text(edit rng: random.Rng, alphabet: [Text], size: Int) -> Text {
-  List.filled_by(size, _ => copy alphabet[rng.below(alphabet.size)]).join("")
+pub fn any_word_sample(seed: Int, max_phrases: Int = 8) -> Sample {
+  var rng = random.new(seed)
+  alphabet = alphabets[rng.below(alphabets.size)]
+  shortest = rng.between(1, 8)
+  phrases = List.filled_by(rng.between(1, max_phrases), _ => {
+    size = shortest + rng.below(6)
+    Phrase { text: any_text(edit rng, alphabet, size), chapter: rng.between(1, last_chapter) }
+  })
+
+  var text = ""
+  for _ in 0..rng.below(24) {
+    phrase = phrases[rng.below(phrases.size)].text
+    filler = any_text(edit rng, alphabet, rng.below(6))
+    text.add(match rng.below(5) {
+      0 => copy phrase
+      1 => " {unicode.upper(phrase)} "
+      2 => " {unicode.nfd(phrase).replace("*", "{filler}, ")} "
+      else => filler
+    })
+  }
+
+  Sample { phrases: phrases.filter(phrase => model_complaint(phrase.text) is none), text }
 }
