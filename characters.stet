@@ -2,6 +2,9 @@
 
 import unicode
 
+// Every simple code point is below this.
+pub const simple_limit = 0x480
+
 // Where the character that has this byte starts, according to the unicode library.
 pub spec fn character_of(text: Str, at: Int) -> Int { unicode.grapheme_start(text, at) }
 
@@ -93,13 +96,27 @@ pub fn character_end(text: Str, at: Size) -> Size {
   end
 }
 
-// Returns the end of the character that starts at `start`. It never scans back, so going through a
-// whole text by this takes time in step with its size.
-pub inline fn end_of_character_at(text: Str, start: Size) -> Size {
+// Returns the code point at `start` and where it ends, if it's simple and so is what follows. It's
+// then the last of its character.
+pub inline fn simple_code_at(text: Str, start: Size) -> (Size, Size)? {
   require start < text.size
 
-  simple_end = start + if text[start] < 0x80 { 1 } else { 2 }
-  if begins_simple(text[start]) and is_simple_boundary(text, simple_end) { return simple_end }
+  first = text[start]
+  if not begins_simple(first) { return none }
+  (code, end) = if first < 0x80 {
+    (Int(first), start + 1)
+  } else {
+    ((Int(first & 0x1f) << 6) | Int(text[start + 1] & 0x3f), start + 2)
+  }
+
+  if end == text.size or begins_simple(text[end]) { (code, end) } else { none }
+}
+
+// Returns the end of the character that starts at `start`. It never scans back, so going through a
+// whole text by this takes time in step with its size.
+pub fn end_of_character_at(text: Str, start: Size) -> Size {
+  require start < text.size
+
   start + unicode.first_graphemes(text[start..], 1).size
 }
 

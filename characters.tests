@@ -44,6 +44,11 @@ test "the short cuts agree with the unicode library" (picks: List<u8>) {
   var start = 0
   for character in unicode.graphemes(text) {
     expect end_of_character_at(text, start) == start + character.size
+    if simple_code_at(text, start) is some((code, end)) {
+      expect character.char_list().map(char => Int(char)) == [code]
+        and end == start + character.size
+    }
+
     start += character.size
   }
 }

@@ -2,9 +2,36 @@
 // in a word.
 
 import unicode
+import ./characters { simple_limit }
 
 // A `word_part` joins those beside it, and a `whole_word` doesn't.
 pub type Role = skipped | separator | word_part | whole_word
+
+type Known { letters: Text, role: Role }
+
+// The answers for each simple code point, when it's a character by itself.
+const known: List<Known> = List.filled_by(simple_limit, code => {
+  letters = simplified("{Char.of(u32(code)) else panic("not a character")}")
+  Known { letters, role: role_of(letters) }
+})
+
+// Adds a character's simplified code points to `letters`, and returns its role.
+pub fn add_character(edit letters: List<u8>, character: Str) -> Role {
+  added = simplified(character)
+  letters.extend(added)
+  role_of(added)
+}
+
+// Does the same much faster, for a character that's one simple code point.
+pub inline fn add_simple(edit letters: List<u8>, code: Size) -> Role {
+  if code < 0x80 {
+    letters.push(u8(code).lower_ascii())
+  } else {
+    for byte in known[code].letters.bytes { letters.push(byte) }
+  }
+
+  known[code].role
+}
 
 // Returns the code points that a word screen compares, for one character as a reader sees it.
 pub fn simplified(character: Str) -> Text {
@@ -21,7 +48,7 @@ fn is_dropped(char: Char) -> Bool {
 }
 
 // Returns the role of a character that has been simplified.
-pub fn role_of(letters: Str) -> Role {
+fn role_of(letters: Str) -> Role {
   (first, _) = letters.bytes.decode_char(0) else return :skipped
   if not is_letter_or_number(first) { return :separator }
   if is_written_without_spaces(first) { :whole_word } else { :word_part }

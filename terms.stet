@@ -6,7 +6,7 @@ import ./words { word_after }
 
 // One simplified word of a phrase. A stem had a `*` after it, and fits any word that starts with
 // it.
-pub data Term { letters: Text, is_stem: Bool }
+pub data Term { letters: List<u8>, is_stem: Bool }
 
 pub fn terms_of(phrase: Str) -> List<Term> {
   var terms = List<Term>(), at: Size = 0

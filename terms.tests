@@ -1,5 +1,7 @@
 fn spelled(phrase: Str) -> Text {
-  terms_of(phrase).map(term => term.letters + if term.is_stem { "…" } else { "" }).join("|")
+  terms_of(phrase)
+    .map(term => term.letters.utf8_lossy() + if term.is_stem { "…" } else { "" })
+    .join("|")
 }
 
 test "a star straight after any word makes it a stem" {

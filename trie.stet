@@ -29,11 +29,7 @@ pub fn Trie.add(edit self, phrase: [Term], chapter: Int) {
 }
 
 fn Node.child(self, term: Term) -> Size? {
-  if term.is_stem {
-    @after_stem.get(term.letters.bytes)
-  } else {
-    @after_word.get(term.letters.bytes)
-  }
+  if term.is_stem { @after_stem.get(term.letters) } else { @after_word.get(term.letters) }
 }
 
 fn Trie.add_child(edit self, parent: Size, term: Term) -> Size {
@@ -45,10 +41,10 @@ fn Trie.add_child(edit self, parent: Size, term: Term) -> Size {
 
 fn Node.link(edit self, term: Term, child: Size) {
   if term.is_stem {
-    @after_stem[term.letters.bytes] = child
+    @after_stem[term.letters] = child
     @stem_sizes.push_unique(term.letters.size)
   } else {
-    @after_word[term.letters.bytes] = child
+    @after_word[term.letters] = child
   }
 }
 

@@ -5,7 +5,8 @@ import ./tests/word_model { ModelWord, alphabets, model_words }
 fn read_words(text: Str) -> List<ModelWord> {
   var words = List<ModelWord>()
   while word_after(text, words.last()?.end else 0) is some(word) {
-    words.push(ModelWord { start: word.start, end: word.end, letters: word.letters })
+    letters = word.letters.utf8() else panic("a code point was cut")
+    words.push(ModelWord { start: word.start, end: word.end, letters })
   }
 
   words
@@ -50,7 +51,7 @@ test "every code point is read as the model reads it, alone and inside a word" {
   set_time_limit(120s)
   for code in 0..=0x10ffff {
     char = Char.of(u32(code)) else continue
-    text = "{char} a{char}я"
+    text = "{char} a{char}b{char}я"
     expect read_words(text) == model_words(text)
   }
 }
