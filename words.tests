@@ -1,6 +1,7 @@
 import random
 import ./tests/books { any_text }
-import ./tests/word_model { ModelWord, alphabets, model_words }
+import ./tests/word_books { alphabets }
+import ./tests/word_model { ModelWord, model_words }
 
 fn read_words(text: Str) -> List<ModelWord> {
   var words = List<ModelWord>()

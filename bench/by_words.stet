@@ -10,9 +10,7 @@ fn main() {
   for (name, language) in [("English", english), ("Russian", russian)] {
     book = library.invent(language, 1, size)
     time_book(name, book, book.phrases)
-
-    starred = book.phrases.map(each => Phrase { ..each, text: "{each.text} ".replace(" ", "* ") })
-    time_book("{name}, with a star after every word", book, starred)
+    time_book("{name}, with a star after every word", book, library.starred(book.phrases))
   }
 
   screen = WordScreen.new([

@@ -85,6 +85,11 @@ pub fn invent(language: Language, seed: Int, size: Int) -> Book {
   Book { phrases, comments, discussion }
 }
 
+// Puts a star after every word of each phrase.
+pub fn starred(phrases: [Phrase]) -> List<Phrase> {
+  phrases.map(each => Phrase { ..each, text: each.text.replace(" ", "* ") + "*" })
+}
+
 fn words_of(items: Str) -> List<Text> { items.words().map(word => copy word) }
 
 fn Writer.new(language: Language, seed: Int) -> Writer {

@@ -3,7 +3,7 @@
 import random
 import spoilers { DamagedPhrase, Phrase, Screen, Stretch, WordScreen }
 import ./books { any_text, plain_complaint }
-import ./word_model { model_complaint }
+import ./word_books { model_complaint }
 
 fn screen_of(phrases: [Text]) -> Screen {
   Screen.new(phrases.map(text => Phrase { text, chapter: 7 }))

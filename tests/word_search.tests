@@ -1,12 +1,11 @@
 // Compares the word screen with its model, on generated books, and tries its rules directly.
 
 import random
-import spoilers { Phrase, WordScreen }
+import spoilers { Phrase, Search, WordScreen }
 import unicode
 import ./books { Sample, any_text, last_chapter }
-import ./word_model {
-  any_word_sample, model_blacked_out, model_candidates, model_complaint, model_hidden,
-}
+import ./word_books { any_word_sample, model_complaint }
+import ./word_model { model_blacked_out, model_candidates, model_hidden }
 
 fn expect_model_answers(sample: Sample) {
   screen = WordScreen.new(sample.phrases)
@@ -14,7 +13,7 @@ fn expect_model_answers(sample: Sample) {
   for reached in 0..=last_chapter {
     hidden = model_hidden(sample.phrases, sample.text, reached)
     expect screen.hidden(sample.text, reached) == hidden
-    expect screen.search(sample.text, reached) == spoilers.Search { hidden, candidates }
+    expect screen.search(sample.text, reached) == Search { hidden, candidates }
     expect screen.blacked_out(sample.text, reached)
       == model_blacked_out(sample.phrases, sample.text, reached)
   }

@@ -1,0 +1,52 @@
+// Runs the built word screen on large texts. test/many_words.sh builds it.
+
+import spoilers { Phrase, Stretch, WordScreen }
+import ../bench/library { Book }
+import ./word_model { model_blacked_out, model_hidden }
+
+const size = 32_000_000
+
+fn main() {
+  for language in [library.english, library.russian] {
+    book = library.invent(language, 7, size / 16)
+    check_comments(book)
+    check_comments(Book { ..book, phrases: library.starred(book.phrases) })
+  }
+
+  // In each of these, going over the run again for each of its characters would take hours.
+  for separator in [" ", "\r\n", "—", "\u{ad}", "🇫🇷", "👩\u{200d}", "\u{483}\u{5b0}"] {
+    check_all_hidden("Mara {separator.repeat(size / separator.size)} drowns", "Mara drowns")
+  }
+
+  for letter in ["a", "Я", "a\u{ad}", "\u{301}\u{316}", "क\u{94d}"] {
+    check_all_hidden("Mara{letter.repeat(size / letter.size)} drowns", "Mara* drowns")
+  }
+
+  check_all_hidden("a" + " a".repeat(size / 2), "a* a a*")
+  check_all_hidden("兄".repeat(size / 3), "兄")
+}
+
+// Checks the whole discussion, and then each of its lines as a comment by itself.
+fn check_comments(book: Book) {
+  screen = WordScreen.new(book.phrases)
+
+  // No phrase has a number, so this one keeps a match from crossing two comments.
+  gap = " 0 "
+  text = book.comments.join(gap)
+  for reached in [0, 30] {
+    hidden = screen.hidden(text, reached)
+    if hidden.is_empty() or hidden != model_hidden(book.phrases, text, reached) {
+      panic("the model disagrees on the discussion")
+    }
+
+    shown = book.comments.map(comment => screen.blacked_out(comment, reached)).join(gap)
+    if shown != model_blacked_out(book.phrases, text, reached) {
+      panic("the model disagrees on a comment")
+    }
+  }
+}
+
+fn check_all_hidden(text: Str, phrase: Str) {
+  hidden = WordScreen.new([Phrase { text: phrase, chapter: 1 }]).hidden(text, 0)
+  if hidden != [Stretch { start: 0, end: text.size }] { panic("part of the text is visible") }
+}
