@@ -1,11 +1,13 @@
-// Shows one comment as three readers would see it, and then searches 32 MB of invented discussion.
+// Shows one comment as three readers would see it, and another through both screens. Then it
+// searches 32 MB of invented discussion.
 
 import random
-import spoilers { Phrase, Screen }
+import spoilers { Phrase, Screen, WordScreen }
 import ./book
 
 fn main() {
   show_comment()
+  compare_screens()
   search_discussion(32_000_000)
 }
 
@@ -20,6 +22,19 @@ fn show_comment() {
   for reached in [5, 20, 31] {
     Console.print("At chapter {reached.zero_pad(2)}: {screen.blacked_out(comment, reached)}")
   }
+}
+
+fn compare_screens() {
+  phrases = [
+    Phrase { text: "Mara's father", chapter: 7 },
+    Phrase { text: "Élodie dies", chapter: 7 },
+    Phrase { text: "heir", chapter: 7 },
+  ]
+
+  comment = "Their faces when Mara’s father is the heir, and Elodie *dies*!"
+  Console.print("\nAs it's typed: {comment}")
+  Console.print("Plain screen:  {Screen.new(phrases).blacked_out(comment, reached: 4)}")
+  Console.print("Word screen:   {WordScreen.new(phrases).blacked_out(comment, reached: 4)}")
 }
 
 fn search_discussion(size: Int) {

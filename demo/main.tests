@@ -10,6 +10,16 @@ test "each reader sees more of the comment" {
   ]
 }
 
+test "one comment is shown through both screens" {
+  var stdout = FakeStdout.new()
+  with Console = edit stdout { compare_screens() }
+  expect stdout.out.utf8_lossy().trim().lines() == [
+    "As it's typed: Their faces when Mara’s father is the heir, and Elodie *dies*!",
+    "Plain screen:  T████ faces when Mara’s father is the ████, and Elodie *dies*!",
+    "Word screen:   Their faces when █████████████ is the ████, and ████████████*!",
+  ]
+}
+
 test "the search reports its candidates for three readers" {
   var stdout = FakeStdout.new()
   with Console = edit stdout { search_discussion(20_000) }
