@@ -96,10 +96,20 @@ pub fn character_end(text: Str, at: Size) -> Size {
   end
 }
 
+// Reading on from `start` to `end` splits no code point or character that wasn't split already.
+pub spec fn steps_to(text: Str, start: Int, end: Int) -> Bool {
+  0 <= start < end <= text.size
+    and text.is_boundary(end)
+    and if is_divided(text) and is_between_characters(text, start) {
+      is_between_characters(text, end)
+    }
+}
+
 // Returns the code point at `start` and where it ends, if it's simple and so is what follows. It's
 // then the last of its character.
 pub inline fn simple_code_at(text: Str, start: Size) -> (Size, Size)? {
   require start < text.size
+  claim if result is some((_, end)) { steps_to(text, start, end) }
 
   first = text[start]
   if not begins_simple(first) { return none }
@@ -109,6 +119,7 @@ pub inline fn simple_code_at(text: Str, start: Size) -> (Size, Size)? {
     ((Int(first & 0x1f) << 6) | Int(text[start + 1] & 0x3f), start + 2)
   }
 
+  proof simple_codes_are_whole(text, start)
   if end == text.size or begins_simple(text[end]) { (code, end) } else { none }
 }
 
@@ -116,8 +127,20 @@ pub inline fn simple_code_at(text: Str, start: Size) -> (Size, Size)? {
 // whole text by this takes time in step with its size.
 pub fn end_of_character_at(text: Str, start: Size) -> Size {
   require start < text.size
+  claim steps_to(text, start, result)
 
   start + unicode.first_graphemes(text[start..], 1).size
+}
+
+proof fn simple_codes_are_whole(text: Str, start: Int) {
+  require 0 <= start < text.size <= Size.max_items(), begins_simple(text[start])
+
+  spec end = if text[start] < 0x80 { start + 1 } else { start + 2 }
+  claim end <= text.size, text.is_boundary(end)
+  claim if end == text.size or begins_simple(text[end]) { is_simple_boundary(text, end) }
+
+  utf8_chars_cut(text, start)
+  prove utf8_whole(text.bytes[start..], 0)
 }
 
 // If a range of whole characters has one byte of a character, it has them all.

@@ -2,28 +2,52 @@
 
 import unicode
 import ./simplify { simplified }
-import ./words { word_after }
+import ./words { Word, word_after, words_from, words_of }
 
-// One simplified word of a phrase. A stem had a `*` after it, and fits any word that starts with
-// it.
+// One simplified word of a phrase. A stem had a `*` after it.
 pub data Term { letters: List<u8>, is_stem: Bool }
 
+pub spec fn Term.fits(self, word: [u8]) -> Bool {
+  if @is_stem { @letters.is_prefix_of(word) } else { @letters == word }
+}
+
+// These terms fit the words from `first` up to, but not including, `end`, one each.
+pub spec fn all_fit(terms: [Term], written: [Word], first: Int, end: Int) -> Bool {
+  0 <= first
+    and end <= written.size
+    and terms.size == end - first
+    and every i in 0..terms.size { terms[i].fits(written[first + i].letters) }
+}
+
+pub spec fn wanted_by(phrase: Str) -> [Term] {
+  words_of(phrase)
+    .map(word => Term { letters: word.letters, is_stem: character_after(phrase, word.end) == "*" })
+}
+
 pub fn terms_of(phrase: Str) -> List<Term> {
+  claim result == wanted_by(phrase)
+
   var terms = List<Term>(), at: Size = 0
   while word_after(phrase, at) is some(word) {
+    invariant at <= phrase.size, phrase.is_boundary(at), terms.size <= words_of(phrase).size
+    invariant words_of(phrase)[terms.size..] == words_from(phrase, at)
+    invariant terms == wanted_by(phrase)[..terms.size]
+
+    prove words_from(phrase, at) == [word] + words_from(phrase, word.end)
+    prove words_of(phrase)[terms.size] == word
     at = word.end
-    terms.push(Term { letters: word.letters, is_stem: starts_with_star(phrase[at..]) })
+    terms.push(Term { letters: word.letters, is_stem: character_after(phrase, at) == "*" })
   }
 
   terms
 }
 
-// A character that's skipped doesn't come between a word and its star.
-fn starts_with_star(text: Str) -> Bool {
-  for character in unicode.graphemes(text) {
+// Returns the next character that isn't skipped, simplified.
+fn character_after(phrase: Str, at: Size) -> Text? {
+  for character in unicode.graphemes(phrase[at..]) {
     letters = simplified(character)
-    if not letters.is_empty() { return letters == "*" }
+    if not letters.is_empty() { return letters }
   }
 
-  false
+  none
 }
