@@ -9,7 +9,7 @@
 
 pub module
 
-part word_screen, proofs/spoilers
+part word_screen, proofs/spoilers, proofs/word_screen
 
 import parallel
 import ./blackout { Matches, covers }
@@ -20,9 +20,9 @@ import ./damage { damage_to, is_damaged }
 import ./filter { Block, Filter }
 import ./letter_case { has_every_form, is_written_at }
 import ./sieve { MarkedCue, Sieve }
-import ./terms { terms_of }
+import ./terms { all_fit, terms_of, wanted_by }
 import ./trie { Partial, Trie }
-import ./words { word_after }
+import ./words { Word, word_after, words_from, words_of }
 
 // A large text is searched on several cores, in pieces of this many bytes.
 const piece_size = 256 * 1024
