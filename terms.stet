@@ -29,12 +29,8 @@ pub fn terms_of(phrase: Str) -> List<Term> {
 
   var terms = List<Term>(), at: Size = 0
   while word_after(phrase, at) is some(word) {
-    invariant at <= phrase.size, phrase.is_boundary(at), terms.size <= words_of(phrase).size
     invariant words_of(phrase)[terms.size..] == words_from(phrase, at)
-    invariant terms == wanted_by(phrase)[..terms.size]
 
-    prove words_from(phrase, at) == [word] + words_from(phrase, word.end)
-    prove words_of(phrase)[terms.size] == word
     at = word.end
     terms.push(Term { letters: word.letters, is_stem: character_after(phrase, at) == "*" })
   }

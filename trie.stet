@@ -108,11 +108,7 @@ pub inline fn Trie.advance(
   longer.clear()
   @follow(Partial { node: root, start: word.start }, word.letters, edit longer)
   is_opening = not longer.is_empty()
-  for i, partial in partials {
-    invariant @advances(partials[..i], word, longer)
-
-    @follow(partial, word.letters, edit longer)
-  }
+  for partial in partials { @follow(partial, word.letters, edit longer) }
 
   is_opening
 }

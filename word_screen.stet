@@ -50,9 +50,6 @@ pub fn WordScreen.new(phrases: [Phrase]) -> WordScreen fails DamagedPhrase {
 
   var book = Trie.new()
   for index, phrase in phrases {
-    invariant are_filed(phrases[..index], book.filed)
-    invariant every earlier in phrases[..index] { not is_damaged_or_wordless(earlier.text) }
-
     if damage_to(phrase.text) is some(reason) { fail DamagedPhrase { index, reason } }
     wanted = terms_of(phrase.text)
     if wanted.is_empty() { fail DamagedPhrase { index, reason: :no_words } }
@@ -86,13 +83,11 @@ pub fn WordScreen.search(self, text: Str, reached: Int) -> Search {
   spec written = words_of(text)
   spec var done = 0
   while word_after(text, at) is some(word) {
-    invariant at <= text.size, text.is_boundary(at), 0 <= done <= written.size
+    // The first `done` words have been read, and all of their partial and whole matches are known.
     invariant written[done..] == words_from(text, at)
     invariant @trie.are_partials(partials, written, done)
     invariant @has_matched(matches, written, reached, done)
 
-    prove words_from(text, at) == [word] + words_from(text, word.end)
-    prove written[done] == word
     if @trie.advance(partials, word, edit longer) { candidates += 1 }
     proof trie.partials_go_on(@trie, partials, written, done, longer)
     swap(edit partials, edit longer)
@@ -121,6 +116,7 @@ inline fn WordScreen.add_matches(
   claim @has_added(old matches, matches, partials, end, reached)
 
   for i, partial in partials {
+    // No earlier match ends later, so each new one can go at the end of the list.
     invariant every stretch in matches.stretches { stretch.end <= end }
     invariant @has_added(old matches, matches, partials[..i], end, reached)
 

@@ -51,8 +51,6 @@ pub fn word_after(text: Str, from: Size) -> Word? {
   letters.reserve(usual_size)
   while at < text.size {
     invariant at == from or steps_to(text, from, at)
-    invariant start == from or steps_to(text, from, start)
-    invariant end == from or steps_to(text, from, end)
 
     size = letters.size
     if size == 0 { start = at }

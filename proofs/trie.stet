@@ -108,11 +108,8 @@ proof fn partial_goes_on(
 
   if trie.last_term(next.node) is some(term) {
     shorter = Partial { node: trie.parents[next.node], start: next.start }
-    prove has_parent(trie.nodes, trie.paths, trie.parents, next.node)
     path = trie.paths[shorter.node]
     one_more_term(path, term, written, end - path.size, end)
-    prove (path.size == 0) == (shorter.node == root)
-    prove partials.has(shorter) == trie.is_partial(shorter, written, end)
   }
 }
 
@@ -120,9 +117,6 @@ proof fn one_more_term(path: [Term], term: Term, written: [Word], first: Int, en
   require 0 <= end < written.size
   claim all_fit(path + [term], written, first, end + 1)
     == (all_fit(path, written, first, end) and term.fits(written[end].letters))
-
-  prove (path + [term])[path.size] == term
-  prove every i in 0..path.size { (path + [term])[i] == path[i] }
 }
 
 // The words from `first` up to `end` match a phrase from a chapter after `reached`.
@@ -145,10 +139,6 @@ pub proof fn match_has_partial(
     trie.ends_spoiler(partial.node, reached) and partial.start == written[first].start
   }
 
-  prove any node in 0..trie.nodes.size {
-    trie.ends_spoiler(node, reached) and all_fit(trie.paths[node], written, first, end)
-  }
-
   prove every node in 0..trie.nodes.size {
     if all_fit(trie.paths[node], written, first, end) {
       partials.has(Partial { node, start: written[first].start })
@@ -168,7 +158,4 @@ pub proof fn partial_has_match(
   claim any first in 0..end {
     trie.has_match(written, first, end, reached) and partial.start == written[first].start
   }
-
-  prove has_phrase(trie.filed, trie.paths[partial.node], trie.nodes[partial.node].chapter)
-  prove trie.has_match(written, end - trie.paths[partial.node].size, end, reached)
 }

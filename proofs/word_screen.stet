@@ -90,13 +90,7 @@ proof fn partials_are_matches(
   claim is_in_match_to(screen.phrases, written, reached, last, at)
     == (at < written[last].end and screen.spoils_from(partials, reached, at))
 
-  prove every first in 0..written.size {
-    is_match(screen.phrases, written, reached, first, last)
-      == screen.trie.has_match(written, first, last + 1, reached)
-  } by {
-    filed_phrases_match(screen, written, reached, first, last)
-  }
-
+  // Each match is among the partial ones.
   prove every first in 0..written.size {
     if screen.trie.has_match(written, first, last + 1, reached) and written[first].start <= at {
       screen.spoils_from(partials, reached, at)
@@ -105,6 +99,7 @@ proof fn partials_are_matches(
     trie.match_has_partial(screen.trie, partials, written, first, last + 1, reached)
   }
 
+  // Each partial one that ends a spoiler is a match.
   prove every partial in partials {
     if screen.trie.ends_spoiler(partial.node, reached) and partial.start <= at < written[last].end {
       is_in_match_to(screen.phrases, written, reached, last, at)
@@ -112,17 +107,6 @@ proof fn partials_are_matches(
   } by {
     trie.partial_has_match(screen.trie, written, partial, last + 1, reached)
   }
-}
-
-proof fn filed_phrases_match(
-  screen: WordScreen,
-  written: [Word],
-  reached: Int,
-  first: Int,
-  last: Int,
-) {
-  claim is_match(screen.phrases, written, reached, first, last)
-    == screen.trie.has_match(written, first, last + 1, reached)
 }
 
 // No match so far reaches past the next word.
@@ -180,14 +164,6 @@ proof fn same_words_match(phrases: [Phrase], these: [Word], those: [Word], reach
         if is_in_match(phrases, these, reached, here) {
           is_in_match(phrases, those, reached, there)
         }
-      }
-    }
-  }
-
-  prove every last in 0..these.size {
-    every first in 0..these.size {
-      if is_match(phrases, these, reached, first, last) {
-        is_match(phrases, those, reached, first, last)
       }
     }
   }
