@@ -21,6 +21,8 @@ pub spec fn words_from(text: Str, from: Size) -> [Word] {
   claim every word in result { word.lies_after(text, from) }
   claim are_in_order(result)
 
+  // Only a proof's text can be this large.
+  if text.size > Size.max_items() { return [] }
   word = word_after(text, from) else return []
   [word] + words_from(text, word.end)
 }

@@ -144,6 +144,7 @@ proof fn stretch_is_whole_words(
 
 proof fn all_is_matched(screen: WordScreen, matches: Matches, text: Str, reached: Int) {
   require screen.has_matched(matches, words_of(text), reached, words_of(text).size)
+  require text.size <= Size.max_items()
   claim screen.should_hide(matches.stretches, text, reached)
 
   prove every stretch in matches.stretches {
