@@ -6,7 +6,7 @@ stretches of text that a reading app should black out.
 Add it to your project with `stet add DIR books/spoilers`, where DIR is this folder.
 
 ```stet
-import books/spoilers { Phrase, Screen }
+import books/spoilers { Phrase, Screen, WordScreen }
 
 fn main() {
   screen = Screen.new([
@@ -20,22 +20,38 @@ fn main() {
   }
 
   Console.print(screen.blacked_out(review, reached: 4))  // The twin was obvious, but ███████████?
+
+  by_words = WordScreen.new([Phrase { text: "Élodie drown*", chapter: 7 }])
+  Console.print(by_words.blacked_out("Elodie... drowned!", reached: 4))  // █████████████████!
 }
 ```
 
 | Call | What it does |
 |-|-|
-| `Screen.new(phrases)` | Prepares one book's phrases, for all of its readers. It fails if a phrase is damaged. |
+| `Screen.new(phrases)` | Builds a plain screen of one book's phrases, for all of its readers. It fails if a phrase is damaged. |
+| `WordScreen.new(phrases)` | Builds a word screen from the same phrases. Both screens have the three calls below. |
 | `hidden(text, reached)` | Returns the byte ranges that hold a phrase from a chapter after `reached`. |
 | `blacked_out(text, reached)` | Returns the text with a █ in place of each hidden character. |
-| `search(text, reached)` | Returns the same ranges, and how many positions needed a closer look. |
+| `search(text, reached)` | Returns the same ranges, and how many places needed a closer look. |
 
 To protect the chapter that a reader is partway through, pass the last one that they finished.
 
+## Which screen to choose
+Choose a **word screen** for what readers type. It finds "Mara’s father", "Mara \*drowns\*" and
+"Elodie dies" by the phrases "Mara's father", "Mara drowns" and "Élodie dies", and "heir" leaves
+"their" alone. It has three limits:
+- A match can cross a full stop, so "Mara drowns" is hidden in "I love Mara. Drowns me." It can cross
+  a line break too, so screen unrelated comments one by one.
+- Words that differ only by an accent are alike, such as "résumé" and "resume", or "мой" and "мои".
+- A phrase's symbols count for nothing, so "C++" hides every "C" that's a word by itself.
+
+The **plain screen** is the default. Keep it where a phrase's exact spelling or symbols matter, where
+it should match inside a word, or where speed matters most, since it's tens of times faster.
+
 ## What's refused
 A phrase that kept the line ending from its file would hide almost nothing, and a blank one would
-hide every space. So `Screen.new` fails with `DamagedPhrase { index, reason }` for the earliest such
-phrase, counting from 0. The reason is the first of these that applies:
+hide every space. So building either screen fails with `DamagedPhrase { index, reason }` for the
+earliest such phrase, counting from 0. The reason is the first of these that applies:
 
 | `reason` | The phrase | The failure reads |
 |-|-|-|
@@ -43,14 +59,14 @@ phrase, counting from 0. The reason is the first of these that applies:
 | `:only_whitespace` | has only Unicode White_Space characters | `the phrase at index N is only whitespace` |
 | `:starts_with_stray(char)` | starts with a stray character | `the phrase at index N starts with a stray U+XXXX` |
 | `:ends_with_stray(char)` | ends with a stray character | `the phrase at index N ends with a stray U+XXXX` |
+| `:no_words` | has no words, on a word screen | `the phrase at index N has no words` |
 
 The stray characters are tab (U+0009), line feed (U+000A), carriage return (U+000D) and the byte
 order mark (U+FEFF). A phrase may have them inside it, and a text is never refused.
 
-Every other phrase is taken as written, and nothing is trimmed. **A space at either end of a phrase
-has to be in the text too.** So " heir " is hidden in "their heir is", but not in "the heir."
-
-## What matches
+## What a plain screen matches
+A phrase is taken as written, and nothing is trimmed. **A space at either end of a phrase has to be
+in the text too.** So " heir " is hidden in "their heir is", but not in "the heir."
 - A phrase matches anywhere, even inside a word, so "poison" hides the start of "poisoned". It can
   be as short as one character.
 - Capitals are ignored by Unicode's simple case folding, where both forms are the same size in UTF-8.
@@ -62,15 +78,30 @@ has to be in the text too.** So " heir " is hidden in "their heir is", but not i
 - Matches that overlap or touch make one stretch. A stretch grows to cover whole characters as a
   reader sees them, such as a letter with its accents, a flag or a joined emoji.
 
+## What a word screen matches
+Phrases and texts are read alike, by characters as a reader sees them. Each is decomposed (NFD),
+loses U+0300 to U+036F and its default ignorable code points, and has its case fully folded, with ı
+as i. If nothing is left, as with a soft hyphen, it's skipped. Otherwise its first code point decides:
+- A letter or number in Han, Hiragana, Katakana, Thai, Lao, Khmer or Myanmar is a word by itself.
+- A run of any other letters and numbers is one word.
+- Anything else is a separator, so "Mara's" is two words.
+
+A phrase matches wherever its words are consecutive words of the text, whatever separates them in
+either. A `*` straight after a word of a phrase lets it match every word that starts with it, so
+`poison*` hides "poison" and "Poisoned", but not "unpoisoned". A match hides everything from its
+first word to its last, and matches that overlap or touch make one stretch.
+
 ## The demo
 
     stet build demo/main.stet -o tmp/demo && tmp/demo
 
-It blacks out one comment for three readers. Then it searches 32 MB of invented discussion for 500
-phrases, and reports the candidates: about 177,000, or 0.55% of the positions. On four cores of a
-2.1 GHz Xeon that takes 5 to 8 ms, where searching for each phrase in turn takes about 700 ms on one.
+It blacks out one comment for three readers, and shows another through both screens. Then a plain
+screen searches 32 MB of invented discussion for 500 phrases, and reports the candidates: about
+177,000, or 0.55% of the positions. On four cores of a 2.1 GHz Xeon that takes 5 to 8 ms, where
+searching for each phrase in turn takes about 700 ms on one.
 
 ## How it works
+On a plain screen:
 1. Each phrase gets a cue, which is the few letters in it that seem rarest (cues.stet, sieve.stet).
    Its opening would make a poor one, since that's so often a name or "the".
 2. Vector instructions screen 64 positions at a time for the cues (filter.stet). One gather covers
@@ -81,7 +112,11 @@ phrases, and reports the candidates: about 177,000, or 0.55% of the positions. O
 
 A text of over 512 KB is shared among the cores. `STET_CORES=1` keeps it on one.
 
-## Speed
+A word screen reads the text once, on one core, and holds one word at a time (words.stet). Its
+phrases are filed word by word in a tree, and each word of the text moves every partial match along
+that (trie.stet). Its candidates are the words that fit the first word of some phrase.
+
+## The plain screen's speed
 
     stet build bench/reading_day.stet -o tmp/day && tmp/day
 
@@ -106,7 +141,34 @@ have no good cues. These are rough times on one core, for 500 invented phrases:
 | Russian, Greek or Armenian, if any phrase is a single byte, such as "Q" | 10 to 30 |
 | A script of four bytes a letter, such as Adlam | 80 |
 
+## The word screen's speed
+
+    stet build bench/by_words.stet -o tmp/words && tmp/words
+
+These are the middle times of three runs on the same Xeon, for 500 phrases and 32 MB of comments.
+Building the screen takes about 0.5 ms.
+
+| Book | `search`, whole | `hidden`, one by one | `blacked_out`, one by one |
+|-|-|-|-|
+| English | 0.47 s | 0.49 s | 0.48 s |
+| English, with a `*` after every word | 0.82 s | 0.83 s | 0.82 s |
+| Russian | 0.32 s | 0.31 s | 0.32 s |
+| Russian, with a `*` after every word | 0.53 s | 0.55 s | 0.55 s |
+
+The time grows in step with the text. Each word costs more when many partial matches are open, as
+when a long phrase and the text both repeat one word. These are for a book of three phrases:
+
+| Text | 8 MB | 32 MB |
+|-|-|-|
+| One word, or one run of spaces | 0.03 s | 0.12 s |
+| One run of dashes | 0.2 s | 1.0 s |
+| One character, with millions of accents | 0.45 s | 2.3 s |
+| A match at every word | 0.4 s | 1.4 s |
+| Hindi | 0.26 s | 0.9 s |
+| Japanese | 0.47 s | 1.8 s |
+
 ## What's proved, and what's tested
+### The plain screen
 The proofs cover every book, text and reader, from `Screen.new` through the vector loops, the
 buckets and the pieces of a large text, for calls that return. `should_hide` in spoilers.stet says
 what `hidden` and `search` have to return.
@@ -125,7 +187,7 @@ which are only tested:
 
 | Proved | If |
 |-|-|
-| Every match of a phrase from a later chapter is hidden, as "What matches" defines one. | A |
+| Every match of a phrase from a later chapter is hidden, as "What a plain screen matches" defines one. | A |
 | Every hidden character has some part of such a match. | B |
 | No stretch splits a character as a reader sees it. | B |
 | Moving ahead in the book never has `hidden` hide anything that was visible. | A and B |
@@ -150,3 +212,27 @@ Only tested:
 - The wording of each refusal.
 - Every call returns, and none panics. Indexes, sums and `require` lines that aren't proved are
   checked as it runs.
+
+### The word screen
+The proofs cover every book, text and reader, for calls that return. They start from the words that
+were read, and **reading the right words is only tested.** `should_hide` in word_screen.stet says
+what `hidden` and `search` have to return.
+
+Proved:
+- A byte is hidden exactly when it's in a match of a phrase from a later chapter.
+- Two texts with the same simplified words have the same words hidden.
+- Moving ahead in the book never has `hidden` hide anything that was visible.
+- The stretches are in order, lie inside the text, never overlap or touch, and never split a code
+  point. If B holds, they split no character as a reader sees it.
+- `blacked_out` is the text with a run of blocks in place of each of `hidden`'s stretches.
+- `WordScreen.new` fails exactly when a phrase is one that `Screen.new` refuses, or has no words. It
+  names the earliest such phrase, and the first reason that applies.
+
+Only tested:
+- How characters are simplified, and where words start and end. That's compared with a slow model
+  that shares only the unicode library, on every code point and on generated texts.
+- Which of a phrase's words have a `*`, that a run has one block for each character, and the count of
+  candidates. All three calls are compared with the model, on generated books in several scripts.
+- An optimized build gives the model's answers on 2 MB of English and of Russian comments, and the
+  right ones on 32 MB of one word or one run of separators (test/many_words.sh).
+- The wording of each refusal, and that every call returns. No speed is proved.

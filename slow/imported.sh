@@ -22,5 +22,11 @@ pub fn stretches(screen: Screen, text: Str) -> List<spoilers.Stretch> {
 
   screen.hidden(text, reached: 0)
 }
+
+pub fn word_stretches(screen: WordScreen, text: Str) -> List<spoilers.Stretch> {
+  claim every stretch in result { stretch.end <= text.size }
+
+  screen.hidden(text, reached: 0)
+}
 END
 stet prove --fresh
