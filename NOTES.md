@@ -1,13 +1,15 @@
 # Notes
 
 ## Open questions
-- What counts as a `*` straight after a word? For now it's judged once the phrase is simplified, like
-  all else. So a skipped character, such as a soft hyphen, may come between them, and a `*` with an
-  accent or a variation selector counts. The keycap emoji and the full-width ＊ are only separators.
+- Is a comment too long for its preview as it was typed, or only once each stretch is one █? For now
+  it's as typed, since the other way breaks rule 1. With a limit of 12, "the twin did it" would be
+  "█ did it" at chapter 2 and "the twin di…" at chapter 3, so moving ahead would take away words that
+  I'd seen. It's "█ di…" at chapter 2 instead. The price is that a row with a █ may have room to
+  spare. Filling that room would need an exception to rule 1.
 
 ## Rules that must always hold
 On both screens:
-1. Moving ahead in the book never hides anything that I could see before.
+1. Moving ahead in the book never hides anything that I could see before, even in a preview.
 2. Blacking out never splits a character.
 3. The stretches come in order, lie inside the text, and never overlap or touch, so my app can draw
    them in one pass.
@@ -32,6 +34,13 @@ On a word screen:
 10. Two texts with the same simplified words have the same words hidden, however they're spaced,
     punctuated, capitalized or accented.
 
+In a preview, on both screens:
+
+11. A preview never has more characters than a positive limit allows. Any other limit gives an empty
+    one, and a preview never fails.
+12. A comment that's within the limit, and has nothing to hide, is its own preview.
+13. A preview shows nothing of a hidden stretch but one █, even if the cut falls inside the stretch.
+
 ## Other rules
 - A chapter can be any integer, so a prologue can be 0 or below.
 - A phrase that's listed under several chapters stays hidden until the last of them. On a word
@@ -41,5 +50,8 @@ On a word screen:
   nothing else is wrong with it.
 - A word starts with another if its simplified code points do, so `하*` matches 한, and `stras*`
   matches Straße.
+- Whether a `*` comes straight after a word is judged once the phrase is simplified. So a skipped
+  character, such as a soft hyphen, may come between them, and a `*` with an accent or a variation
+  selector counts. The keycap emoji and the full-width ＊ are only separators.
 - The count of candidates depends on the phrases and the text, and not on the reader's chapter.
 - That count reports the work done, so it may change when the screen does. The stretches never do.
