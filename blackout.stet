@@ -1,6 +1,7 @@
 // Turns matches into the stretches that an app draws: whole characters, in order, and joined where
 // they overlap or touch.
 
+import unicode
 import ./characters {
   character_count, character_end, character_of, character_start, has_sound_characters,
   is_between_characters,
@@ -9,6 +10,7 @@ import ./characters {
 const block = "█"
 const blocks_at_once = 32
 const blocks: Text = block.repeat(blocks_at_once)
+const ellipsis = "…"
 
 // The bytes from `start` up to, but not including, `end`.
 pub data Stretch { start: Size, end: Size } where start < end
@@ -241,4 +243,30 @@ inline fn add_blocks(edit shown: Text, count: Size) {
 proof fn repeats_join(a: Int, b: Int) {
   require a >= 0, b >= 0
   claim block.bytes.repeat(a) + block.bytes.repeat(b) == block.bytes.repeat(a + b)
+}
+
+// Returns the text cut to `limit` characters, with one block for each stretch that starts before
+// the cut. The stretches have to be the whole text's, or a spoiler that's cut in two would show.
+pub fn preview(text: Str, stretches: [Stretch], limit: Int) -> Text {
+  if limit <= 0 { return "" }
+
+  // The cut mustn't depend on the stretches. If the room that they save were filled, moving ahead
+  // in the book would push words that were visible off the end.
+  fits = unicode.first_graphemes(text, limit).size == text.size
+  if fits { return with_single_blocks(text, stretches, text.size) }
+  with_single_blocks(text, stretches, unicode.first_graphemes(text, limit - 1).size) + ellipsis
+}
+
+// Returns the text up to byte `cut`, with one block in place of each stretch or part of one.
+fn with_single_blocks(text: Str, stretches: [Stretch], cut: Size) -> Text {
+  var shown = "", at: Size = 0
+  for stretch in stretches {
+    if stretch.start >= cut { break }
+    shown.add(text[at..stretch.start])
+    shown.add(block)
+    at = min(stretch.end, cut)
+  }
+
+  shown.add(text[at..cut])
+  shown
 }

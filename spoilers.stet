@@ -134,6 +134,12 @@ pub fn Screen.blacked_out(self, text: Str, reached: Int) -> Text {
   if stretches.is_empty() { copy text } else { blackout.with_blocks(text, stretches) }
 }
 
+// Returns at most `limit` characters, with one █ in place of each hidden stretch. A text that has
+// more than `limit` as it was typed is cut at the same place for every reader, and ends with ….
+pub fn Screen.preview(self, text: Str, reached: Int, limit: Int) -> Text {
+  blackout.preview(text, @hidden(text, reached), limit)
+}
+
 // Like `hidden`, and also counts the candidates.
 pub fn Screen.search(self, text: Str, reached: Int) -> Search {
   claim @should_hide(result.hidden, text, reached)

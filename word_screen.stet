@@ -74,6 +74,12 @@ pub fn WordScreen.blacked_out(self, text: Str, reached: Int) -> Text {
   blackout.with_blocks(text, @hidden(text, reached))
 }
 
+// Returns at most `limit` characters, with one █ in place of each hidden stretch. A text that has
+// more than `limit` as it was typed is cut at the same place for every reader, and ends with ….
+pub fn WordScreen.preview(self, text: Str, reached: Int, limit: Int) -> Text {
+  blackout.preview(text, @hidden(text, reached), limit)
+}
+
 // Like `hidden`, and also counts the candidates, which are the words that could open a phrase.
 pub fn WordScreen.search(self, text: Str, reached: Int) -> Search {
   claim @should_hide(result.hidden, text, reached)
