@@ -10,6 +10,11 @@ pub spec fn character_of(text: Str, at: Int) -> Int { unicode.grapheme_start(tex
 
 pub spec fn is_between_characters(text: Str, at: Int) -> Bool { character_of(text, at) == at }
 
+// How many bytes the first `count` characters take, according to the unicode library.
+pub spec fn size_of_first(text: Str, count: Int) -> Int {
+  unicode.first_graphemes(text, count).size
+}
+
 // The unicode library's claims say little about characters, so the claims that need more have this
 // as a condition. It should be true of every text, but that's only tested.
 pub spec fn has_sound_characters(text: Str) -> Bool {

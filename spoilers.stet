@@ -137,6 +137,8 @@ pub fn Screen.blacked_out(self, text: Str, reached: Int) -> Text {
 // Returns at most `limit` characters, with one █ in place of each hidden stretch. A text that has
 // more than `limit` as it was typed is cut at the same place for every reader, and ends with ….
 pub fn Screen.preview(self, text: Str, reached: Int, limit: Int) -> Text {
+  claim result.bytes == blackout.previewed(text, @hidden(text, reached), limit)
+
   blackout.preview(text, @hidden(text, reached), limit)
 }
 
