@@ -20,6 +20,7 @@ fn main() {
   }
 
   Console.print(screen.blacked_out(review, reached: 4))  // The twin was obvious, but ███████████?
+  Console.print(screen.preview(review, reached: 4, limit: 30))  // The twin was obvious, but █…
 
   by_words = WordScreen.new([Phrase { text: "Élodie drown*", chapter: 7 }])
   Console.print(by_words.blacked_out("Elodie... drowned!", reached: 4))  // █████████████████!
@@ -29,12 +30,30 @@ fn main() {
 | Call | What it does |
 |-|-|
 | `Screen.new(phrases)` | Builds a plain screen of one book's phrases, for all of its readers. It fails if a phrase is damaged. |
-| `WordScreen.new(phrases)` | Builds a word screen from the same phrases. Both screens have the three calls below. |
+| `WordScreen.new(phrases)` | Builds a word screen from the same phrases. Both screens have the four calls below. |
 | `hidden(text, reached)` | Returns the byte ranges that hold a phrase from a chapter after `reached`. |
 | `blacked_out(text, reached)` | Returns the text with a █ in place of each hidden character. |
-| `search(text, reached)` | Returns the same ranges, and how many places needed a closer look. |
+| `preview(text, reached, limit)` | Returns at most `limit` characters for a row of a list, with one █ in place of each hidden stretch. |
+| `search(text, reached)` | Returns `hidden`'s ranges, and how many places needed a closer look. |
 
 To protect the chapter that a reader is partway through, pass the last one that they finished.
+
+## Previews
+In a preview each hidden stretch is a single █, and the rest is as it was typed, line breaks
+included. The limit counts characters as a reader sees them, and one of 0 or less gives "".
+
+A comment that has more than `limit` characters **as it was typed** keeps its first `limit - 1`, and
+ends with …. The whole comment is screened, so a spoiler that's cut in two stays hidden. Here's the
+review above, which has 38 characters:
+
+| `reached` | A limit of 40 | A limit of 30 |
+|-|-|-|
+| 2 | █ was obvious, but █? | █ was obvious, but █… |
+| 4 | The twin was obvious, but █? | The twin was obvious, but █… |
+| 7 | The twin was obvious, but MARA DROWNS? | The twin was obvious, but MAR… |
+
+So a preview with a █ may be cut and still have room to spare. If that room were filled, moving ahead
+in the book would push words that the reader had seen off the row.
 
 ## Which screen to choose
 Choose a **word screen** for what readers type. It finds "Mara’s father", "Mara \*drowns\*" and
@@ -201,8 +220,9 @@ The proofs stop at the source, so they trust the compiler's vector instructions.
 library's word for what a capital or a character is.
 
 Only tested:
-- The answers of all three calls are those of a plain search that shares none of the package's code,
-  on generated books in several scripts. The stretches are also compared with the text in pieces.
+- The answers of `hidden`, `blacked_out` and `search` are those of a plain search that shares none of
+  the package's code, on generated books in several scripts. The stretches are also compared with the
+  text in pieces.
 - Optimized builds give those answers too, on 32 MB of discussion and on English and Russian
   comments. test/large_texts.sh runs one with AVX-512, if the machine has it, and one without.
 - The count of candidates, which doesn't depend on the reader's chapter. The vector screen is proved
@@ -232,7 +252,27 @@ Only tested:
 - How characters are simplified, and where words start and end. That's compared with a slow model
   that shares only the unicode library, on every code point and on generated texts.
 - Which of a phrase's words have a `*`, that a run has one block for each character, and the count of
-  candidates. All three calls are compared with the model, on generated books in several scripts.
+  candidates. `hidden`, `blacked_out` and `search` are compared with the model, on generated books in
+  several scripts.
 - An optimized build gives the model's answers on 2 MB of English and of Russian comments, and the
   right ones on 32 MB of one word or one run of separators (test/many_words.sh).
 - The wording of each refusal, and that every call returns. No speed is proved.
+
+### Previews, on both screens
+`previewed` in blackout.stet says what `preview` has to return. The proofs cover every text and
+limit, for calls that return, and take the unicode library's word for where the first so many
+characters of a text end.
+
+Proved:
+- A preview is the text before the cut, with one █ in place of each of `hidden`'s stretches or part
+  of one, and then … if it was cut. A limit of 0 or less gives "".
+- Whether and where a comment is cut depends only on the text and the limit. So moving ahead hides
+  nothing new in a preview, on the same conditions as for `hidden`.
+- A comment that's within a positive limit, and has nothing to hide, is its own preview.
+
+Only tested:
+- **That a preview has no more characters than the limit,** and that the cut splits none, since the
+  library claims too little about counting them. Previews are counted, and compared with a slow
+  model, on generated books and on code points that can join a █ or a ….
+- An optimized build gives the right previews of 32 MB texts (test/large_texts.sh).
+- Every call returns, even with the largest and smallest limits.
