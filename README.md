@@ -274,5 +274,5 @@ Only tested:
 - **That a preview has no more characters than the limit,** and that the cut splits none, since the
   library claims too little about counting them. Previews are counted, and compared with a slow
   model, on generated books and on code points that can join a █ or a ….
-- An optimized build gives the right previews of 32 MB texts (test/large_texts.sh).
+- An optimized build gives the right previews of 32 MB texts (test/long_previews.sh).
 - Every call returns, even with the largest and smallest limits.

@@ -2,7 +2,7 @@
 // test/large_texts.sh builds it.
 
 import random
-import spoilers { Phrase, Screen, Stretch, WordScreen }
+import spoilers { Phrase, Screen, Stretch }
 import unicode
 import ../bench/library { Book }
 import ../demo/book
@@ -31,8 +31,6 @@ fn main() {
   check_all_hidden("one letter", "a".repeat(size), "aaaaaaaaa")
   check_all_hidden("flags", "🇫🇷".repeat(size / 8), "🇫")
   check_all_hidden("one endless character", "e" + "\u{301}".repeat(size / 2), "\u{301}")
-
-  for character in [" ", "\r\n", "🇫🇷"] { check_previews(character) }
 }
 
 fn check_discussion() {
@@ -132,24 +130,4 @@ fn check_all_hidden(name: Str, text: Str, phrase: Str) {
   hidden = Screen.new([Phrase { text: phrase, chapter: 1 }]).hidden(text, 0)
   Console.print("{name}: {Clock.monotonic() - start}")
   if hidden != [Stretch { start: 0, end: text.size }] { panic("part of the text is visible") }
-}
-
-// Previews millions of stretches, and then one long run of a character, on both screens.
-fn check_previews(character: Str) {
-  count = size / "spy{character}".size
-  text = "spy{character}".repeat(count)
-  check_preview(text, 7, "█{character}█…")
-  check_preview(text, 4 * count - 1, "█{character}".repeat(count - 1) + "█…")
-  check_preview(text, 4 * count, "█{character}".repeat(count))
-
-  run = size / character.size
-  check_preview(character.repeat(run), run - 1, character.repeat(run - 2) + "…")
-}
-
-fn check_preview(text: Str, limit: Int, expected: Str) {
-  phrases = [Phrase { text: "spy", chapter: 1 }]
-  if Screen.new(phrases).preview(text, 0, limit) != expected { panic("a plain preview is wrong") }
-  if WordScreen.new(phrases).preview(text, 0, limit) != expected {
-    panic("a word screen's preview is wrong")
-  }
 }
