@@ -187,92 +187,79 @@ when a long phrase and the text both repeat one word. These are for a book of th
 | Japanese | 0.47 s | 1.8 s |
 
 ## What's proved, and what's tested
-### The plain screen
-The proofs cover every book, text and reader, from `Screen.new` through the vector loops, the
-buckets and the pieces of a large text, for calls that return. `should_hide` in spoilers.stet says
-what `hidden` and `search` have to return.
+The proofs cover every book, text, reader and limit. What they say of `hidden`'s stretches holds for
+`search`'s too. They all leave out the same things:
+- That a call returns and doesn't panic is only tested, and no speed is proved.
+- They trust the compiler, including its vector instructions.
+- They take the unicode library's word for what a capital or a character is. A character here is
+  one as a reader sees it, which may be several code points.
 
-Proved outright:
+A rule that's marked † or ‡ is proved only if one more fact is true, and that fact is only tested:
+- **† Our table of capitals is complete and in order** (`has_every_form`). That's tested on every
+  code point.
+- **‡ The library's calls and our short cuts agree on where characters start**
+  (`has_sound_characters`). That's tested on short generated texts.
+
+### Both screens
+Proved:
 - The stretches are in order, lie inside the text, never overlap or touch, and never split a code
   point.
-- `blacked_out` is the text with a run of blocks in place of each of `hidden`'s stretches. That a run
-  has one block for each character is only tested.
-- `Screen.new` fails exactly when a phrase is empty, is only whitespace, or starts or ends with a
-  stray character. It names the earliest such phrase, and the first reason that applies. Which
-  characters count as whitespace or as stray is only tested, on every code point.
-
-The unicode library claims too little for the other rules, so their proofs have two conditions,
-which are only tested:
-
-| Proved | If |
-|-|-|
-| Every match of a phrase from a later chapter is hidden, as "What a plain screen matches" defines one. | A |
-| Every hidden character has some part of such a match. | B |
-| No stretch splits a character as a reader sees it. | B |
-| Moving ahead in the book never has `hidden` hide anything that was visible. | A and B |
-
-- **A** (`has_every_form`): our table of capitals is sorted, and has every pair beyond ASCII that the
-  library folds together and that's the same size. That's tested on every code point.
-- **B** (`has_sound_characters`): the library's calls and our short cuts agree on where the text's
-  characters start, even if it's cut at one. That's tested on short generated texts.
-
-The proofs stop at the source, so they trust the compiler's vector instructions. They also take the
-library's word for what a capital or a character is.
-
-Only tested:
-- The answers of `hidden`, `blacked_out` and `search` are those of a plain search that shares none of
-  the package's code, on generated books in several scripts. The stretches are also compared with the
-  text in pieces.
-- Optimized builds give those answers too, on 32 MB of discussion and on English and Russian
-  comments. test/large_texts.sh runs one with AVX-512, if the machine has it, and one without.
-- The count of candidates, which doesn't depend on the reader's chapter. The vector screen is proved
-  to miss no candidate. That it adds none is only tested, and it may add up to four at the start of
-  each piece of a large text.
-- A candidate is compared with few cues that don't fit it, in nine alphabets. No speed is proved.
-- The wording of each refusal.
-- Every call returns, and none panics. Indexes, sums and `require` lines that aren't proved are
-  checked as it runs.
-
-### The word screen
-The proofs cover every book, text and reader, for calls that return. They start from the words that
-were read, and **reading the right words is only tested.** `should_hide` in word_screen.stet says
-what `hidden` and `search` have to return.
-
-Proved:
-- A byte is hidden exactly when it's in a match of a phrase from a later chapter.
-- Two texts with the same simplified words have the same words hidden.
-- Moving ahead in the book never has `hidden` hide anything that was visible.
-- The stretches are in order, lie inside the text, never overlap or touch, and never split a code
-  point. If B holds, they split no character as a reader sees it.
-- `blacked_out` is the text with a run of blocks in place of each of `hidden`'s stretches.
-- `WordScreen.new` fails exactly when a phrase is one that `Screen.new` refuses, or has no words. It
+- No stretch splits a character. ‡
+- `blacked_out` is the text with a run of blocks in place of each stretch.
+- Building a screen fails exactly when a phrase has one of the faults under "What's refused". It
   names the earliest such phrase, and the first reason that applies.
 
 Only tested:
-- How characters are simplified, and where words start and end. That's compared with a slow model
-  that shares only the unicode library, on every code point and on generated texts.
-- Which of a phrase's words have a `*`, that a run has one block for each character, and the count of
-  candidates. `hidden`, `blacked_out` and `search` are compared with the model, on generated books in
-  several scripts.
-- An optimized build gives the model's answers on 2 MB of English and of Russian comments, and the
-  right ones on 32 MB of one word or one run of separators (test/many_words.sh).
-- The wording of each refusal, and that every call returns. No speed is proved.
+- That a run has one block for each character.
+- Which characters count as whitespace or as stray, on every code point, and each refusal's wording.
+- The count of candidates, and that it doesn't depend on the reader's chapter.
 
-### Previews, on both screens
-`previewed` in blackout.stet says what `preview` has to return. The proofs cover every text and
-limit, for calls that return, and take the unicode library's word for where the first so many
-characters of a text end.
-
-Proved:
-- A preview is the text before the cut, with one █ in place of each of `hidden`'s stretches or part
-  of one, and then … if it was cut. A limit of 0 or less gives "".
-- Whether and where a comment is cut depends only on the text and the limit. So moving ahead hides
-  nothing new in a preview, on the same conditions as for `hidden`.
-- A comment that's within a positive limit, and has nothing to hide, is its own preview.
+### The plain screen
+Proved, from `Screen.new` through the vector loops to the answer (`should_hide` in spoilers.stet):
+- Every match of a phrase from a later chapter is hidden, as "What a plain screen matches" defines
+  a match. †
+- Nothing else is hidden, apart from the rest of a character that a match is part of. ‡
+- Moving ahead in the book never hides anything that was visible. † ‡
 
 Only tested:
-- **That a preview has no more characters than the limit,** and that the cut splits none, since the
-  library claims too little about counting them. Previews are counted, and compared with a slow
-  model, on generated books and on code points that can join a █ or a ….
+- `hidden`, `blacked_out` and `search` agree with a plain search that shares none of the package's
+  code, on generated books in several scripts, and when a text is searched in pieces.
+- Optimized builds agree with it too, on 32 MB of discussion and on English and Russian comments.
+  test/large_texts.sh runs one with AVX-512, if the machine has it, and one without.
+- The vector loops count no extra candidates, except up to four at the start of each piece of a
+  large text. That they miss none is proved.
+- A candidate is compared with few cues that don't fit it, in nine alphabets.
+
+### The word screen
+**Reading a text or a phrase as words is only tested.** That includes taking out capitals and
+accents, finding where words start and end, and telling which have a `*`. So a misread word could
+let a spoiler through, or have a phrase refused for having no words.
+
+Proved, of the words as they were read (`should_hide` in word_screen.stet):
+- Every match of a phrase from a later chapter is hidden, and nothing else is.
+- Two texts with the same words, once capitals and accents are out, have the same words hidden.
+- Moving ahead in the book never hides anything that was visible.
+
+Only tested:
+- The words are those of a slow model that shares only the unicode library, on every code point and
+  on generated texts.
+- `hidden`, `blacked_out` and `search` agree with that model, on generated books in several scripts.
+- An optimized build agrees with it on 2 MB of English and of Russian comments, and is right on
+  32 MB of one word or one run of separators (test/many_words.sh).
+
+### Previews, on both screens
+A preview hides what `hidden` does, so the gaps above apply to it too.
+
+Proved (`previewed` in blackout.stet):
+- A preview is the text before the cut, with one █ in place of each stretch or part of one, and then
+  … if it was cut. A limit of 0 or less gives "".
+- A comment is cut at the same place for every reader, so the cut takes nothing away from one who
+  moves ahead.
+- A comment that's within a positive limit, and has no stretch to hide, is its own preview.
+
+Only tested:
+- **That a preview has no more characters than the limit,** and that the cut splits none. The
+  unicode library does the counting, and nothing proves that it counts right. So previews are
+  counted and compared with a slow model, on generated books and on code points that can join a █
+  or a ….
 - An optimized build gives the right previews of 32 MB texts (test/long_previews.sh).
-- Every call returns, even with the largest and smallest limits.
