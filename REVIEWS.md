@@ -47,3 +47,52 @@ Each of these follows the rules as they're written, but could hurt a reader.
 
 The gaps that README.md names for a plain screen are as it says: "katil" misses "KATİL", and "Mara
 drowns " with its last space misses "Mara drowns."
+
+## 2027-01-07, at 98cb214
+**No bug found.** This review looked where the one above didn't.
+
+### What I tried
+The callers aren't committed.
+- Both screens' four calls from JavaScript, Wasm and Python, against a model that uses node's
+  Unicode 17. That was 2,000 books of up to 500 phrases in 18 alphabets, with 16,000 comments. Every
+  answer agreed, and all three builds counted the same total of candidates.
+- A web page that imports the package, in a test and as a release. A server that keeps both screens
+  as constants, with 16 callers at once and a text of 3 MB.
+- 1.5 million texts with a known answer: slices that cut a match at each end, and matches across
+  the places where a large text's pieces meet. They were right with AVX-512, without it, with
+  `--min` and on WASI.
+- Texts that start or end right beside unreadable memory, from C. Nothing read past them.
+- Times in JavaScript and Wasm for 12 kinds of text from 50 to 800 KB, which grew in step with the
+  text, and one text of 32 MB. Native times for 50 odd books, such as 500 near copies of one phrase
+  or a book in another language than its comments.
+
+Not tried: ARM, macOS or Windows, whose runtimes aren't on this machine. RISC-V builds, but I
+couldn't run it.
+
+### For the owner to decide
+These follow the rules as they're written. The five above still stand.
+1. **A word screen misses everyday Korean.** Particles and the common ㅠㅠ and ㅋㅋ join the word before
+   them. So "볼드모트" misses "볼드모트가 범인", and "마라가 죽는다" misses "마라가 죽는다ㅠㅠ". A plain
+   screen hides both, and a `*` after the phrase helps. But README.md recommends the word screen for
+   what readers type, with no warning.
+2. **Markup lets a spoiler through on both screens.** "Mara drowns" misses `Mara <i>drowns</i>`,
+   `Mara&nbsp;drowns` and `[Mara](https://x.example/m) drowns`, and "Mara's father" misses
+   `Mara&#39;s father`. README.md shows that Markdown's stars are handled, and doesn't say to screen
+   a comment before it's escaped or turned into HTML.
+3. **Both screens let these spellings through too.** README.md warns of such things for a plain
+   screen, but says that a word screen matches whatever separates the words.
+
+   | Phrase | Text that stays visible | What differs on a word screen |
+   |-|-|-|
+   | Mara's father, Mara drowns, 1000 years | Maras father, #MaraDrowns, 1,000 years | The words divide differently |
+   | Mara drowns | The same, with U+200B for the space | A zero-width space joins words |
+   | علی, مات | علي, مـات | Persian and Arabic yeh differ, and a tatweel is a letter |
+
+4. **Some damaged phrases are still accepted,** and then miss their spoiler. "Mara" with a NUL after
+   each letter, as when a UTF-16 file is read as UTF-8, misses "Mara" on both screens. On a plain
+   screen, "Mara drowns" that ends with a NUL, a U+2028, or a CR and a space misses "Mara drowns."
+5. **In JavaScript, the plain screen isn't "tens of times faster".** Each screen took about 3.7 s for
+   32 MB there. In Wasm the plain one took 0.17 s, and the word screen 0.78 s.
+6. **Two contrived books are slow.** With 500 phrases that are each six of `h*`, `ha*` and `ha`, a
+   word screen takes 4.5 s for each MB of "ha ha ha". With 500 copies of one Russian phrase, a plain
+   screen takes 1.2 s for each MB of near misses, on one core. I found no likely book that's as slow.
