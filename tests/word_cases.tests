@@ -66,6 +66,23 @@ test "a script without spaces is matched by characters, and matches that touch a
   expect ranges(screen.hidden("Mara犯人は兄", 4)) == "0..16"
 }
 
+test "a Korean phrase is hidden with whatever is joined to its last word" {
+  screen = screen_of(["볼드모트", "마라가 죽는다"])
+  expect ranges(screen.hidden("볼드모트가 범인", 4)) == "0..15"
+  expect screen.blacked_out("볼드모트가 범인", 4) == "█████ 범인"
+  expect ranges(screen.hidden("마라가 죽는다ㅠㅠ", 4)) == "0..25"
+  expect screen.hidden("마라가요 죽는다", 4) == []
+  expect screen.hidden(each("볼드모트가 범인", "마라가 죽는다ㅠㅠ", "마라가요 죽는다"), 7) == []
+}
+
+test "only a last word that ends in Hangul needs no star" {
+  expect ranges(screen_of(["마라!"]).hidden("마라톤", 4)) == "0..9"
+  expect screen_of(["마라!"]).hidden("사마라", 4) == []
+  expect ranges(screen_of(["마라* 죽*"]).hidden("마라가 죽었다", 4)) == "0..19"
+  expect screen_of(["마라 dies"]).hidden(each("마라 diesel", "마라가 dies"), 4) == []
+  expect ranges(screen_of(["007작전", "마라2"]).hidden("007작전은 마라22", 4)) == "0..12"
+}
+
 test "only the later chapters are hidden, and every reader has the same candidates" {
   screen = WordScreen.new([
     Phrase { text: "the twin", chapter: 3 },
