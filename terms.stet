@@ -20,8 +20,11 @@ pub spec fn all_fit(terms: [Term], written: [Word], first: Int, end: Int) -> Boo
 }
 
 pub spec fn wanted_by(phrase: Str) -> [Term] {
-  words_of(phrase)
-    .map(word => Term { letters: word.letters, is_stem: character_after(phrase, word.end) == "*" })
+  words_of(phrase).map(word => {
+    has_star = character_after(phrase, word.end) == "*"
+    is_last = words_from(phrase, word.end).size == 0
+    Term { letters: word.letters, is_stem: has_star or (is_last and ends_in_hangul(word.letters)) }
+  })
 }
 
 pub fn terms_of(phrase: Str) -> List<Term> {
@@ -46,4 +49,9 @@ fn character_after(phrase: Str, at: Size) -> Text? {
   }
 
   none
+}
+
+fn ends_in_hangul(letters: [u8]) -> Bool {
+  var word = letters.utf8() else panic("a code point was cut")
+  word.next_back() is some(last) and unicode.script(last) == :hangul
 }

@@ -54,6 +54,8 @@ pub const alphabets: List<List<Text>> = [
   ],
   ["ก", "\u{e34}", "\u{e33}", "๑", "ກ", "ក", "\u{17d2}", "က", "၊", "a", " ", "*"],
   ["한", "하", "\u{1112}", "\u{1161}", "\u{11ab}", "\u{115f}", "\u{3164}", " ", "*"],
+  // U+302E is a Hangul mark, and ㉠ is Hangul but not a letter.
+  ["마", "라", "ㅠ", "\u{ffb7}", "\u{302e}", "㉠", "\u{20dd}", "\u{301}", "a", "2", "兄", " ", "!"],
   // NFD puts these marks in order, unless U+034F comes between them.
   ["क", "\u{94d}", "\u{93c}", "\u{93f}", "\u{5b0}", "\u{34f}", "\u{200c}", " ", "*"],
   // The first two join the character after them, even if that's a space or a star.

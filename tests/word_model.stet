@@ -38,11 +38,14 @@ pub fn model_words(text: Str) -> List<ModelWord> {
   words
 }
 
-// Returns each word of a phrase, and whether a star comes straight after it.
+// Returns each word of a phrase, and whether it matches as if a star came straight after it.
 fn wanted_by(phrase: Str) -> List<(Text, Bool)> {
-  model_words(phrase).map(word => {
+  words = model_words(phrase)
+  words.map(word => {
     after = unicode.graphemes(phrase[word.end..]).map(simplify).filter(each => each != "")
-    (word.letters, after.size > 0 and after[0] == "*")
+    scripts = word.letters.char_list().map(char => unicode.script(char).label)
+    is_korean_ending = word == words[words.size - 1] and scripts[scripts.size - 1] == "Hang"
+    (word.letters, is_korean_ending or (after.size > 0 and after[0] == "*"))
   })
 }
 
