@@ -29,8 +29,9 @@ On a word screen:
 
 9. Every match from a chapter that I haven't reached is hidden, and nothing else, in a text of any
    size. A phrase matches where its words are consecutive words of the text, and a word with a `*`
-   after it matches any that starts with it. A match runs from the first character of its first word
-   to the last character of its last.
+   after it matches any that starts with it. So does a phrase's last word, if its last simplified
+   code point is Hangul. A match runs from the first character of its first word to the last
+   character of its last.
 10. Two texts with the same simplified words have the same words hidden, however they're spaced,
     punctuated, capitalized or accented.
 
@@ -49,7 +50,7 @@ In a preview, on both screens:
 - Both screens accept a phrase that ends with a space, a no-break space or a zero-width space, if
   nothing else is wrong with it.
 - A word starts with another if its simplified code points do, so `하*` matches 한, and `stras*`
-  matches Straße.
+  matches Straße. So a Korean phrase's last syllable may gain a final consonant, as "마라" hides "마란".
 - Whether a `*` comes straight after a word is judged once the phrase is simplified. So a skipped
   character, such as a soft hyphen, may come between them, and a `*` with an accent or a variation
   selector counts. The keycap emoji and the full-width ＊ are only separators.

@@ -110,6 +110,10 @@ either. A `*` straight after a word of a phrase lets it match every word that st
 `poison*` hides "poison" and "Poisoned", but not "unpoisoned". A match hides everything from its
 first word to its last, and matches that overlap or touch make one stretch.
 
+If a phrase's last word ends in Hangul, once it's simplified, it matches as if it had a `*`. So
+"볼드모트" hides all of "볼드모트가", and "마라가 죽는다" all of "마라가 죽는다ㅠㅠ". **The price is that
+"마라" hides "마라톤" too.** The earlier words still need a `*` to take an ending, as in `마라* 죽는다`.
+
 ## The demo
 
     stet build demo/main.stet -o tmp/demo && tmp/demo

@@ -4,7 +4,7 @@ import unicode
 import ./simplify { simplified }
 import ./words { Word, word_after, words_from, words_of }
 
-// One simplified word of a phrase. A stem had a `*` after it.
+// One simplified word of a phrase. A stem had a `*` after it, or ends the phrase in Hangul.
 pub data Term { letters: List<u8>, is_stem: Bool }
 
 pub spec fn Term.fits(self, word: [u8]) -> Bool {
@@ -30,12 +30,19 @@ pub spec fn wanted_by(phrase: Str) -> [Term] {
 pub fn terms_of(phrase: Str) -> List<Term> {
   claim result == wanted_by(phrase)
 
-  var terms = List<Term>(), at: Size = 0
-  while word_after(phrase, at) is some(word) {
+  var terms = List<Term>(), next = word_after(phrase, 0)
+  spec var at: Size = 0
+  while next.take() is some(word) {
     invariant words_of(phrase)[terms.size..] == words_from(phrase, at)
+    invariant next == word_after(phrase, at), terms == wanted_by(phrase)[..terms.size]
 
-    at = word.end
-    terms.push(Term { letters: word.letters, is_stem: character_after(phrase, at) == "*" })
+    spec at = word.end
+    next = word_after(phrase, word.end)
+
+    // Korean joins particles and the like to the word before them.
+    is_korean_ending = next is none and ends_in_hangul(word.letters)
+    is_stem = is_korean_ending or character_after(phrase, word.end) == "*"
+    terms.push(Term { letters: word.letters, is_stem })
   }
 
   terms

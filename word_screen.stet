@@ -37,7 +37,8 @@ pub spec fn is_damaged_or_wordless(phrase: Str) -> Bool {
   is_damaged(phrase) or words_of(phrase).size == 0
 }
 
-// A `*` straight after a word of a phrase lets it match every word that starts with it.
+// A `*` straight after a word of a phrase lets it match every word that starts with it. A last word
+// that ends in Hangul does so without one.
 pub fn WordScreen.new(phrases: [Phrase]) -> WordScreen fails DamagedPhrase {
   claim fails == phrases.any(phrase => is_damaged_or_wordless(phrase.text))
   claim if succeeds { result.phrases == phrases }
