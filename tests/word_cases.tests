@@ -46,6 +46,29 @@ test "capitals, accents and skipped characters don't matter" {
   expect screen.hidden("ka\u{ad}til\u{ad}ler", 4) == []
 }
 
+test "a stroke through a letter doesn't matter, on a word screen alone" {
+  book = book_of(["Łukasz dies", "Soren dies", "Đức", "Ħanna"])
+  (text, expected) =
+    each(("Lukasz dies", "0..11"), ("SØREN DIES", "0..11"), ("duc", "0..3"), ("Hanna", "0..5"))
+
+  expect ranges(WordScreen.new(book).hidden(text, 4)) == expected
+  expect WordScreen.new(book).blacked_out("SØREN DIES", 4) == "█".repeat(10)
+  expect Screen.new(book).hidden(text, 4) == []
+}
+
+test "Arabic and Hebrew vowel marks don't matter, and nor does a tatweel" {
+  screen = screen_of(["\u{645}\u{627}\u{62a}", "\u{623}\u{62d}\u{645}\u{62f}", "\u{5de}\u{5ea}"])
+  expect ranges(screen.hidden("\u{645}\u{64e}\u{627}\u{62a}\u{64e}", 4)) == "0..10"
+  expect screen.blacked_out("\u{645}\u{64e}\u{627}\u{62a}\u{64e}", 4) == "███"
+  expect ranges(screen.hidden("\u{645}\u{640}\u{627}\u{62a}", 4)) == "0..8"
+  expect ranges(screen.hidden("\u{627}\u{62d}\u{645}\u{62f}", 4)) == "0..8"
+  expect ranges(screen.hidden("\u{5de}\u{5b5}\u{5ea}", 4)) == "0..6"
+  expect screen.blacked_out("\u{5de}\u{5b5}\u{5ea}", 4) == "██"
+
+  // U+05BE lies among the Hebrew marks, but it's a hyphen.
+  expect ranges(screen.hidden("\u{5dc}\u{5d0}\u{5be}\u{5de}\u{5ea}", 4)) == "6..10"
+}
+
 test "a star lets a word match every word that starts with it" {
   book = book_of(["poison*", "Мар* утон*"])
   screen = WordScreen.new(book)
@@ -120,7 +143,7 @@ fn message_for(phrases: [Text]) -> Text? {
 }
 
 test "a phrase with no words is refused, by a word screen alone" {
-  phrases: List<Text> = ["the twin", each("?!", "*", "💀", "\u{ad}"), ""]
+  phrases: List<Text> = ["the twin", each("?!", "*", "💀", "\u{ad}", "\u{640}"), ""]
   expect message_for(phrases) == "the phrase at index 1 has no words"
   expect screen_of(phrases) fails DamagedPhrase { index: 1, reason: :no_words }
   expect Screen.new(book_of(phrases)) fails DamagedPhrase { index: 2, reason: :empty }
