@@ -40,3 +40,50 @@ test "nothing that's joined to the end of a Korean phrase lets it through" (seed
     }
   }
 }
+
+// All of a language's accented letters, and what's typed for each on a keyboard that lacks them.
+const accented: List<(Text, Text)> = [
+  ("ąćęłńóśźż", "acelnoszz"),              // Polish
+  ("áčďéěíňóřšťúůýž", "acdeeinorstuuyz"),  // Czech
+  ("čćđšž", "ccdsz"),                      // Croatian
+  ("åøǿéòô", "aooeoo"),                    // Danish and Norwegian
+  ("ċġħżàèìòù", "cghzaeiou"),              // Maltese
+  ("çğıöşüâîû", "cgiosuaiu"),              // Turkish
+  ("ăâđêôơư", "aadeoou"),                  // Vietnamese, before its tones
+]
+
+const tones: List<Text> = ["", "", "\u{300}", "\u{301}", "\u{303}", "\u{309}", "\u{323}"]
+
+test "a word is hidden with or without its language's accents" (seed: Int) {
+  var rng = random.new(seed)
+  for (letters, typed_as) in accented {
+    places = List.filled_by(rng.between(1, 6), _ => rng.below(typed_as.size))
+    bare = Text.from_chars(places.map(i => typed_as.char_list()[i]))
+    marked = places.map(i => "{letters.char_list()[i]}{any_text(edit rng, tones, 1)}").join("")
+    for written in [unicode.nfc(marked), unicode.nfd(marked), unicode.upper(marked)] {
+      expect_all_hidden(bare, written)
+      expect_all_hidden(written, bare)
+    }
+  }
+}
+
+fn is_mark(text: Str) -> Bool { unicode.category(text.char_list()[0]).label == "Mn" }
+
+// Each script's letters, and what may be put on or after any of them.
+const pointed: List<(List<Text>, List<Text>)> = [
+  (span('\u{5d0}', '\u{5ea}'), span('\u{590}', '\u{5ff}').filter(is_mark)),
+  (
+    span('\u{621}', '\u{63a}') + span('\u{641}', '\u{64a}'),
+    span('\u{640}', '\u{670}').filter(is_mark) + ["\u{640}"],
+  ),
+]
+
+test "a Hebrew or Arabic word is hidden however it's marked or stretched" (seed: Int) {
+  var rng = random.new(seed)
+  for (alphabet, marks) in pointed {
+    letters = List.filled_by(rng.between(1, 6), _ => any_text(edit rng, alphabet, 1))
+    phrase = letters.map(letter => letter + any_text(edit rng, marks, rng.below(3))).join("")
+    text = letters.join(any_text(edit rng, marks, rng.below(4)))
+    expect_all_hidden(phrase, text)
+  }
+}

@@ -57,7 +57,22 @@ pub const alphabets: List<List<Text>> = [
   // U+302E is a Hangul mark, and ㉠ is Hangul but not a letter.
   ["마", "라", "ㅠ", "\u{ffb7}", "\u{302e}", "㉠", "\u{20dd}", "\u{301}", "a", "2", "兄", " ", "!"],
   // NFD puts these marks in order, unless U+034F comes between them.
-  ["क", "\u{94d}", "\u{93c}", "\u{93f}", "\u{5b0}", "\u{34f}", "\u{200c}", " ", "*"],
+  ["क", "\u{94d}", "\u{93c}", "\u{93f}", "\u{5b0}", "\u{951}", "\u{34f}", "\u{200c}", " ", "*"],
+  ["l", "Ł", "ł", "o", "Ø", "ǿ", "d", "Đ", "Ð", "h", "ħ", "\u{335}", "\u{301}", " ", "*"],
+  // Arabic and Hebrew, with marks that are dropped, marks that are kept, and the Hebrew hyphen.
+  [
+    "\u{627}",
+    "\u{623}",
+    "\u{645}",
+    "\u{640}",
+    "\u{64e}",
+    "\u{670}",
+    "\u{6e1}",
+    "\u{660}",
+    " ",
+    "*",
+  ],
+  ["\u{5de}", "\u{5e9}", "\u{fb2a}", "\u{591}", "\u{5b5}", "\u{fb1e}", "\u{5be}", " ", "*"],
   // The first two join the character after them, even if that's a space or a star.
   ["\u{600}", "\u{d4e}", "a", "𐐀", "𐐨", "🇫", "👩", "\u{200d}", "ℹ", "\u{0}", "\n", " ", "*"],
 ]

@@ -3,13 +3,24 @@
 import spoilers { Phrase, Stretch }
 import unicode
 
+fn is_accent(char: Char) -> Bool {
+  code = Int(char)
+  0x300 <= code <= 0x36f
+    or 0x64b <= code <= 0x65f
+    or [0x640, 0x670].has(code)
+    or (0x591 <= code <= 0x5c7 and unicode.category(char).label == "Mn")
+}
+
+const bare_letters: Map<Int, Char> =
+  Map.of_pairs([(0x131, 'i'), (0x142, 'l'), (0xf8, 'o'), (0x111, 'd'), (0x127, 'h')])
+
 fn simplify(character: Str) -> Text {
   kept = unicode.nfd(character).char_list().filter(char => {
-    not (0x300 <= Int(char) <= 0x36f) and not unicode.is_default_ignorable(char)
+    not is_accent(char) and not unicode.is_default_ignorable(char)
   })
 
   folded = unicode.fold_full(Text.from_chars(kept)).char_list()
-  Text.from_chars(folded.map(char => if char == '\u{131}' { 'i' } else { char }))
+  Text.from_chars(folded.map(char => bare_letters.get(Int(char)) else char))
 }
 
 const unspaced_scripts: List<Text> = ["Hani", "Hira", "Kana", "Thai", "Laoo", "Khmr", "Mymr"]

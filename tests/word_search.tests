@@ -63,6 +63,8 @@ const spellings: List<List<Text>> = [
   ["gross", "Groß", "GROẞ", "gröss"],
   ["grossvater", "Großvater", "GROSS\u{ad}VATER"],
   ["katil", "KATİL", "katıl"],
+  ["lodz", "Łódź", "ŁODZ"],
+  ["\u{645}\u{627}\u{62a}", "\u{645}\u{64e}\u{640}\u{627}\u{62a}\u{64e}"],
   ["ее", "её", "Е\u{301}Ё"],
   ["\u{8c48}", "\u{f900}", "\u{8c48}\u{fe00}"],
 ]
