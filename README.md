@@ -98,9 +98,14 @@ in the text too.** So " heir " is hidden in "their heir is", but not in "the hei
   reader sees them, such as a letter with its accents, a flag or a joined emoji.
 
 ## What a word screen matches
-Phrases and texts are read alike, by characters as a reader sees them. Each is decomposed (NFD),
-loses U+0300 to U+036F and its default ignorable code points, and has its case fully folded, with ı
-as i. If nothing is left, as with a soft hyphen, it's skipped. Otherwise its first code point decides:
+Phrases and texts are read alike, by characters as a reader sees them. Each is simplified:
+1. It's decomposed (NFD).
+2. It loses its default ignorable code points, its accents (U+0300 to U+036F), its Hebrew marks (the
+   nonspacing ones from U+0591 to U+05C7), its Arabic marks (U+064B to U+065F, and U+0670), and any
+   tatweel (U+0640).
+3. Its case is fully folded, and then ı, ł, ø, đ and ħ become i, l, o, d and h.
+
+If nothing is left, as with a soft hyphen, it's skipped. Otherwise its first code point decides:
 - A letter or number in Han, Hiragana, Katakana, Thai, Lao, Khmer or Myanmar is a word by itself.
 - A run of any other letters and numbers is one word.
 - Anything else is a separator, so "Mara's" is two words.

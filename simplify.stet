@@ -40,11 +40,32 @@ pub fn simplified(character: Str) -> Text {
     if not is_dropped(char) { kept.push_char(char) }
   }
 
-  unicode.fold_full(kept).replace("ı", "i")
+  var letters = ""
+  for char in unicode.fold_full(kept).chars { letters.push_char(bare_form(char)) }
+  letters
 }
 
 fn is_dropped(char: Char) -> Bool {
-  char is '\u{300}'..='\u{36f}' or unicode.is_default_ignorable(char)
+  match char {
+    '\u{300}'..='\u{36f}' => true
+
+    // Hebrew has punctuation among its marks.
+    '\u{591}'..='\u{5c7}' => unicode.category(char) == :nonspacing_mark
+
+    // Arabic has its marks, and the tatweel, which only stretches a word.
+    '\u{64b}'..='\u{65f}' | '\u{670}' | '\u{640}' => true
+    else => unicode.is_default_ignorable(char)
+  }
+}
+
+// NFD doesn't take these letters apart.
+table bare_form(char: Char) -> Char {
+  'ı'  => 'i'
+  'ł'  => 'l'
+  'ø'  => 'o'
+  'đ'  => 'd'
+  'ħ'  => 'h'
+  else => char
 }
 
 // Returns the role of a character that has been simplified.
