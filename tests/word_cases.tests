@@ -89,6 +89,13 @@ test "a script without spaces is matched by characters, and matches that touch a
   expect ranges(screen.hidden("Mara犯人は兄", 4)) == "0..16"
 }
 
+test "the Japanese long vowel mark is a word by itself" {
+  screen = screen_of(["ハリー"])
+  expect ranges(screen.hidden(each("ハリーwww", "ハリー2世", "ハリーーー"), 4)) == "0..9"
+  expect screen.hidden("ハリネズミ", 4) == []
+  expect ranges(screen_of(["ﾊﾘｰ"]).hidden("ﾊﾘｰwww", 4)) == "0..9"
+}
+
 test "a Korean phrase is hidden with whatever is joined to its last word" {
   screen = screen_of(["볼드모트", "마라가 죽는다"])
   expect ranges(screen.hidden("볼드모트가 범인", 4)) == "0..15"
