@@ -2,7 +2,7 @@
 // the model, which would share a mistake in the rules.
 
 import random
-import spoilers { Phrase, Stretch, WordScreen }
+import spoilers { Phrase, Screen, Stretch, WordScreen }
 import unicode
 import ./books { any_text }
 
@@ -86,4 +86,28 @@ test "a Hebrew or Arabic word is hidden however it's marked or stretched" (seed:
     text = letters.join(any_text(edit rng, marks, rng.below(4)))
     expect_all_hidden(phrase, text)
   }
+}
+
+// What Japanese is ordinarily written in, at full and half width.
+const japanese: List<List<Text>> = [
+  span('ぁ', 'ゖ'),
+  span('ァ', 'ヺ'),
+  span('ｦ', 'ﾝ'),
+  span('一', '龥'),
+  ["ー", "ｰ"],
+  ["々", "〇", "ゝ", "ゞ", "ヽ", "ヾ"],
+]
+
+fn any_mix(edit rng: random.Rng, alphabets: [List<Text>], size: Int) -> Text {
+  List.filled_by(size, _ => any_text(edit rng, alphabets[rng.below(alphabets.size)], 1)).join("")
+}
+
+// Japanese has no spaces, so no neighbor can make a phrase part of a longer word.
+test "a Japanese phrase is hidden just where a plain screen finds it" (seed: Int) {
+  var rng = random.new(seed)
+  phrase = any_mix(edit rng, japanese, rng.between(1, 4))
+  neighbors = japanese + [latin, span('０', '９'), syllables]
+  text = List.filled_by(12, _ => any_mix(edit rng, neighbors, rng.below(3))).join(phrase)
+  expect hidden_by(phrase, text)
+    == Screen.new([Phrase { text: phrase, chapter: 7 }]).hidden(text, 4)
 }

@@ -44,6 +44,7 @@ pub const alphabets: List<List<Text>> = [
     "\u{3099}",
     "カ",
     "ー",
+    "ｰ",
     "々",
     "、",
     "a",
