@@ -106,7 +106,8 @@ Phrases and texts are read alike, by characters as a reader sees them. Each is s
 3. Its case is fully folded, and then ı, ł, ø, đ and ħ become i, l, o, d and h.
 
 If nothing is left, as with a soft hyphen, it's skipped. Otherwise its first code point decides:
-- A letter or number in Han, Hiragana, Katakana, Thai, Lao, Khmer or Myanmar is a word by itself.
+- A letter or number in Han, Hiragana, Katakana, Thai, Lao, Khmer or Myanmar is a word by itself. So
+  are the long vowel marks ー (U+30FC) and ｰ (U+FF70).
 - A run of any other letters and numbers is one word.
 - Anything else is a separator, so "Mara's" is two words.
 

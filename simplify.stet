@@ -80,6 +80,8 @@ fn is_letter_or_number(char: Char) -> Bool {
     or unicode.category(char) is :decimal_number | :letter_number | :other_number
 }
 
+// Hiragana and Katakana share the long vowel mark, so Unicode gives it to neither.
 fn is_written_without_spaces(char: Char) -> Bool {
   unicode.script(char) is :han | :hiragana | :katakana | :thai | :lao | :khmer | :myanmar
+    or char is 'ー' | 'ｰ'
 }
