@@ -21,6 +21,15 @@ test "the separators between a phrase's words don't matter" {
   expect screen.hidden("Mara never drowns, halfbrother", 4) == []
 }
 
+test "an apostrophe divides words, even one that Unicode calls a letter" {
+  screen = screen_of(["Mara's father", "дев\u{2bc}ять", "o'g'li"])
+  expect ranges(screen.hidden("Mara\u{2bc}s father", 4)) == "0..14"
+  expect ranges(screen.hidden("дев'ять", 4)) == "0..13"
+  expect ranges(screen.hidden("o\u{2bb}g\u{2bb}li", 4)) == "0..8"
+  expect ranges(screen_of(["Mara"]).hidden("Mara\u{2bc}s", 4)) == "0..4"
+  expect message_for(["\u{2bc}"]) == "the phrase at index 0 has no words"
+}
+
 test "a phrase doesn't match inside a word" {
   screen = screen_of(["heir", "dies"])
   text = "Their studies: the heir's dog dies"
