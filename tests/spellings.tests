@@ -111,3 +111,20 @@ test "a Japanese phrase is hidden just where a plain screen finds it" (seed: Int
   expect hidden_by(phrase, text)
     == Screen.new([Phrase { text: phrase, chapter: 7 }]).hidden(text, 4)
 }
+
+// What keyboards and word processors give for an apostrophe.
+const apostrophes: List<Text> = ["'", "’", "‘", "`", "´", "′", "＇", "\u{2bc}", "\u{2bb}"]
+
+test "it doesn't matter which apostrophe the phrase or the text has" (seed: Int) {
+  var rng = random.new(seed)
+  alphabet = if rng.below(2) == 0 { latin } else { span('А', 'я') }
+  pieces = List.filled_by(rng.between(2, 4), _ => any_word(edit rng, alphabet))
+  for typed in apostrophes {
+    text = pieces.join(typed)
+    for listed in apostrophes { expect_all_hidden(pieces.join(listed), text) }
+
+    // A name is still hidden when it's quoted, or has an ending such as 's.
+    expect hidden_by(pieces[0], typed + text).first()
+      == Stretch { start: typed.size, end: typed.size + pieces[0].size }
+  }
+}

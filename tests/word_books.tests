@@ -17,6 +17,7 @@ pub const alphabets: List<List<Text>> = [
   ["a", "b", " ", "*"],
   ["a", "a", "A", " ", "* "],
   ["the ", "The", "heir", "t", "'s", "’S", " ", ". ", "\r\n", "*", "-", "2", "²", "Ⅷ", "_"],
+  ["n", "я", "'", "\u{2bc}", "\u{2bb}", "\u{2bd}", "ŉ", "\u{301}", " ", "*"],
   ["e", "É", "é", "\u{301}", "\u{ad}", "\u{200b}", "\u{200d}", "\u{fe0f}", "\u{20e3}", " ", "*"],
   [
     "i",

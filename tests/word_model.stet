@@ -35,7 +35,7 @@ pub fn model_words(text: Str) -> List<ModelWord> {
     letters = simplify(character)
     first = letters.char_list().first() else continue
     is_alone = unspaced_scripts.has(unicode.script(first).label) or Int(first) is 0x30fc | 0xff70
-    if unicode.category(first).label[0] is not 'L' | 'N' {
+    if unicode.category(first).label[0] is not 'L' | 'N' or Int(first) is 0x2bb | 0x2bc {
       is_in_word = false
     } else if is_in_word and not is_alone {
       words[words.size - 1].letters.add(letters)
