@@ -54,5 +54,6 @@ In a preview, on both screens:
 - Whether a `*` comes straight after a word is judged once the phrase is simplified. So a skipped
   character, such as a soft hyphen, may come between them, and a `*` with an accent or a variation
   selector counts. The keycap emoji and the full-width ＊ are only separators.
+- The old Afrikaans letter ŉ (U+0149) is a separator, since it's simplified to U+02BC and an n.
 - The count of candidates depends on the phrases and the text, and not on the reader's chapter.
 - That count reports the work done, so it may change when the screen does. The stretches never do.

@@ -109,7 +109,8 @@ If nothing is left, as with a soft hyphen, it's skipped. Otherwise its first cod
 - A letter or number in Han, Hiragana, Katakana, Thai, Lao, Khmer or Myanmar is a word by itself. So
   are the long vowel marks ー (U+30FC) and ｰ (U+FF70).
 - A run of any other letters and numbers is one word.
-- Anything else is a separator, so "Mara's" is two words.
+- Anything else is a separator, so "Mara's" is two words. That includes the apostrophes ʼ (U+02BC)
+  and ʻ (U+02BB), though Unicode calls them letters.
 
 A phrase matches wherever its words are consecutive words of the text, whatever separates them in
 either. A `*` straight after a word of a phrase lets it match every word that starts with it, so

@@ -71,9 +71,12 @@ table bare_form(char: Char) -> Char {
 // Returns the role of a character that has been simplified.
 fn role_of(letters: Str) -> Role {
   (first, _) = letters.bytes.decode_char(0) else return :skipped
-  if not is_letter_or_number(first) { return :separator }
+  if is_apostrophe_letter(first) or not is_letter_or_number(first) { return :separator }
   if is_written_without_spaces(first) { :whole_word } else { :word_part }
 }
+
+// Unicode calls these letters, but they look like ' and are typed in its place.
+fn is_apostrophe_letter(char: Char) -> Bool { char is '\u{2bb}' | '\u{2bc}' }
 
 fn is_letter_or_number(char: Char) -> Bool {
   unicode.is_letter(char)
