@@ -5,9 +5,9 @@ import spoilers { DamagedPhrase, Phrase, Screen, Stretch, WordScreen }
 import ./books { any_text, plain_complaint }
 import ./word_books { model_complaint }
 
-fn screen_of(phrases: [Text]) -> Screen {
-  Screen.new(phrases.map(text => Phrase { text, chapter: 7 }))
-}
+fn book_of(phrases: [Text]) -> List<Phrase> { phrases.map(text => Phrase { text, chapter: 7 }) }
+
+fn screen_of(phrases: [Text]) -> Screen { Screen.new(book_of(phrases)) }
 
 fn message_for(phrases: [Text]) -> Text? {
   _ = screen_of(phrases) catch refusal { return "{refusal}" }
@@ -37,6 +37,27 @@ test "a phrase with a stray character at either end is refused" {
 test "a phrase that's only whitespace is refused" {
   blank = each(" ", "\r", "\r\n", "\u{a0}\u{3000}")
   expect message_for(["the twin", blank, "spy"]) == "the phrase at index 1 is only whitespace"
+}
+
+test "both screens refuse a phrase that was read in the wrong encoding" {
+  (phrase, complaint) = each(
+    ("M\u{0}a\u{0}r\u{0}a\u{0}", "contains U+0000"),
+    ("\u{0}", "contains U+0000"),
+    ("\u{fffd}lodie\u{0}", "contains U+FFFD"),
+    ("a\u{0}\r", "ends with a stray U+000D"),
+  )
+
+  phrases: List<Text> = ["spy", phrase, ""]
+  expected = "the phrase at index 1 {complaint}"
+  expect message_for(phrases) == expected
+  expect WordScreen.new(book_of(phrases)) fails refusal and "{refusal}" == expected
+}
+
+test "both screens accept a text that was read in the wrong encoding" {
+  book = book_of(["Mara drowns"])
+  text = "\u{fffd}\u{0}Mara drowns\u{0}"
+  expect Screen.new(book).hidden(text, 4) == [Stretch { start: 4, end: 15 }]
+  expect WordScreen.new(book).hidden(text, 4) == [Stretch { start: 4, end: 15 }]
 }
 
 test "an app gets the index and the reason without reading the message" {
