@@ -7,13 +7,19 @@ pub type Damage =
   | only_whitespace
   | starts_with_stray(Char)
   | ends_with_stray(Char)
+  | contains(Char)
   | no_words
 
 // An empty phrase counts as all whitespace.
 pub spec fn is_damaged(phrase: Str) -> Bool {
   chars = phrase.char_list()
-  chars.all(char => char.is_space()) or is_stray(chars[0]) or is_stray(chars[chars.size - 1])
+  chars.all(char => char.is_space())
+    or is_stray(chars[0])
+    or is_stray(chars[chars.size - 1])
+    or is_misread(chars)
 }
+
+spec fn is_misread(chars: [Char]) -> Bool { chars.has('\u{0}') or chars.has('\u{fffd}') }
 
 // This is one of the plain screen's reasons. It's true of the phrase, and no earlier one is.
 pub spec fn Damage.is_first_reason_for(self, phrase: Str) -> Bool {
@@ -25,6 +31,11 @@ pub spec fn Damage.is_first_reason_for(self, phrase: Str) -> Bool {
     :starts_with_stray(char) => has_content and is_stray(char) and chars[0] == char
     :ends_with_stray(char) =>
       has_content and not is_stray(chars[0]) and is_stray(char) and chars.last() == char
+    :contains(char) => has_content
+      and not is_stray(chars[0])
+      and not is_stray(chars[chars.size - 1])
+      and is_misread([char])
+      and any at in 0..chars.size { chars[at] == char and not is_misread(chars[..at]) }
     :no_words => false
   }
 }

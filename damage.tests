@@ -1,6 +1,6 @@
 import ./tests/books
 
-test "no other code point counts as whitespace, or as stray at either end" {
+test "no other code point counts as whitespace, as stray at either end, or as misread" {
   for code in 0..=0x10ffff {
     char = Char.of(u32(code)) else continue
     for phrase in ["{char}", "{char}a", "a{char}"] {

@@ -49,6 +49,7 @@ DamagedPhrase is Shown {
       :only_whitespace => "is only whitespace"
       :starts_with_stray(char) => "starts with a stray {code_point_of(char)}"
       :ends_with_stray(char) => "ends with a stray {code_point_of(char)}"
+      :contains(char) => "contains {code_point_of(char)}"
       :no_words => "has no words"
     }
 

@@ -82,6 +82,11 @@ pub fn plain_complaint(phrase: Str) -> Text? {
     if phrase.ends_with(stray) { return "ends with a stray {name}" }
   }
 
+  for char in phrase.chars {
+    if Int(char) == 0 { return "contains U+0000" }
+    if Int(char) == 0xfffd { return "contains U+FFFD" }
+  }
+
   none
 }
 
@@ -100,7 +105,14 @@ const alphabets: List<List<Text>> = [
   ["क", "\u{94d}", "\u{200d}", "\u{93f}", " "],
   // A text can have the stray characters anywhere, and a phrase can have them inside it.
   ["a", "B", "я", " ", "\u{a0}", "\u{3000}", "\t", "\n", "\r", "\u{feff}"],
+  // Only a text can have the last two. U+FFFC differs from one of them in just its last byte.
+  ["a", "É", "\u{fffc}", "\u{0}", "\u{fffd}"],
 ]
+
+// Leaves out the pieces that only a text can have, so that books don't lose their phrases to them.
+pub fn for_phrases(alphabet: [Text]) -> List<Text> {
+  alphabet.filter(piece => plain_complaint("a{piece}a") is none)
+}
 
 pub const last_chapter = 4
 
@@ -109,10 +121,11 @@ pub data Sample { phrases: List<Phrase>, text: Text }
 pub fn any_sample(seed: Int, max_phrases: Int = 8) -> Sample {
   var rng = random.new(seed)
   alphabet = alphabets[rng.below(alphabets.size)]
+  letters = for_phrases(alphabet)
   shortest = rng.between(1, 14)
   phrases = List.filled_by(rng.between(1, max_phrases), _ => {
     size = shortest + rng.below(6)
-    Phrase { text: any_text(edit rng, alphabet, size), chapter: rng.between(1, last_chapter) }
+    Phrase { text: any_text(edit rng, letters, size), chapter: rng.between(1, last_chapter) }
   })
 
   var text = ""

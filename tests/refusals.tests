@@ -2,8 +2,8 @@
 
 import random
 import spoilers { DamagedPhrase, Phrase, Screen, Stretch, WordScreen }
-import ./books { any_text, plain_complaint }
-import ./word_books { model_complaint }
+import ./books { Sample, any_sample, any_text, plain_complaint }
+import ./word_books { any_word_sample, model_complaint }
 
 fn book_of(phrases: [Text]) -> List<Phrase> { phrases.map(text => Phrase { text, chapter: 7 }) }
 
@@ -65,6 +65,11 @@ test "an app gets the index and the reason without reading the message" {
   expect screen_of(["\t", "spy"]) fails DamagedPhrase { index: 0, reason: :only_whitespace }
   expect screen_of(["\tspy\r"]) fails DamagedPhrase { index: 0, reason: :starts_with_stray('\t') }
   expect screen_of(["spy\r\n"]) fails DamagedPhrase { index: 0, reason: :ends_with_stray('\n') }
+  expect screen_of(["s\u{0}\u{fffd}"]) fails DamagedPhrase { index: 0, reason: :contains('\u{0}') }
+  expect WordScreen.new(book_of(["spy", "\u{fffd}"])) fails DamagedPhrase {
+    index: 1,
+    reason: :contains('\u{fffd}'),
+  }
 }
 
 test "a space at either end of a phrase has to be in the text too" {
@@ -115,8 +120,10 @@ const pieces: List<Text> = [
   "\u{a0}",
   "\u{2028}",
   "\u{3000}",
-  // These are neither, though they could be taken for one.
+  // These are refused anywhere in a phrase.
   "\u{0}",
+  "\u{fffd}",
+  // These are none of those, though they could be taken for one.
   "\u{1f}",
   "\u{180e}",
   "\u{200b}",
@@ -158,4 +165,41 @@ test "so does a word screen's, whatever the reason" (seed: Int) {
   }
 
   expect WordScreen.new(phrases) succeeds
+}
+
+// Saves a phrase of Latin-1 characters as Latin-1, UTF-16 and UTF-32, and reads each as UTF-8.
+fn misreadings_of(phrase: Str) -> List<Text> {
+  codes = phrase.char_list().map(char => Int(char))
+  files: List<List<u8>> = [
+    codes.map(code => u8(code)),
+    codes.flat_map(code => copy u16(code).le_bytes()[..]),
+    codes.flat_map(code => copy u16(code).be_bytes()[..]),
+    codes.flat_map(code => copy u32(code).le_bytes()[..]),
+  ]
+
+  files.map(file => file.utf8_lossy())
+}
+
+const western: List<Text> = ["Mara", "twin", "a", "É", "é", "ß", "ñ", "ø", "ÿ", "7", " a", "'s"]
+
+test "a phrase in the wrong encoding is refused, or still hides its spoiler" (seed: Int) {
+  var rng = random.new(seed)
+  spoiler = any_text(edit rng, western, rng.between(1, 6))
+  for phrase in misreadings_of(spoiler) {
+    book = book_of([phrase])
+    expect Screen.new(book) fails or Screen.new(book).hidden(spoiler, 4) != []
+    expect WordScreen.new(book) fails or WordScreen.new(book).hidden(spoiler, 4) != []
+  }
+}
+
+fn tries_misread_text(sample: Sample) -> Bool {
+  sample.text.contains("\u{0}")
+    and sample.text.contains("\u{fffd}")
+    and sample.phrases.any(phrase => sample.text.contains(phrase.text))
+}
+
+test "the generated texts have spoilers among the code points that no phrase may have" {
+  seeds = List.filled_by(100, seed => seed)
+  expect seeds.any(seed => tries_misread_text(any_sample(seed)))
+  expect seeds.any(seed => tries_misread_text(any_word_sample(seed)))
 }

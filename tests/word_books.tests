@@ -3,7 +3,7 @@
 import random
 import spoilers { Phrase }
 import unicode
-import ./books { Sample, any_text, last_chapter, plain_complaint }
+import ./books { Sample, any_text, for_phrases, last_chapter, plain_complaint }
 import ./word_model { model_words }
 
 // Returns the words that a refusal of this phrase should end with, or none if it's to be accepted.
@@ -77,15 +77,18 @@ pub const alphabets: List<List<Text>> = [
   ["\u{5de}", "\u{5e9}", "\u{fb2a}", "\u{591}", "\u{5b5}", "\u{fb1e}", "\u{5be}", " ", "*"],
   // The first two join the character after them, even if that's a space or a star.
   ["\u{600}", "\u{d4e}", "a", "𐐀", "𐐨", "🇫", "👩", "\u{200d}", "ℹ", "\u{0}", "\n", " ", "*"],
+  // Only a text can have the first two.
+  ["\u{0}", "\u{fffd}", "a", "É", "\u{301}", " ", "*"],
 ]
 
 pub fn any_word_sample(seed: Int, max_phrases: Int = 8) -> Sample {
   var rng = random.new(seed)
   alphabet = alphabets[rng.below(alphabets.size)]
+  letters = for_phrases(alphabet)
   shortest = rng.between(1, 8)
   phrases = List.filled_by(rng.between(1, max_phrases), _ => {
     size = shortest + rng.below(6)
-    Phrase { text: any_text(edit rng, alphabet, size), chapter: rng.between(1, last_chapter) }
+    Phrase { text: any_text(edit rng, letters, size), chapter: rng.between(1, last_chapter) }
   })
 
   var text = ""
