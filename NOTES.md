@@ -13,10 +13,11 @@ On both screens:
 2. Blacking out never splits a character.
 3. The stretches come in order, lie inside the text, and never overlap or touch, so my app can draw
    them in one pass.
-4. Building a screen fails exactly when some phrase is empty, is only whitespace, or starts or ends
-   with a stray character (a tab, a line feed, a carriage return or a byte order mark), or, for a
-   word screen alone, has no words.
-5. The failure names the earliest such phrase, and the first of those reasons that applies to it.
+4. Building a screen fails exactly when some phrase is empty, is only whitespace, starts or ends
+   with a stray character (a tab, a line feed, a carriage return or a byte order mark), contains
+   U+0000 or U+FFFD, or, for a word screen alone, has no words. A text is never refused.
+5. The failure names the earliest such phrase, and the first of those reasons that applies to it. Of
+   U+0000 and U+FFFD, it names the one that comes first in the phrase.
 
 On a plain screen:
 

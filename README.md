@@ -68,9 +68,10 @@ The **plain screen** is the default. Keep it where a phrase's exact spelling or 
 it should match inside a word, or where speed matters most, since it's tens of times faster.
 
 ## What's refused
-A phrase that kept the line ending from its file would hide almost nothing, and a blank one would
-hide every space. So building either screen fails with `DamagedPhrase { index, reason }` for the
-earliest such phrase, counting from 0. The reason is the first of these that applies:
+A phrase that kept the line ending from its file, or was read in the wrong encoding, would hide
+almost nothing, and a blank one would hide every space. So building either screen fails with
+`DamagedPhrase { index, reason }` for the earliest such phrase, counting from 0. The reason is the
+first of these that applies:
 
 | `reason` | The phrase | The failure reads |
 |-|-|-|
@@ -78,10 +79,14 @@ earliest such phrase, counting from 0. The reason is the first of these that app
 | `:only_whitespace` | has only Unicode White_Space characters | `the phrase at index N is only whitespace` |
 | `:starts_with_stray(char)` | starts with a stray character | `the phrase at index N starts with a stray U+XXXX` |
 | `:ends_with_stray(char)` | ends with a stray character | `the phrase at index N ends with a stray U+XXXX` |
+| `:contains(char)` | has U+0000 or U+FFFD anywhere, and `char` is the first | `the phrase at index N contains U+XXXX` |
 | `:no_words` | has no words, on a word screen | `the phrase at index N has no words` |
 
 The stray characters are tab (U+0009), line feed (U+000A), carriage return (U+000D) and the byte
 order mark (U+FEFF). A phrase may have them inside it, and a text is never refused.
+
+Not every wrong encoding leaves a U+0000 or a U+FFFD. A Russian word in UTF-16 that's read as UTF-8
+may have neither, and nor does UTF-8 that's read as Latin-1.
 
 ## What a plain screen matches
 A phrase is taken as written, and nothing is trimmed. **A space at either end of a phrase has to be

@@ -1,5 +1,5 @@
-// Tells whether a phrase was damaged on its way in, as by a file's line endings. Such a phrase
-// would hide almost nothing, or every space.
+// Tells whether a phrase was damaged on its way in, as by a file's line endings or its encoding.
+// Such a phrase would hide almost nothing, or every space.
 
 // Only a word screen refuses a phrase for having no words.
 pub type Damage =
@@ -55,7 +55,14 @@ pub fn damage_to(phrase: Str) -> Damage? {
 
   // Reading from the end gives the last of the characters that are read from the start.
   proof utf8_chars_cut(phrase, from_end.size)
-  if is_stray(last) { :ends_with_stray(last) } else { none }
+  if is_stray(last) { return :ends_with_stray(last) }
+
+  // Read as UTF-8, UTF-16 leaves U+0000 beside its letters, and Latin-1 turns some into U+FFFD.
+  for char in phrase.char_list() {
+    if char is '\u{0}' | '\u{fffd}' { return :contains(char) }
+  }
+
+  none
 }
 
 // A space isn't one of these, since " heir " may be meant.

@@ -34,8 +34,9 @@ pub type Stretch = blackout.Stretch
 pub data Phrase { text: Text, chapter: Int }
 
 // Why a phrase was refused. It's the first that applies of `:empty`, `:only_whitespace`,
-// `:starts_with_stray(char)`, `:ends_with_stray(char)` and, for a word screen, `:no_words`. The
-// stray characters are tab, line feed, carriage return and the byte order mark.
+// `:starts_with_stray(char)`, `:ends_with_stray(char)`, `:contains(char)` and, for a word screen,
+// `:no_words`. The stray characters are tab, line feed, carriage return and the byte order mark.
+// `:contains` has the phrase's first U+0000 or U+FFFD, which are signs of the wrong encoding.
 pub type Damage = damage.Damage
 
 // The earliest of a book's phrases that was damaged on its way in. That's refused, since the

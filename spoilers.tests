@@ -155,8 +155,9 @@ test "a stretch can run through many pieces, and each position is counted once" 
   expect found == Search { hidden: [Stretch { start: 0, end: 1000 }], candidates: 1000 }
 }
 
+// A space, @ and ` agree with zero in their low five bits.
 test "the zeros that pad the end of a text match nothing" {
-  expect screen_of([("end\u{0}", 1), ("\u{0}", 1), ("end     ", 1)]).hidden("the end", 0) == []
+  expect screen_of([("end@", 1), ("`", 1), ("end     ", 1)]).hidden("the end", 0) == []
 }
 
 test "an accent is hidden with its letter" {
