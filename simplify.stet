@@ -37,12 +37,10 @@ pub inline fn add_simple(edit letters: List<u8>, code: Size) -> Role {
 pub fn simplified(character: Str) -> Text {
   var kept = ""
   for char in unicode.nfd(character).chars {
-    if not is_dropped(char) { kept.push_char(char) }
+    if not is_dropped(char) { kept.push_char(bare_form(char)) }
   }
 
-  var letters = ""
-  for char in unicode.fold_full(kept).chars { letters.push_char(bare_form(char)) }
-  letters
+  unicode.fold_full(kept)
 }
 
 fn is_dropped(char: Char) -> Bool {
@@ -58,14 +56,14 @@ fn is_dropped(char: Char) -> Bool {
   }
 }
 
-// NFD doesn't take these letters apart.
+// NFD doesn't take these letters apart. Listing their capitals saves a second pass after folding.
 table bare_form(char: Char) -> Char {
-  'ı'  => 'i'
-  'ł'  => 'l'
-  'ø'  => 'o'
-  'đ'  => 'd'
-  'ħ'  => 'h'
-  else => char
+  'ı'        => 'i'
+  'ł' or 'Ł' => 'l'
+  'ø' or 'Ø' => 'o'
+  'đ' or 'Đ' => 'd'
+  'ħ' or 'Ħ' => 'h'
+  else       => char
 }
 
 // Returns the role of a character that has been simplified.
