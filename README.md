@@ -181,7 +181,7 @@ have no good cues. These are rough times on one core, for 500 invented phrases:
     stet build bench/by_words.stet -o tmp/words && tmp/words
 
 These are the middle times of three runs on the same Xeon, for 500 phrases and 32 MB of comments.
-Building the screen takes about 0.5 ms.
+Building the screen takes about 0.5 ms, or 1.5 ms in Korean.
 
 | Book | `search`, whole | `hidden`, one by one | `blacked_out`, one by one |
 |-|-|-|-|
@@ -189,6 +189,8 @@ Building the screen takes about 0.5 ms.
 | English, with a `*` after every word | 0.82 s | 0.83 s | 0.82 s |
 | Russian | 0.32 s | 0.31 s | 0.32 s |
 | Russian, with a `*` after every word | 0.53 s | 0.55 s | 0.55 s |
+| Korean | 2.3 s | 2.4 s | 2.4 s |
+| English, with 500 Korean phrases too | 0.48 s | 0.47 s | 0.48 s |
 
 The time grows in step with the text. Each word costs more when many partial matches are open, as
 when a long phrase and the text both repeat one word. These are for a book of three phrases:
@@ -200,7 +202,7 @@ when a long phrase and the text both repeat one word. These are for a book of th
 | One character, with millions of accents | 0.45 s | 2.3 s |
 | A match at every word | 0.4 s | 1.4 s |
 | Hindi | 0.26 s | 0.9 s |
-| Japanese | 0.47 s | 1.8 s |
+| Japanese | 0.2 s | 1.0 s |
 
 ## What's proved, and what's tested
 The proofs cover every book, text, reader and limit. What they say of `hidden`'s stretches holds for
@@ -260,8 +262,8 @@ Only tested:
 - The words are those of a slow model that shares only the unicode library, on every code point and
   on generated texts.
 - `hidden`, `blacked_out` and `search` agree with that model, on generated books in several scripts.
-- An optimized build agrees with it on 2 MB of English and of Russian comments, and is right on
-  32 MB of one word or one run of separators (test/many_words.sh).
+- An optimized build agrees with it on 2 MB each of English, Russian and Korean comments, and is
+  right on 32 MB of one word or one run of separators (test/many_words.sh).
 
 ### Previews, on both screens
 A preview hides what `hidden` does, so the gaps above apply to it too.

@@ -2,7 +2,7 @@
 // standard output and the times to standard error.
 
 import spoilers { Phrase, WordScreen }
-import ./library { Book, english, russian }
+import ./library { Book, english, korean, russian }
 
 const size = 32_000_000
 
@@ -12,6 +12,15 @@ fn main() {
     time_book(name, book, book.phrases)
     time_book("{name}, with a star after every word", book, library.starred(book.phrases))
   }
+
+  korean_book = library.invent(korean, 1, size)
+  time_book("Korean", korean_book, korean_book.phrases)
+  english_book = library.invent(english, 1, size)
+  time_book(
+    "English, with Korean phrases too",
+    english_book,
+    english_book.phrases + korean_book.phrases,
+  )
 
   screen = WordScreen.new([
     Phrase { text: "Mara drowns", chapter: 1 },

@@ -62,6 +62,21 @@ pub const russian = Language {
   endings: "а и е ть л ет ла о ой ый ом ся ов у ая ие ого ми",
 }
 
+pub const korean = Language {
+  common: """
+    이 그 책 정말 너무 저는 그리고 하지만 것 수 더 잘 안 왜 좀 다 진짜 마지막 이야기 작가가 주인공이 결말이 있다
+    없다 같아요 읽고 읽었는데 생각 장면이 사람 때 다시 처음 그냥 많이 근데 ㅠㅠ ㅋㅋ
+    """,
+  names: "마라 볼드모트 해리 민준 서연 지우 도윤 하은 덤블도어 수아 예준 지호 은서 헤르미온느 태양 소라",
+  openers: "그 그녀의 그의 이 결국 사실",
+  plot_words: "독 범인 유령 결투 배신 간첩 쌍둥이 살인자 기억상실 출생의비밀",
+  syllables: """
+    사 이 정 기 자 지 대 시 수 인 상 전 부 주 동 장 소 성 구 경 제 일 공 신 조 보 관 화 생 연 학 문 우 미 계 원
+    선 개 무 마 비 중 실 행 발 물 심 결 명 감 죽 별 꿈 길
+    """,
+  endings: "이 가 은 는 을 를 에 의 다 도 로 고 에서 한다 했다 하는 입니다 네요",
+}
+
 const emoji: List<Text> = ["😭", "⭐", "❤️", "📚", "👍🏽", "🤯", "👩‍🚒", "🇫🇷", "café", "naïve", "—"]
 
 pub data Book { phrases: List<Phrase>, comments: List<Text>, discussion: Text }

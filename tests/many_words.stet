@@ -7,7 +7,7 @@ import ./word_model { model_blacked_out, model_hidden }
 const size = 32_000_000
 
 fn main() {
-  for language in [library.english, library.russian] {
+  for language in [library.english, library.russian, library.korean] {
     book = library.invent(language, 7, size / 16)
     check_comments(book)
     check_comments(Book { ..book, phrases: library.starred(book.phrases) })
