@@ -24,6 +24,10 @@ fn main() {
 
   check_all_hidden("a" + " a".repeat(size / 2), "a* a a*")
   check_all_hidden("兄".repeat(size / 3), "兄")
+  check_all_hidden("ー".repeat(size / 3), "ーー")
+  check_all_hidden("마라" + "ㅠ".repeat(size / 3), "마라")
+  check_all_hidden("Mara{"\u{2bc}".repeat(size / 2)}s", "Mara's")
+  check_all_hidden("\u{645}{"\u{640}\u{64e}".repeat(size / 4)}\u{62a}", "\u{645}\u{62a}")
 }
 
 // Checks the whole discussion, and then each of its lines as a comment by itself.
