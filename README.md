@@ -38,6 +38,9 @@ fn main() {
 
 To protect the chapter that a reader is partway through, pass the last one that they finished.
 
+**Screen the text that the reader will see.** Markup or an HTML entity inside a spoiler lets it
+through either screen, as in `Mara <i>drowns</i>` or `Mara&#39;s father`.
+
 ## Previews
 In a preview each hidden stretch is a single █, and the rest is as it was typed, line breaks
 included. The limit counts characters as a reader sees them, and one of 0 or less gives "".
@@ -58,11 +61,17 @@ in the book would push words that the reader had seen off the row.
 ## Which screen to choose
 Choose a **word screen** for what readers type. It finds "Mara’s father", "Mara \*drowns\*" and
 "Elodie dies" by the phrases "Mara's father", "Mara drowns" and "Élodie dies", and "heir" leaves
-"their" alone. It has three limits:
+"their" alone. It can hide too much:
 - A match can cross a full stop, so "Mara drowns" is hidden in "I love Mara. Drowns me." It can cross
   a line break too, so screen unrelated comments one by one.
 - Words that differ only by an accent are alike, such as "résumé" and "resume", or "мой" and "мои".
 - A phrase's symbols count for nothing, so "C++" hides every "C" that's a word by itself.
+- A Korean phrase takes any ending, so "마라" hides "마라톤".
+
+**It lets these spellings through,** unless they're listed as phrases too:
+- Words that are divided otherwise, as in "Maras father", "#MaraDrowns" or "Mara drowns¹".
+- Letters in another form: full-width ("Ｍａｒａ"), half-width ("ﾊﾘｰ" for "ハリー"), styled ("𝐌𝐚𝐫𝐚"), or
+  Persian for Arabic (U+06CC for U+064A).
 
 The **plain screen** is the default. Keep it where a phrase's exact spelling or symbols matter, where
 it should match inside a word, or where speed matters most, since it's tens of times faster.
@@ -250,8 +259,8 @@ Only tested:
 
 ### The word screen
 **Reading a text or a phrase as words is only tested.** That includes taking out capitals and
-accents, finding where words start and end, and telling which have a `*`. So a misread word could
-let a spoiler through, or have a phrase refused for having no words.
+accents, finding where words start and end, and telling which have a `*` or end in Hangul. So a
+misread word could let a spoiler through, or have a phrase refused for having no words.
 
 Proved, of the words as they were read (`should_hide` in word_screen.stet):
 - Every match of a phrase from a later chapter is hidden, and nothing else is.
@@ -262,6 +271,8 @@ Only tested:
 - The words are those of a slow model that shares only the unicode library, on every code point and
   on generated texts.
 - `hidden`, `blacked_out` and `search` agree with that model, on generated books in several scripts.
+- Drawn phrases are hidden with Korean endings, with or without accents and vowel marks, with any
+  apostrophe, and in Japanese wherever a plain screen finds them (tests/spellings.tests).
 - An optimized build agrees with it on 2 MB each of English, Russian and Korean comments, and is
   right on 32 MB of one word or one run of separators (test/many_words.sh).
 

@@ -89,6 +89,7 @@ test "a star lets a word match every word that starts with it" {
 
 test "a stem may end inside a character, which is then hidden whole" {
   expect screen_of(["하*", "stras*"]).blacked_out("한 Straße", 4) == "█ ██████"
+  expect screen_of(["마라"]).blacked_out("마란", 4) == "██"
 }
 
 test "a script without spaces is matched by characters, and matches that touch are joined" {
@@ -120,6 +121,23 @@ test "only a last word that ends in Hangul needs no star" {
   expect ranges(screen_of(["마라* 죽*"]).hidden("마라가 죽었다", 4)) == "0..19"
   expect screen_of(["마라 dies"]).hidden(each("마라 diesel", "마라가 dies"), 4) == []
   expect ranges(screen_of(["007작전", "마라2"]).hidden("007작전은 마라22", 4)) == "0..12"
+}
+
+test "a spelling that README.md says is missed is only hidden once it's listed" {
+  (phrase, written) = each(
+    ("Mara drowns", "Mara <i>drowns</i>"),
+    ("Mara's father", "Mara&#39;s father"),
+    ("Mara's father", "Maras father"),
+    ("Mara drowns", "#MaraDrowns"),
+    ("Mara drowns", "Mara drowns¹"),
+    ("Mara", "Ｍａｒａ"),
+    ("ハリー", "ﾊﾘｰ"),
+    ("Mara", "𝐌𝐚𝐫𝐚"),
+    ("\u{639}\u{644}\u{64a}", "\u{639}\u{644}\u{6cc}"),
+  )
+
+  expect screen_of([phrase]).hidden(written, 4) == []
+  expect screen_of([phrase, written]).hidden(written, 4).size == 1
 }
 
 test "only the later chapters are hidden, and every reader has the same candidates" {
