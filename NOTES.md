@@ -1,11 +1,12 @@
 # Notes
 
 ## Open questions
-- Is a comment too long for its preview as it was typed, or only once each stretch is one █? For now
-  it's as typed, since the other way breaks rule 1. With a limit of 12, "the twin did it" would be
-  "█ did it" at chapter 2 and "the twin di…" at chapter 3, so moving ahead would take away words that
-  I'd seen. It's "█ di…" at chapter 2 instead. The price is that a row with a █ may have room to
-  spare. Filling that room would need an exception to rule 1.
+- Should a word screen treat these like their neighbors in README.md's rules? For now it doesn't,
+  since those rules name exact code points, and each of these can let a spoiler through:
+  - Ð (U+00D0), which looks like Đ and is typed for it, and other letters with a stroke, such as ŧ.
+  - 〆 and the repeat marks 〱 to 〵, which join a Latin letter beside them.
+  - The apostrophes ʹ (U+02B9), ʽ (U+02BD) and ꞌ (U+A78C), which count as letters.
+  - A Korean particle after a Latin name, so that "Harry" misses "Harry가".
 
 ## Rules that must always hold
 On both screens:
@@ -42,6 +43,8 @@ In a preview, on both screens:
     one, and a preview never fails.
 12. A comment that's within the limit, and has nothing to hide, is its own preview.
 13. A preview shows nothing of a hidden stretch but one █, even if the cut falls inside the stretch.
+14. A comment is too long for its preview if it has more characters than the limit as it was typed,
+    and not once each stretch is one █. So a row with a █ may be cut and have room to spare.
 
 ## Other rules
 - A chapter can be any integer, so a prologue can be 0 or below.
