@@ -271,10 +271,10 @@ Only tested:
 - The words are those of a slow model that shares only the unicode library, on every code point and
   on generated texts.
 - `hidden`, `blacked_out` and `search` agree with that model, on generated books in several scripts.
-- Drawn phrases are hidden with Korean endings, with or without accents and vowel marks, with any
-  apostrophe, and in Japanese wherever a plain screen finds them (tests/spellings.tests).
 - An optimized build agrees with it on 2 MB each of English, Russian and Korean comments, and is
   right on 32 MB of one word or one run of separators (test/many_words.sh).
+- Generated phrases are hidden with Korean endings, with or without accents and vowel marks, with
+  any of nine apostrophes, and in Japanese where a plain screen finds them (tests/spellings.tests).
 
 ### Previews, on both screens
 A preview hides what `hidden` does, so the gaps above apply to it too.
