@@ -72,6 +72,10 @@ Choose a **word screen** for what readers type. It finds "Mara’s father", "Mar
 - Words that are divided otherwise, as in "Maras father", "#MaraDrowns" or "Mara drowns¹".
 - Letters in another form: full-width ("Ｍａｒａ"), half-width ("ﾊﾘｰ" for "ハリー"), styled ("𝐌𝐚𝐫𝐚"), or
   Persian for Arabic (U+06CC for U+064A).
+- Ð (U+00D0) for Đ (U+0110), and a letter with a stroke other than ł, ø, đ and ħ, such as ŧ for t.
+- The apostrophes ʹ (U+02B9), ʽ (U+02BD) and ꞌ (U+A78C), which count as letters.
+- A Latin name that's joined to a Korean particle, as in "Harry가", or to 〆 or one of the repeat marks
+  〱 to 〵.
 
 The **plain screen** is the default. Keep it where a phrase's exact spelling or symbols matter, where
 it should match inside a word, or where speed matters most, since it's tens of times faster.

@@ -134,6 +134,15 @@ test "a spelling that README.md says is missed is only hidden once it's listed" 
     ("ハリー", "ﾊﾘｰ"),
     ("Mara", "𝐌𝐚𝐫𝐚"),
     ("\u{639}\u{644}\u{64a}", "\u{639}\u{644}\u{6cc}"),
+    ("\u{110}uc", "\u{d0}uc"),
+    ("Ruotta", "Ruoŧŧa"),
+    ("Mara's father", "Mara\u{2b9}s father"),
+    ("Mara's father", "Mara\u{2bd}s father"),
+    ("Mara's father", "Mara\u{a78c}s father"),
+    ("Harry", "Harry가"),
+    ("Harry", "Harry〆"),
+    ("Harry", "Harry〱"),
+    ("Harry", "〵Harry"),
   )
 
   expect screen_of([phrase]).hidden(written, 4) == []
