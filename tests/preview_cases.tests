@@ -53,6 +53,19 @@ test "each screen hides its own matches" {
   expect WordScreen.new(phrases).preview("Their Elodie *dies*", 4, 30) == "Their █*"
 }
 
+test "only a word screen's block takes in a Korean ending" {
+  phrases = [Phrase { text: "볼드모트", chapter: 7 }]
+  (limit, by_words, plain) = each((8, "█ 범인", "█가 범인"), (6, "█…", "█가…"))
+  expect WordScreen.new(phrases).preview("볼드모트가 범인", 4, limit) == by_words
+  expect Screen.new(phrases).preview("볼드모트가 범인", 4, limit) == plain
+}
+
+test "a cut can spell a phrase that a word screen didn't match" {
+  phrases = [Phrase { text: "heir", chapter: 7 }]
+  expect WordScreen.new(phrases).preview("The heirloom is lost", 4, 9) == "The heir…"
+  expect Screen.new(phrases).preview("The heirloom is lost", 4, 9) == "The █…"
+}
+
 test "characters are counted as a reader sees them" {
   text = "E\u{301}lo 🇫🇷🇫🇷!"
   expect preview(text, 7) == text

@@ -162,6 +162,16 @@ test "only the later chapters are hidden, and every reader has the same candidat
   expect search.candidates == 3
 }
 
+test "a word and its stem each keep their own chapter" {
+  screen =
+    WordScreen.new([Phrase { text: "poison", chapter: 9 }, Phrase { text: "poison*", chapter: 5 }])
+
+  (reached, expected) = each((4, "0..6 7..15"), (5, "0..6"), (9, ""))
+  search = screen.search("poison poisoned", reached)
+  expect ranges(search.hidden) == expected
+  expect search.candidates == 2
+}
+
 test "any number can be a chapter, and the same words are hidden until their last" {
   screen = WordScreen.new([
     Phrase { text: "first", chapter: Int.min_value() },
