@@ -9,8 +9,8 @@ fn Filter.candidates(self, text: [u8]) -> List<Int> {
 }
 
 // The same screen, one position at a time.
-fn Filter.plain_candidates(self, text: [u8]) -> List<Int> {
-  letters = plain_letters(text, @stride)
+fn Filter.model_candidates(self, text: [u8]) -> List<Int> {
+  letters = model_letters(text, @stride)
   overflow = @overflow else Overflow { more_banks: [], crowd: none }
   all_banks = [@first_bank] + overflow.more_banks
   var found = List<Int>()
@@ -24,7 +24,7 @@ fn Filter.plain_candidates(self, text: [u8]) -> List<Int> {
 }
 
 // Ends with enough zeros for the last letter's window.
-fn plain_letters(text: [u8], stride: Stride) -> List<u8> {
+fn model_letters(text: [u8], stride: Stride) -> List<u8> {
   padded = concat([text, [u8(0); 16]])
   List.filled_by(text.size.ceil_div(stride) + 7, i => {
     is_lead = stride == 2 and padded[2 * i] >= 0xc0
@@ -73,15 +73,15 @@ fn filter_of(phrases: [Str]) -> Filter {
   copy made.full_filter()
 }
 
-test "the vector screen agrees with a plain one" (seed: Int, size: u8, stride: Stride) {
+test "the vector screen agrees with its model" (seed: Int, size: u8, stride: Stride) {
   var rng = random.new(seed)
   screen = any_filter(edit rng, stride)
   for text in [rng.bytes(size), any_text(edit rng, stride, size).into_bytes()] {
-    expect screen.candidates(text) == screen.plain_candidates(text)
+    expect screen.candidates(text) == screen.model_candidates(text)
   }
 }
 
-test "the vector screen agrees with a plain one, where short phrases overflow the banks" {
+test "the vector screen agrees with its model, where short phrases overflow the banks" {
   (count, stride) = (each(60, 300), each(1, 2))
   var rng = random.new(1)
   alphabet = ["abcdefghijkl", "абвгдежзийкл"][stride - 1].char_list()
@@ -92,11 +92,11 @@ test "the vector screen agrees with a plain one, where short phrases overflow th
   screen = filter_of(words[..count / stride].map(word => word[..]))
   expect screen.overflow is some(overflow) and (overflow.crowd is none) == (count == 60)
   text = words.join("")
-  expect screen.candidates(text) == screen.plain_candidates(text)
+  expect screen.candidates(text) == screen.model_candidates(text)
 }
 
 test "a window has the letters that the screen reads" (text: List<u8>, stride: Stride) {
-  letters = plain_letters(text, stride)
+  letters = model_letters(text, stride)
   for at in 0..text.size by stride {
     expect cues.window_at(text, at, stride) == letters.load_le64(at / stride)
   }
@@ -108,7 +108,7 @@ test "no position is lost or repeated where whole blocks end and padded ones beg
   screen = any_filter(edit rng, stride)
   longest = any_text(edit rng, stride, 700).into_bytes()
   for size in 0..=700 {
-    expect screen.candidates(longest[..size]) == screen.plain_candidates(longest[..size])
+    expect screen.candidates(longest[..size]) == screen.model_candidates(longest[..size])
   }
 }
 

@@ -1,5 +1,6 @@
 import unicode
-import ./tests/books
+import ./tests/plain_model
+import ./tests/samples { Sample, any_plain_sample, last_chapter }
 
 fn screen_of(phrases: [(Str, Int)]) -> Screen {
   Screen.new(phrases.map(((text, chapter)) => Phrase { text, chapter }))
@@ -129,9 +130,9 @@ test "a cue that reaches as far as it can into the next piece is found" {
 
 // Tabs move the whole text along, so that the pieces meet at each place in it. A tab starts no
 // phrase, and joins no character.
-fn expect_plain_answers_in_pieces(sample: books.Sample, reached: Int) {
+fn expect_model_answers_in_pieces(sample: Sample, reached: Int) {
   screen = Screen.new(sample.phrases)
-  expected = books.plain_hidden(sample.phrases, "\t" + sample.text, reached)
+  expected = plain_model.hidden(sample.phrases, "\t" + sample.text, reached)
   for padding in 0..128 {
     text = "\t".repeat(padding + 1) + sample.text
     found = screen.search_in_pieces(screen.sieve.filter_for(reached), text, reached, 128)
@@ -140,13 +141,13 @@ fn expect_plain_answers_in_pieces(sample: books.Sample, reached: Int) {
   }
 }
 
-test "a generated book has a plain search's stretches, wherever the pieces meet" (seed: Int) {
-  expect_plain_answers_in_pieces(books.any_sample(seed), seed.floor_mod(books.last_chapter))
+test "a generated book has the model's stretches, wherever the pieces meet" (seed: Int) {
+  expect_model_answers_in_pieces(any_plain_sample(seed), seed.floor_mod(last_chapter))
 }
 
 test "so has one with hundreds of phrases" (seed: Int) {
-  sample = books.any_sample(seed, max_phrases: 400)
-  expect_plain_answers_in_pieces(sample, seed.floor_mod(books.last_chapter))
+  sample = any_plain_sample(seed, max_phrases: 400)
+  expect_model_answers_in_pieces(sample, seed.floor_mod(last_chapter))
 }
 
 test "a stretch can run through many pieces, and each position is counted once" {

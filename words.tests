@@ -1,7 +1,6 @@
 import random
-import ./tests/books { any_text }
-import ./tests/word_books { alphabets }
-import ./tests/word_model { ModelWord, model_words }
+import ./tests/samples { any_text, word_alphabets }
+import ./tests/word_model { ModelWord }
 
 fn read_words(text: Str) -> List<ModelWord> {
   var words = List<ModelWord>()
@@ -40,19 +39,19 @@ test "a skipped character doesn't start, end or divide a word" {
 
 test "the words of a generated text are the model's" (seed: Int) {
   var rng = random.new(seed)
-  for alphabet in alphabets {
+  for alphabet in word_alphabets {
     text = any_text(edit rng, alphabet, 40)
-    expect read_words(text) == model_words(text)
+    expect read_words(text) == word_model.words(text)
   }
 }
 
-test "so are those of any text" (text: Text) { expect read_words(text) == model_words(text) }
+test "so are those of any text" (text: Text) { expect read_words(text) == word_model.words(text) }
 
 test "every code point is read as the model reads it, alone and inside a word" {
   set_time_limit(120s)
   for code in 0..=0x10ffff {
     char = Char.of(u32(code)) else continue
     text = "{char} a{char}b{char}я"
-    expect read_words(text) == model_words(text)
+    expect read_words(text) == word_model.words(text)
   }
 }

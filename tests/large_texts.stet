@@ -43,10 +43,10 @@ fn check_discussion() {
     start = Clock.monotonic()
     hidden = screen.hidden(text, reached)
     middle = Clock.monotonic()
-    expected = plain_hidden(phrases, text, reached)
-    times = "in {middle - start}, and plainly in {Clock.monotonic() - middle}"
+    expected = model_hidden(phrases, text, reached)
+    times = "in {middle - start}, and by the model in {Clock.monotonic() - middle}"
     Console.print("discussion at chapter {reached}: {hidden.size} stretches {times}")
-    if hidden.is_empty() or hidden != expected { panic("the plain search disagrees") }
+    if hidden.is_empty() or hidden != expected { panic("the model disagrees") }
   }
 }
 
@@ -56,9 +56,9 @@ fn ending_of(phrase: Str) -> Text { Text.from_chars(phrase.char_list().last_item
 fn check_comments(invented: Book) {
   screen = Screen.new(invented.phrases)
   for reached in [0, 10, 20, 30, 39] {
-    expected = plain_hidden(invented.phrases, invented.discussion, reached)
+    expected = model_hidden(invented.phrases, invented.discussion, reached)
     if screen.search(invented.discussion, reached).hidden != expected {
-      panic("the plain search disagrees on the discussion")
+      panic("the model disagrees on the discussion")
     }
 
     var found = List<Stretch>(), shown = "", at = 0
@@ -71,12 +71,12 @@ fn check_comments(invented: Book) {
       at += comment.size + 1
     }
 
-    if found.is_empty() or found != expected { panic("the plain search disagrees on a comment") }
-    if shown != plain_blacked_out(invented.discussion, expected) { panic("the blocks are wrong") }
+    if found.is_empty() or found != expected { panic("the model disagrees on a comment") }
+    if shown != model_blacked_out(invented.discussion, expected) { panic("the blocks are wrong") }
   }
 }
 
-fn plain_blacked_out(text: Str, hidden: [Stretch]) -> Text {
+fn model_blacked_out(text: Str, hidden: [Stretch]) -> Text {
   var shown = "", at: Size = 0
   for stretch in hidden {
     shown.add(text[at..stretch.start])
@@ -87,9 +87,9 @@ fn plain_blacked_out(text: Str, hidden: [Stretch]) -> Text {
   shown + text[at..]
 }
 
-// Searches for each phrase in turn. Nothing in the discussion changes size when it's folded, and no
-// match there ends inside a character.
-fn plain_hidden(phrases: [Phrase], text: Str, reached: Int) -> List<Stretch> {
+// Searches for each phrase in turn, since plain_model.stet would be too slow here. Nothing in the
+// discussion changes size when it's folded, and no match there ends inside a character.
+fn model_hidden(phrases: [Phrase], text: Str, reached: Int) -> List<Stretch> {
   folded = unicode.fold_simple(text)
   var is_hidden = List.filled(text.size, false)
   for phrase in phrases.filter(each => each.chapter > reached) {

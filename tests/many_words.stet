@@ -2,7 +2,7 @@
 
 import spoilers { Phrase, Stretch, WordScreen }
 import ../bench/library { Book }
-import ./word_model { model_blacked_out, model_hidden }
+import ./word_model
 
 const size = 32_000_000
 
@@ -39,12 +39,12 @@ fn check_comments(book: Book) {
   text = book.comments.join(gap)
   for reached in [0, 30] {
     hidden = screen.hidden(text, reached)
-    if hidden.is_empty() or hidden != model_hidden(book.phrases, text, reached) {
+    if hidden.is_empty() or hidden != word_model.hidden(book.phrases, text, reached) {
       panic("the model disagrees on the discussion")
     }
 
     shown = book.comments.map(comment => screen.blacked_out(comment, reached)).join(gap)
-    if shown != model_blacked_out(book.phrases, text, reached) {
+    if shown != word_model.blacked_out(book.phrases, text, reached) {
       panic("the model disagrees on a comment")
     }
   }

@@ -3,9 +3,9 @@
 
 import spoilers { Phrase, Screen, Stretch, WordScreen }
 import unicode
-import ./books { any_sample, last_chapter, plain_hidden }
-import ./word_books { any_word_sample }
-import ./word_model { model_hidden }
+import ./plain_model
+import ./samples { any_plain_sample, any_word_sample, last_chapter }
+import ./word_model
 
 fn model_preview(text: Str, hidden: [Stretch], limit: Int) -> Text {
   if limit <= 0 { return "" }
@@ -32,16 +32,16 @@ fn expect_model_previews(text: Str, hidden: [Stretch], preview: fn(Int) -> Text)
 type Chapter = Int where 0 <= it <= last_chapter
 
 test "a plain screen's previews are the model's" (seed: Int, reached: Chapter) {
-  sample = any_sample(seed)
+  sample = any_plain_sample(seed)
   screen = Screen.new(sample.phrases)
-  hidden = plain_hidden(sample.phrases, sample.text, reached)
+  hidden = plain_model.hidden(sample.phrases, sample.text, reached)
   expect_model_previews(sample.text, hidden, limit => screen.preview(sample.text, reached, limit))
 }
 
 test "a word screen's previews are the model's" (seed: Int, reached: Chapter) {
   sample = any_word_sample(seed)
   screen = WordScreen.new(sample.phrases)
-  hidden = model_hidden(sample.phrases, sample.text, reached)
+  hidden = word_model.hidden(sample.phrases, sample.text, reached)
   expect_model_previews(sample.text, hidden, limit => screen.preview(sample.text, reached, limit))
 }
 
@@ -60,7 +60,7 @@ test "a preview keeps to its limit, whatever is beside a block or the ellipsis" 
   screen = Screen.new(phrases)
   pairs = joiners.flat_map(first => joiners.map(second => first + second))
   for text in pairs.flat_map(first => pairs.map(second => first + second)) {
-    hidden = plain_hidden(phrases, text, 0)
+    hidden = plain_model.hidden(phrases, text, 0)
     expect_model_previews(text, hidden, limit => screen.preview(text, 0, limit))
   }
 }

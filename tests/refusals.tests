@@ -2,8 +2,8 @@
 
 import random
 import spoilers { DamagedPhrase, Phrase, Screen, Stretch, WordScreen }
-import ./books { Sample, any_sample, any_text, plain_complaint }
-import ./word_books { any_word_sample, model_complaint }
+import ./refusal_model { plain_screen_complaint, word_screen_complaint }
+import ./samples { Sample, any_plain_sample, any_text, any_word_sample }
 
 fn book_of(phrases: [Text]) -> List<Phrase> { phrases.map(text => Phrase { text, chapter: 7 }) }
 
@@ -92,9 +92,9 @@ test "a book with no phrases is accepted, and so is a text with stray characters
     == [Stretch { start: 3, end: 14 }]
 }
 
-fn plain_message_for(phrases: [Text]) -> Text? {
+fn model_message_for(phrases: [Text]) -> Text? {
   for index, phrase in phrases {
-    if plain_complaint(phrase) is some(complaint) {
+    if plain_screen_complaint(phrase) is some(complaint) {
       return "the phrase at index {index} {complaint}"
     }
   }
@@ -134,7 +134,7 @@ const pieces: List<Text> = [
 test "each phrase of up to three pieces is accepted, or refused for the first reason that applies" {
   opening = each(pieces) + each(pieces)
   for last in pieces {
-    expect message_for([opening + last]) == plain_message_for([opening + last])
+    expect message_for([opening + last]) == model_message_for([opening + last])
   }
 }
 
@@ -146,7 +146,7 @@ test "a refusal names the earliest damaged phrase, wherever it is in a long book
     phrases[rng.below(phrases.size)] = odd
   }
 
-  expect message_for(phrases) == plain_message_for(phrases)
+  expect message_for(phrases) == model_message_for(phrases)
 }
 
 test "so does a word screen's, whatever the reason" (seed: Int) {
@@ -158,7 +158,7 @@ test "so does a word screen's, whatever the reason" (seed: Int) {
   }
 
   for index, phrase in phrases {
-    complaint = model_complaint(phrase.text) else continue
+    complaint = word_screen_complaint(phrase.text) else continue
     expect WordScreen.new(phrases) fails refusal
       and "{refusal}" == "the phrase at index {index} {complaint}"
     return
@@ -200,6 +200,6 @@ fn tries_misread_text(sample: Sample) -> Bool {
 
 test "the generated texts have spoilers among the code points that no phrase may have" {
   seeds = List.filled_by(100, seed => seed)
-  expect seeds.any(seed => tries_misread_text(any_sample(seed)))
+  expect seeds.any(seed => tries_misread_text(any_plain_sample(seed)))
   expect seeds.any(seed => tries_misread_text(any_word_sample(seed)))
 }

@@ -4,7 +4,7 @@
 import random
 import spoilers { Phrase, Screen, Stretch, WordScreen }
 import unicode
-import ./books { any_text }
+import ./samples { any_text }
 
 // Returns each code point from `first` to `last`, as an alphabet.
 fn span(first: Char, last: Char) -> List<Text> {

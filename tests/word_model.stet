@@ -27,8 +27,8 @@ const unspaced_scripts: List<Text> = ["Hani", "Hira", "Kana", "Thai", "Laoo", "K
 
 pub data ModelWord { start: Size, end: Size, letters: Text }
 
-pub fn model_words(text: Str) -> List<ModelWord> {
-  var words = List<ModelWord>(), end = 0, is_in_word = false
+pub fn words(text: Str) -> List<ModelWord> {
+  var found = List<ModelWord>(), end = 0, is_in_word = false
   for character in unicode.graphemes(text) {
     start = end
     end += character.size
@@ -38,31 +38,31 @@ pub fn model_words(text: Str) -> List<ModelWord> {
     if unicode.category(first).label[0] is not 'L' | 'N' or Int(first) is 0x2bb | 0x2bc {
       is_in_word = false
     } else if is_in_word and not is_alone {
-      words[words.size - 1].letters.add(letters)
-      words[words.size - 1].end = end
+      found[found.size - 1].letters.add(letters)
+      found[found.size - 1].end = end
     } else {
-      words.push(ModelWord { start, end, letters })
+      found.push(ModelWord { start, end, letters })
       is_in_word = not is_alone
     }
   }
 
-  words
+  found
 }
 
 // Returns each word of a phrase, and whether it matches as if a star came straight after it.
 fn wanted_by(phrase: Str) -> List<(Text, Bool)> {
-  words = model_words(phrase)
-  words.map(word => {
+  written = words(phrase)
+  written.map(word => {
     after = unicode.graphemes(phrase[word.end..]).map(simplify).filter(each => each != "")
     scripts = word.letters.char_list().map(char => unicode.script(char).label)
-    is_korean_ending = word == words[words.size - 1] and scripts[scripts.size - 1] == "Hang"
+    is_korean_ending = word == written[written.size - 1] and scripts[scripts.size - 1] == "Hang"
     (word.letters, is_korean_ending or (after.size > 0 and after[0] == "*"))
   })
 }
 
-fn opens_with(words: [ModelWord], wanted: [(Text, Bool)]) -> Bool {
+fn opens_with(written: [ModelWord], wanted: [(Text, Bool)]) -> Bool {
   for i, (letters, has_star) in wanted {
-    word = words.get(i) else return false
+    word = written.get(i) else return false
     if word.letters != letters and not (has_star and word.letters.starts_with(letters)) {
       return false
     }
@@ -72,14 +72,14 @@ fn opens_with(words: [ModelWord], wanted: [(Text, Bool)]) -> Bool {
 }
 
 // Tries every phrase at every word, and marks each byte that a match covers.
-fn model_matches(phrases: [Phrase], text: Str, reached: Int) -> List<Bool> {
+fn matched_bytes(phrases: [Phrase], text: Str, reached: Int) -> List<Bool> {
   var is_matched = List.filled(text.size, false)
-  words = model_words(text)
+  written = words(text)
   for phrase in phrases.filter(each => each.chapter > reached) {
     wanted = wanted_by(phrase.text)
-    for i, word in words {
-      if opens_with(words[i..], wanted) {
-        is_matched[word.start..words[i + wanted.size - 1].end].fill(true)
+    for i, word in written {
+      if opens_with(written[i..], wanted) {
+        is_matched[word.start..written[i + wanted.size - 1].end].fill(true)
       }
     }
   }
@@ -87,9 +87,9 @@ fn model_matches(phrases: [Phrase], text: Str, reached: Int) -> List<Bool> {
   is_matched
 }
 
-pub fn model_hidden(phrases: [Phrase], text: Str, reached: Int) -> List<Stretch> {
+pub fn hidden(phrases: [Phrase], text: Str, reached: Int) -> List<Stretch> {
   var stretches = List<Stretch>(), start = 0
-  for run in model_matches(phrases, text, reached).chunks_by(is_matched => is_matched) {
+  for run in matched_bytes(phrases, text, reached).chunks_by(is_matched => is_matched) {
     if run[0] { stretches.push(Stretch { start, end: start + run.size }) }
     start += run.size
   }
@@ -97,8 +97,8 @@ pub fn model_hidden(phrases: [Phrase], text: Str, reached: Int) -> List<Stretch>
   stretches
 }
 
-pub fn model_blacked_out(phrases: [Phrase], text: Str, reached: Int) -> Text {
-  is_matched = model_matches(phrases, text, reached)
+pub fn blacked_out(phrases: [Phrase], text: Str, reached: Int) -> Text {
+  is_matched = matched_bytes(phrases, text, reached)
   var shown = "", at = 0
   for character in unicode.graphemes(text) {
     shown.add(if is_matched[at] { "█" } else { character })
@@ -108,7 +108,7 @@ pub fn model_blacked_out(phrases: [Phrase], text: Str, reached: Int) -> Text {
   shown
 }
 
-pub fn model_candidates(phrases: [Phrase], text: Str) -> Int {
+pub fn candidates(phrases: [Phrase], text: Str) -> Int {
   wanted = phrases.map(phrase => wanted_by(phrase.text))
-  model_words(text).count(word => wanted.any(each => opens_with([word], each[..1])))
+  words(text).count(word => wanted.any(each => opens_with([word], each[..1])))
 }

@@ -3,19 +3,19 @@
 import random
 import spoilers { Phrase, Search, WordScreen }
 import unicode
-import ./books { Sample, any_text, last_chapter }
-import ./word_books { any_word_sample, model_complaint }
-import ./word_model { model_blacked_out, model_candidates, model_hidden }
+import ./refusal_model { word_screen_complaint }
+import ./samples { Sample, any_text, any_word_sample, last_chapter }
+import ./word_model
 
 fn expect_model_answers(sample: Sample) {
   screen = WordScreen.new(sample.phrases)
-  candidates = model_candidates(sample.phrases, sample.text)
+  candidates = word_model.candidates(sample.phrases, sample.text)
   for reached in 0..=last_chapter {
-    hidden = model_hidden(sample.phrases, sample.text, reached)
+    hidden = word_model.hidden(sample.phrases, sample.text, reached)
     expect screen.hidden(sample.text, reached) == hidden
     expect screen.search(sample.text, reached) == Search { hidden, candidates }
     expect screen.blacked_out(sample.text, reached)
-      == model_blacked_out(sample.phrases, sample.text, reached)
+      == word_model.blacked_out(sample.phrases, sample.text, reached)
   }
 }
 
@@ -30,7 +30,7 @@ type Piece = Text where it.size <= 64
 type Pieces = List<Piece> where it.size <= 16
 
 test "the answers are the model's, for any text" (pieces: Pieces, gap: Piece) {
-  accepted = pieces.filter(piece => model_complaint(piece) is none)
+  accepted = pieces.filter(piece => word_screen_complaint(piece) is none)
   phrases = accepted.map(text => Phrase { text, chapter: 2 })
   expect_model_answers(Sample { phrases, text: pieces.join(gap) })
 }
