@@ -1,11 +1,21 @@
 // The two screens side by side, on the same books.
 
-import spoilers { Phrase, Screen, Stretch, WordScreen }
+import spoilers { Screen, WordScreen }
+import ./samples { Sample, any_plain_sample, any_word_sample, last_chapter }
+import ./screens { Kind, book_of, hidden_by, ranges }
 
-fn book_of(phrases: [Text]) -> List<Phrase> { phrases.map(text => Phrase { text, chapter: 7 }) }
+test "moving ahead never hides anything that was visible" (seed: Int) {
+  expect_nothing_newly_hidden(:plain_screen, any_plain_sample(seed))
+  expect_nothing_newly_hidden(:word_screen, any_word_sample(seed))
+}
 
-fn ranges(stretches: [Stretch]) -> Text {
-  stretches.map(stretch => "{stretch.start}..{stretch.end}").join(" ")
+fn expect_nothing_newly_hidden(kind: Kind, sample: Sample) {
+  for reached in 0..last_chapter {
+    before = hidden_by(kind, sample.phrases, sample.text, reached)
+    for stretch in hidden_by(kind, sample.phrases, sample.text, reached + 1) {
+      expect before.any(earlier => earlier.start <= stretch.start and stretch.end <= earlier.end)
+    }
+  }
 }
 
 test "a look-alike letter or a Korean particle gets a spoiler past a word screen" {

@@ -6,6 +6,7 @@ import spoilers { Phrase, Screen, Stretch }
 import unicode
 import ../bench/library { Book }
 import ../demo/book
+import ./screens { check_all_hidden }
 
 const size = 32_000_000
 
@@ -28,9 +29,9 @@ fn main() {
   }
 
   // In each of these, scanning back from every match to the start of its run would take hours.
-  check_all_hidden("one letter", "a".repeat(size), "aaaaaaaaa")
-  check_all_hidden("flags", "🇫🇷".repeat(size / 8), "🇫")
-  check_all_hidden("one endless character", "e" + "\u{301}".repeat(size / 2), "\u{301}")
+  check_all_hidden(:plain_screen, "a".repeat(size), "aaaaaaaaa")
+  check_all_hidden(:plain_screen, "🇫🇷".repeat(size / 8), "🇫")
+  check_all_hidden(:plain_screen, "e" + "\u{301}".repeat(size / 2), "\u{301}")
 }
 
 fn check_discussion() {
@@ -123,11 +124,4 @@ fn check_across_pieces(phrase: Str) {
 
   hidden = Screen.new([Phrase { text: phrase, chapter: 1 }]).hidden(text, 0)
   if hidden != expected { panic("a match is lost where two pieces meet") }
-}
-
-fn check_all_hidden(name: Str, text: Str, phrase: Str) {
-  start = Clock.monotonic()
-  hidden = Screen.new([Phrase { text: phrase, chapter: 1 }]).hidden(text, 0)
-  Console.print("{name}: {Clock.monotonic() - start}")
-  if hidden != [Stretch { start: 0, end: text.size }] { panic("part of the text is visible") }
 }

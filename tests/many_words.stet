@@ -1,7 +1,8 @@
 // Runs the built word screen on large texts. test/many_words.sh builds it.
 
-import spoilers { Phrase, Stretch, WordScreen }
+import spoilers { WordScreen }
 import ../bench/library { Book }
+import ./screens { check_all_hidden }
 import ./word_model
 
 const size = 32_000_000
@@ -15,19 +16,27 @@ fn main() {
 
   // In each of these, going over the run again for each of its characters would take hours.
   for separator in [" ", "\r\n", "—", "\u{ad}", "🇫🇷", "👩\u{200d}", "\u{483}\u{5b0}"] {
-    check_all_hidden("Mara {separator.repeat(size / separator.size)} drowns", "Mara drowns")
+    check_all_hidden(
+      :word_screen,
+      "Mara {separator.repeat(size / separator.size)} drowns",
+      "Mara drowns",
+    )
   }
 
   for letter in ["a", "Я", "a\u{ad}", "\u{301}\u{316}", "क\u{94d}"] {
-    check_all_hidden("Mara{letter.repeat(size / letter.size)} drowns", "Mara* drowns")
+    check_all_hidden(:word_screen, "Mara{letter.repeat(size / letter.size)} drowns", "Mara* drowns")
   }
 
-  check_all_hidden("a" + " a".repeat(size / 2), "a* a a*")
-  check_all_hidden("兄".repeat(size / 3), "兄")
-  check_all_hidden("ー".repeat(size / 3), "ーー")
-  check_all_hidden("마라" + "ㅠ".repeat(size / 3), "마라")
-  check_all_hidden("Mara{"\u{2bc}".repeat(size / 2)}s", "Mara's")
-  check_all_hidden("\u{645}{"\u{640}\u{64e}".repeat(size / 4)}\u{62a}", "\u{645}\u{62a}")
+  check_all_hidden(:word_screen, "a" + " a".repeat(size / 2), "a* a a*")
+  check_all_hidden(:word_screen, "兄".repeat(size / 3), "兄")
+  check_all_hidden(:word_screen, "ー".repeat(size / 3), "ーー")
+  check_all_hidden(:word_screen, "마라" + "ㅠ".repeat(size / 3), "마라")
+  check_all_hidden(:word_screen, "Mara{"\u{2bc}".repeat(size / 2)}s", "Mara's")
+  check_all_hidden(
+    :word_screen,
+    "\u{645}{"\u{640}\u{64e}".repeat(size / 4)}\u{62a}",
+    "\u{645}\u{62a}",
+  )
 }
 
 // Checks the whole discussion, and then each of its lines as a comment by itself.
@@ -48,9 +57,4 @@ fn check_comments(book: Book) {
       panic("the model disagrees on a comment")
     }
   }
-}
-
-fn check_all_hidden(text: Str, phrase: Str) {
-  hidden = WordScreen.new([Phrase { text: phrase, chapter: 1 }]).hidden(text, 0)
-  if hidden != [Stretch { start: 0, end: text.size }] { panic("part of the text is visible") }
 }

@@ -35,17 +35,6 @@ test "a plain screen's answers are the model's, for any text" (words: Words, gap
   expect_model_answers(Sample { phrases, text: words.join(gap) })
 }
 
-test "moving ahead never hides anything that was visible" (seed: Int) {
-  sample = any_plain_sample(seed)
-  screen = Screen.new(sample.phrases)
-  for reached in 0..last_chapter {
-    before = screen.hidden(sample.text, reached)
-    for stretch in screen.hidden(sample.text, reached + 1) {
-      expect before.any(earlier => earlier.start <= stretch.start and stretch.end <= earlier.end)
-    }
-  }
-}
-
 test "no visible part holds a spoiler, and no character is split" (seed: Int) {
   sample = any_plain_sample(seed)
   text = sample.text

@@ -1,6 +1,7 @@
 // What a preview shows, in cases that were worked out by hand.
 
 import spoilers { Phrase, Screen, WordScreen }
+import ./screens { book_of }
 
 const book: List<Phrase> = [
   Phrase { text: "the twin", chapter: 3 },
@@ -48,20 +49,20 @@ test "matches share a block only if they touch" {
 }
 
 test "each screen hides its own matches" {
-  phrases = [Phrase { text: "heir", chapter: 7 }, Phrase { text: "Élodie dies", chapter: 7 }]
+  phrases = book_of(["heir", "Élodie dies"])
   expect Screen.new(phrases).preview("Their Elodie *dies*", 4, 30) == "T█ Elodie *dies*"
   expect WordScreen.new(phrases).preview("Their Elodie *dies*", 4, 30) == "Their █*"
 }
 
 test "only a word screen's block takes in a Korean ending" {
-  phrases = [Phrase { text: "볼드모트", chapter: 7 }]
+  phrases = book_of(["볼드모트"])
   (limit, by_words, plain) = each((8, "█ 범인", "█가 범인"), (6, "█…", "█가…"))
   expect WordScreen.new(phrases).preview("볼드모트가 범인", 4, limit) == by_words
   expect Screen.new(phrases).preview("볼드모트가 범인", 4, limit) == plain
 }
 
 test "a cut can spell a phrase that a word screen didn't match" {
-  phrases = [Phrase { text: "heir", chapter: 7 }]
+  phrases = book_of(["heir"])
   expect WordScreen.new(phrases).preview("The heirloom is lost", 4, 9) == "The heir…"
   expect Screen.new(phrases).preview("The heirloom is lost", 4, 9) == "The █…"
 }

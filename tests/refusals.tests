@@ -1,42 +1,55 @@
 // Which books are refused, and what an app is told.
 
 import random
-import spoilers { DamagedPhrase, Phrase, Screen, Stretch, WordScreen }
+import spoilers { DamagedPhrase, Screen, Stretch, WordScreen }
 import ./refusal_model { plain_screen_complaint, word_screen_complaint }
 import ./samples { Sample, any_plain_sample, any_text, any_word_sample }
+import ./screens { Kind, book_of, hidden_by, plain_screen_of, ranges, word_screen_of }
 
-fn book_of(phrases: [Text]) -> List<Phrase> { phrases.map(text => Phrase { text, chapter: 7 }) }
+// Returns how this kind of screen refuses the book, or none if it accepts it.
+fn message_for(kind: Kind, phrases: [Text]) -> Text? {
+  _ = hidden_by(kind, book_of(phrases), "", 0) catch refusal { return "{refusal}" }
+  none
+}
 
-fn screen_of(phrases: [Text]) -> Screen { Screen.new(book_of(phrases)) }
+fn model_message_for(kind: Kind, phrases: [Text]) -> Text? {
+  for index, phrase in phrases {
+    complaint = match kind {
+      :plain_screen => plain_screen_complaint(phrase)
+      :word_screen => word_screen_complaint(phrase)
+    }
 
-fn message_for(phrases: [Text]) -> Text? {
-  _ = screen_of(phrases) catch refusal { return "{refusal}" }
+    if complaint is some(words) { return "the phrase at index {index} {words}" }
+  }
+
   none
 }
 
 test "an empty phrase is refused" {
-  expect message_for(["twin", ""]) == "the phrase at index 1 is empty"
+  expect message_for(:plain_screen, ["twin", ""]) == "the phrase at index 1 is empty"
 }
 
 test "the earliest empty phrase is the one that's named" {
-  expect message_for(["a", "", "b", "", "c"]) == "the phrase at index 1 is empty"
+  expect message_for(:plain_screen, ["a", "", "b", "", "c"]) == "the phrase at index 1 is empty"
 }
 
 test "a phrase with a stray character at either end is refused" {
-  expect message_for(["the twin\r", "Mara drowns\r"])
+  expect message_for(:plain_screen, ["the twin\r", "Mara drowns\r"])
     == "the phrase at index 0 ends with a stray U+000D"
-  expect message_for(["\u{feff}the twin\r", "Mara drowns"])
+  expect message_for(:plain_screen, ["\u{feff}the twin\r", "Mara drowns"])
     == "the phrase at index 0 starts with a stray U+FEFF"
-  expect message_for(["the twin", "Mara drowns\t", "", "spy"])
+  expect message_for(:plain_screen, ["the twin", "Mara drowns\t", "", "spy"])
     == "the phrase at index 1 ends with a stray U+0009"
-  expect message_for(["the twin", "\u{feff}", "spy"])
+  expect message_for(:plain_screen, ["the twin", "\u{feff}", "spy"])
     == "the phrase at index 1 starts with a stray U+FEFF"
-  expect message_for(["the twin", "\nspy"]) == "the phrase at index 1 starts with a stray U+000A"
+  expect message_for(:plain_screen, ["the twin", "\nspy"])
+    == "the phrase at index 1 starts with a stray U+000A"
 }
 
 test "a phrase that's only whitespace is refused" {
   blank = each(" ", "\r", "\r\n", "\u{a0}\u{3000}")
-  expect message_for(["the twin", blank, "spy"]) == "the phrase at index 1 is only whitespace"
+  expect message_for(:plain_screen, ["the twin", blank, "spy"])
+    == "the phrase at index 1 is only whitespace"
 }
 
 test "both screens refuse a phrase that was read in the wrong encoding" {
@@ -49,8 +62,8 @@ test "both screens refuse a phrase that was read in the wrong encoding" {
 
   phrases: List<Text> = ["spy", phrase, ""]
   expected = "the phrase at index 1 {complaint}"
-  expect message_for(phrases) == expected
-  expect WordScreen.new(book_of(phrases)) fails refusal and "{refusal}" == expected
+  expect message_for(:plain_screen, phrases) == expected
+  expect message_for(:word_screen, phrases) == expected
 }
 
 test "both screens accept a text that was read in the wrong encoding" {
@@ -60,46 +73,74 @@ test "both screens accept a text that was read in the wrong encoding" {
   expect WordScreen.new(book).hidden(text, 4) == [Stretch { start: 4, end: 15 }]
 }
 
+test "a phrase with no words is refused, by a word screen alone" {
+  phrases: List<Text> = ["the twin", each("?!", "*", "💀", "\u{ad}", "\u{640}"), ""]
+  expect message_for(:word_screen, phrases) == "the phrase at index 1 has no words"
+  expect word_screen_of(phrases) fails DamagedPhrase { index: 1, reason: :no_words }
+  expect plain_screen_of(phrases) fails DamagedPhrase { index: 2, reason: :empty }
+}
+
+test "an apostrophe isn't a word, even one that Unicode calls a letter" {
+  expect message_for(:word_screen, ["\u{2bc}"]) == "the phrase at index 0 has no words"
+}
+
+test "having no words is the last reason" {
+  expect message_for(:word_screen, ["the twin", "?!\r", ""])
+    == "the phrase at index 1 ends with a stray U+000D"
+  expect message_for(:word_screen, ["the twin", "\t?!"])
+    == "the phrase at index 1 starts with a stray U+0009"
+  expect message_for(:word_screen, [" ", "?!"]) == "the phrase at index 0 is only whitespace"
+  expect message_for(:word_screen, ["", "?!"]) == "the phrase at index 0 is empty"
+}
+
 test "an app gets the index and the reason without reading the message" {
-  expect screen_of(["twin", ""]) fails DamagedPhrase { index: 1, reason: :empty }
-  expect screen_of(["\t", "spy"]) fails DamagedPhrase { index: 0, reason: :only_whitespace }
-  expect screen_of(["\tspy\r"]) fails DamagedPhrase { index: 0, reason: :starts_with_stray('\t') }
-  expect screen_of(["spy\r\n"]) fails DamagedPhrase { index: 0, reason: :ends_with_stray('\n') }
-  expect screen_of(["s\u{0}\u{fffd}"]) fails DamagedPhrase { index: 0, reason: :contains('\u{0}') }
-  expect WordScreen.new(book_of(["spy", "\u{fffd}"])) fails DamagedPhrase {
+  expect plain_screen_of(["twin", ""]) fails DamagedPhrase { index: 1, reason: :empty }
+  expect plain_screen_of(["\t", "spy"]) fails DamagedPhrase { index: 0, reason: :only_whitespace }
+  expect plain_screen_of(["\tspy\r"]) fails DamagedPhrase {
+    index: 0,
+    reason: :starts_with_stray('\t'),
+  }
+
+  expect plain_screen_of(["spy\r\n"]) fails DamagedPhrase {
+    index: 0,
+    reason: :ends_with_stray('\n'),
+  }
+
+  expect plain_screen_of(["s\u{0}\u{fffd}"]) fails DamagedPhrase {
+    index: 0,
+    reason: :contains('\u{0}'),
+  }
+
+  expect word_screen_of(["spy", "\u{fffd}"]) fails DamagedPhrase {
     index: 1,
     reason: :contains('\u{fffd}'),
   }
 }
 
 test "a space at either end of a phrase has to be in the text too" {
-  screen = screen_of([" heir "])
+  screen = plain_screen_of([" heir "])
   expect screen.hidden("their heir is", 4) == [Stretch { start: 5, end: 11 }]
   expect screen.blacked_out("their heir is", 4) == "their██████is"
   expect screen.hidden("the heir.", 4) == []
 }
 
+test "both screens accept a phrase that ends with some kind of space" {
+  book = book_of(["the twin\r ", "heir\u{a0}", "spy\u{200b}"])
+  expect ranges(WordScreen.new(book).hidden("the twin, heir, spy", 4)) == "0..8 10..14 16..19"
+  expect Screen.new(book).hidden("the twin, heir, spy", 4) == []
+}
+
 test "a stray character inside a phrase is taken as written" {
   stray = each("\t", "\n", "\r", "\u{feff}")
   phrase = "Mara{stray}drowns"
-  expect screen_of([phrase]).hidden("{phrase}, Mara drowns", 4)
+  expect plain_screen_of([phrase]).hidden("{phrase}, Mara drowns", 4)
     == [Stretch { start: 0, end: phrase.size }]
 }
 
 test "a book with no phrases is accepted, and so is a text with stray characters" {
-  expect screen_of([]).hidden("\u{feff}Mara drowns\r\n", 4) == []
-  expect screen_of(["Mara drowns"]).hidden("\u{feff}Mara drowns\r\n", 4)
+  expect plain_screen_of([]).hidden("\u{feff}Mara drowns\r\n", 4) == []
+  expect plain_screen_of(["Mara drowns"]).hidden("\u{feff}Mara drowns\r\n", 4)
     == [Stretch { start: 3, end: 14 }]
-}
-
-fn model_message_for(phrases: [Text]) -> Text? {
-  for index, phrase in phrases {
-    if plain_screen_complaint(phrase) is some(complaint) {
-      return "the phrase at index {index} {complaint}"
-    }
-  }
-
-  none
 }
 
 const pieces: List<Text> = [
@@ -133,8 +174,9 @@ const pieces: List<Text> = [
 
 test "each phrase of up to three pieces is accepted, or refused for the first reason that applies" {
   opening = each(pieces) + each(pieces)
+  kind = each(Kind.all)
   for last in pieces {
-    expect message_for([opening + last]) == model_message_for([opening + last])
+    expect message_for(kind, [opening + last]) == model_message_for(kind, [opening + last])
   }
 }
 
@@ -142,29 +184,13 @@ test "a refusal names the earliest damaged phrase, wherever it is in a long book
   var rng = random.new(seed)
   var phrases = List.filled_by(rng.between(1, 500), i => "twist {i}")
   for _ in 0..rng.below(12) {
-    odd = List.filled_by(rng.below(5), _ => copy pieces[rng.below(pieces.size)]).join("")
+    odd = any_text(edit rng, pieces, rng.below(5))
     phrases[rng.below(phrases.size)] = odd
   }
 
-  expect message_for(phrases) == model_message_for(phrases)
-}
-
-test "so does a word screen's, whatever the reason" (seed: Int) {
-  var rng = random.new(seed)
-  var phrases = List.filled_by(rng.between(1, 100), i => Phrase { text: "twist {i}", chapter: 7 })
-  for _ in 0..rng.below(6) {
-    odd = any_text(edit rng, pieces, rng.below(5))
-    phrases[rng.below(phrases.size)].text = odd
+  for kind in Kind.all {
+    expect message_for(kind, phrases) == model_message_for(kind, phrases)
   }
-
-  for index, phrase in phrases {
-    complaint = word_screen_complaint(phrase.text) else continue
-    expect WordScreen.new(phrases) fails refusal
-      and "{refusal}" == "the phrase at index {index} {complaint}"
-    return
-  }
-
-  expect WordScreen.new(phrases) succeeds
 }
 
 // Saves a phrase of Latin-1 characters as Latin-1, UTF-16 and UTF-32, and reads each as UTF-8.

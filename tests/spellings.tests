@@ -2,9 +2,10 @@
 // the model, which would share a mistake in the rules.
 
 import random
-import spoilers { Phrase, Screen, Stretch, WordScreen }
+import spoilers { Stretch }
 import unicode
 import ./samples { any_text }
+import ./screens { check_all_hidden, plain_screen_of, word_screen_of }
 
 // Returns each code point from `first` to `last`, as an alphabet.
 fn span(first: Char, last: Char) -> List<Text> {
@@ -17,14 +18,6 @@ fn any_word(edit rng: random.Rng, alphabet: [Text]) -> Text {
   any_text(edit rng, alphabet, rng.between(1, 5))
 }
 
-fn hidden_by(phrase: Str, text: Str) -> List<Stretch> {
-  WordScreen.new([Phrase { text: phrase, chapter: 7 }]).hidden(text, 4)
-}
-
-fn expect_all_hidden(phrase: Str, text: Str) {
-  expect hidden_by(phrase, text) == [Stretch { start: 0, end: text.size }]
-}
-
 const syllables = span('가', '힣')
 const jamo = span('ㄱ', 'ㅣ')
 const latin = span('a', 'z') + span('A', 'Z') + span('0', '9')
@@ -35,8 +28,8 @@ test "nothing that's joined to the end of a Korean phrase lets it through" (seed
     phrase = opening + any_word(edit rng, if rng.below(4) == 0 { jamo } else { syllables })
     for endings in [syllables, jamo, latin] {
       text = phrase + any_word(edit rng, endings)
-      expect_all_hidden(phrase, text)
-      expect_all_hidden("“{phrase}!”", unicode.nfd(text))
+      check_all_hidden(:word_screen, text, phrase)
+      check_all_hidden(:word_screen, unicode.nfd(text), "“{phrase}!”")
     }
   }
 }
@@ -61,8 +54,8 @@ test "a word is hidden with or without its language's accents" (seed: Int) {
     bare = Text.from_chars(places.map(i => typed_as.char_list()[i]))
     marked = places.map(i => "{letters.char_list()[i]}{any_text(edit rng, tones, 1)}").join("")
     for written in [unicode.nfc(marked), unicode.nfd(marked), unicode.upper(marked)] {
-      expect_all_hidden(bare, written)
-      expect_all_hidden(written, bare)
+      check_all_hidden(:word_screen, written, bare)
+      check_all_hidden(:word_screen, bare, written)
     }
   }
 }
@@ -84,7 +77,7 @@ test "a Hebrew or Arabic word is hidden however it's marked or stretched" (seed:
     letters = List.filled_by(rng.between(1, 6), _ => any_text(edit rng, alphabet, 1))
     phrase = letters.map(letter => letter + any_text(edit rng, marks, rng.below(3))).join("")
     text = letters.join(any_text(edit rng, marks, rng.below(4)))
-    expect_all_hidden(phrase, text)
+    check_all_hidden(:word_screen, text, phrase)
   }
 }
 
@@ -108,8 +101,7 @@ test "a Japanese phrase is hidden just where a plain screen finds it" (seed: Int
   phrase = any_mix(edit rng, japanese, rng.between(1, 4))
   neighbors = japanese + [latin, span('０', '９'), syllables]
   text = List.filled_by(12, _ => any_mix(edit rng, neighbors, rng.below(3))).join(phrase)
-  expect hidden_by(phrase, text)
-    == Screen.new([Phrase { text: phrase, chapter: 7 }]).hidden(text, 4)
+  expect word_screen_of([phrase]).hidden(text, 4) == plain_screen_of([phrase]).hidden(text, 4)
 }
 
 // What keyboards and word processors give for an apostrophe.
@@ -121,10 +113,10 @@ test "it doesn't matter which apostrophe the phrase or the text has" (seed: Int)
   pieces = List.filled_by(rng.between(2, 4), _ => any_word(edit rng, alphabet))
   for typed in apostrophes {
     text = pieces.join(typed)
-    for listed in apostrophes { expect_all_hidden(pieces.join(listed), text) }
+    for listed in apostrophes { check_all_hidden(:word_screen, text, pieces.join(listed)) }
 
     // A name is still hidden when it's quoted, or has an ending such as 's.
-    expect hidden_by(pieces[0], typed + text).first()
+    expect word_screen_of([pieces[0]]).hidden(typed + text, 4).first()
       == Stretch { start: typed.size, end: typed.size + pieces[0].size }
   }
 }

@@ -1,14 +1,7 @@
-// What a word screen hides and refuses, in cases that were worked out by hand.
+// What a word screen hides, in cases that were worked out by hand.
 
-import spoilers { DamagedPhrase, Phrase, Screen, Search, Stretch, WordScreen }
-
-fn book_of(phrases: [Text]) -> List<Phrase> { phrases.map(text => Phrase { text, chapter: 7 }) }
-
-fn screen_of(phrases: [Text]) -> WordScreen { WordScreen.new(book_of(phrases)) }
-
-fn ranges(stretches: [Stretch]) -> Text {
-  stretches.map(stretch => "{stretch.start}..{stretch.end}").join(" ")
-}
+import spoilers { Phrase, Screen, Search, WordScreen }
+import ./screens { book_of, ranges, word_screen_of }
 
 test "the separators between a phrase's words don't matter" {
   book = book_of(["Mara's father", "Mara drowns", "half-brother"])
@@ -22,29 +15,22 @@ test "the separators between a phrase's words don't matter" {
 }
 
 test "an apostrophe divides words, even one that Unicode calls a letter" {
-  screen = screen_of(["Mara's father", "дев\u{2bc}ять", "o'g'li"])
+  screen = word_screen_of(["Mara's father", "дев\u{2bc}ять", "o'g'li"])
   expect ranges(screen.hidden("Mara\u{2bc}s father", 4)) == "0..14"
   expect ranges(screen.hidden("дев'ять", 4)) == "0..13"
   expect ranges(screen.hidden("o\u{2bb}g\u{2bb}li", 4)) == "0..8"
-  expect ranges(screen_of(["Mara"]).hidden("Mara\u{2bc}s", 4)) == "0..4"
-  expect message_for(["\u{2bc}"]) == "the phrase at index 0 has no words"
+  expect ranges(word_screen_of(["Mara"]).hidden("Mara\u{2bc}s", 4)) == "0..4"
 }
 
 test "a phrase doesn't match inside a word" {
-  screen = screen_of(["heir", "dies"])
+  screen = word_screen_of(["heir", "dies"])
   text = "Their studies: the heir's dog dies"
   expect ranges(screen.hidden(text, 4)) == "19..23 30..34"
   expect screen.blacked_out(text, 4) == "Their studies: the ████'s dog ████"
 }
 
-test "both screens accept a phrase that ends with some kind of space" {
-  book = book_of(["the twin\r ", "heir\u{a0}", "spy\u{200b}"])
-  expect ranges(WordScreen.new(book).hidden("the twin, heir, spy", 4)) == "0..8 10..14 16..19"
-  expect Screen.new(book).hidden("the twin, heir, spy", 4) == []
-}
-
 test "capitals, accents and skipped characters don't matter" {
-  screen = screen_of(["Élodie dies", "katil", "Großvater", "πεθαίνει"])
+  screen = word_screen_of(["Élodie dies", "katil", "Großvater", "πεθαίνει"])
   expect ranges(screen.hidden("Elodie dies", 4)) == "0..11"
   expect ranges(screen.hidden("E\u{301}lodie dies", 4)) == "0..13"
   expect screen.blacked_out("E\u{301}lodie dies", 4) == "█".repeat(11)
@@ -66,7 +52,8 @@ test "a stroke through a letter doesn't matter, on a word screen alone" {
 }
 
 test "Arabic and Hebrew vowel marks don't matter, and nor does a tatweel" {
-  screen = screen_of(["\u{645}\u{627}\u{62a}", "\u{623}\u{62d}\u{645}\u{62f}", "\u{5de}\u{5ea}"])
+  screen =
+    word_screen_of(["\u{645}\u{627}\u{62a}", "\u{623}\u{62d}\u{645}\u{62f}", "\u{5de}\u{5ea}"])
   expect ranges(screen.hidden("\u{645}\u{64e}\u{627}\u{62a}\u{64e}", 4)) == "0..10"
   expect screen.blacked_out("\u{645}\u{64e}\u{627}\u{62a}\u{64e}", 4) == "███"
   expect ranges(screen.hidden("\u{645}\u{640}\u{627}\u{62a}", 4)) == "0..8"
@@ -88,26 +75,26 @@ test "a star lets a word match every word that starts with it" {
 }
 
 test "a stem may end inside a character, which is then hidden whole" {
-  expect screen_of(["하*", "stras*"]).blacked_out("한 Straße", 4) == "█ ██████"
-  expect screen_of(["마라"]).blacked_out("마란", 4) == "██"
+  expect word_screen_of(["하*", "stras*"]).blacked_out("한 Straße", 4) == "█ ██████"
+  expect word_screen_of(["마라"]).blacked_out("마란", 4) == "██"
 }
 
 test "a script without spaces is matched by characters, and matches that touch are joined" {
-  screen = screen_of(["犯人は兄", "Mara"])
+  screen = word_screen_of(["犯人は兄", "Mara"])
   expect ranges(screen.hidden("実は犯人は、兄だ", 4)) == "6..21"
   expect screen.blacked_out("実は犯人は、兄だ", 4) == "実は█████だ"
   expect ranges(screen.hidden("Mara犯人は兄", 4)) == "0..16"
 }
 
 test "the Japanese long vowel mark is a word by itself" {
-  screen = screen_of(["ハリー"])
+  screen = word_screen_of(["ハリー"])
   expect ranges(screen.hidden(each("ハリーwww", "ハリー2世", "ハリーーー"), 4)) == "0..9"
   expect screen.hidden("ハリネズミ", 4) == []
-  expect ranges(screen_of(["ﾊﾘｰ"]).hidden("ﾊﾘｰwww", 4)) == "0..9"
+  expect ranges(word_screen_of(["ﾊﾘｰ"]).hidden("ﾊﾘｰwww", 4)) == "0..9"
 }
 
 test "a Korean phrase is hidden with whatever is joined to its last word" {
-  screen = screen_of(["볼드모트", "마라가 죽는다"])
+  screen = word_screen_of(["볼드모트", "마라가 죽는다"])
   expect ranges(screen.hidden("볼드모트가 범인", 4)) == "0..15"
   expect screen.blacked_out("볼드모트가 범인", 4) == "█████ 범인"
   expect ranges(screen.hidden("마라가 죽는다ㅠㅠ", 4)) == "0..25"
@@ -116,11 +103,11 @@ test "a Korean phrase is hidden with whatever is joined to its last word" {
 }
 
 test "only a last word that ends in Hangul needs no star" {
-  expect ranges(screen_of(["마라!"]).hidden("마라톤", 4)) == "0..9"
-  expect screen_of(["마라!"]).hidden("사마라", 4) == []
-  expect ranges(screen_of(["마라* 죽*"]).hidden("마라가 죽었다", 4)) == "0..19"
-  expect screen_of(["마라 dies"]).hidden(each("마라 diesel", "마라가 dies"), 4) == []
-  expect ranges(screen_of(["007작전", "마라2"]).hidden("007작전은 마라22", 4)) == "0..12"
+  expect ranges(word_screen_of(["마라!"]).hidden("마라톤", 4)) == "0..9"
+  expect word_screen_of(["마라!"]).hidden("사마라", 4) == []
+  expect ranges(word_screen_of(["마라* 죽*"]).hidden("마라가 죽었다", 4)) == "0..19"
+  expect word_screen_of(["마라 dies"]).hidden(each("마라 diesel", "마라가 dies"), 4) == []
+  expect ranges(word_screen_of(["007작전", "마라2"]).hidden("007작전은 마라22", 4)) == "0..12"
 }
 
 test "a spelling that README.md says is missed is only hidden once it's listed" {
@@ -145,8 +132,8 @@ test "a spelling that README.md says is missed is only hidden once it's listed" 
     ("Harry", "〵Harry"),
   )
 
-  expect screen_of([phrase]).hidden(written, 4) == []
-  expect screen_of([phrase, written]).hidden(written, 4).size == 1
+  expect word_screen_of([phrase]).hidden(written, 4) == []
+  expect word_screen_of([phrase, written]).hidden(written, 4).size == 1
 }
 
 test "only the later chapters are hidden, and every reader has the same candidates" {
@@ -186,31 +173,12 @@ test "any number can be a chapter, and the same words are hidden until their las
 }
 
 test "there's nothing to hide without phrases or text" {
-  expect screen_of([]).search("some text", 4) == Search { hidden: [], candidates: 0 }
-  expect screen_of(["a*"]).search("", 4) == Search { hidden: [], candidates: 0 }
-}
-
-fn message_for(phrases: [Text]) -> Text? {
-  _ = screen_of(phrases) catch refusal { return "{refusal}" }
-  none
-}
-
-test "a phrase with no words is refused, by a word screen alone" {
-  phrases: List<Text> = ["the twin", each("?!", "*", "💀", "\u{ad}", "\u{640}"), ""]
-  expect message_for(phrases) == "the phrase at index 1 has no words"
-  expect screen_of(phrases) fails DamagedPhrase { index: 1, reason: :no_words }
-  expect Screen.new(book_of(phrases)) fails DamagedPhrase { index: 2, reason: :empty }
-}
-
-test "having no words is the last reason" {
-  expect message_for(["the twin", "?!\r", ""]) == "the phrase at index 1 ends with a stray U+000D"
-  expect message_for(["the twin", "\t?!"]) == "the phrase at index 1 starts with a stray U+0009"
-  expect message_for([" ", "?!"]) == "the phrase at index 0 is only whitespace"
-  expect message_for(["", "?!"]) == "the phrase at index 0 is empty"
+  expect word_screen_of([]).search("some text", 4) == Search { hidden: [], candidates: 0 }
+  expect word_screen_of(["a*"]).search("", 4) == Search { hidden: [], candidates: 0 }
 }
 
 test "any number of separators can come between two words" {
-  screen = screen_of(["Mara drowns"])
+  screen = word_screen_of(["Mara drowns"])
   text = "Mara{" ".repeat(2_000_000)}drowns"
   expect ranges(screen.hidden(text, 4)) == "0..2000010"
   expect screen.hidden("x{text}", 4) == []

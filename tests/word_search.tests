@@ -35,17 +35,6 @@ test "the answers are the model's, for any text" (pieces: Pieces, gap: Piece) {
   expect_model_answers(Sample { phrases, text: pieces.join(gap) })
 }
 
-test "moving ahead never hides anything that was visible" (seed: Int) {
-  sample = any_word_sample(seed)
-  screen = WordScreen.new(sample.phrases)
-  for reached in 0..last_chapter {
-    before = screen.hidden(sample.text, reached)
-    for stretch in screen.hidden(sample.text, reached + 1) {
-      expect before.any(earlier => earlier.start <= stretch.start and stretch.end <= earlier.end)
-    }
-  }
-}
-
 test "the stretches are in order, never touch, and split no character" (seed: Int) {
   sample = any_word_sample(seed)
   var last_end = -1
