@@ -283,7 +283,7 @@ Only tested:
 ### Previews, on both screens
 A preview hides what `hidden` does, so the gaps above apply to it too.
 
-Proved (`previewed` in blackout.stet):
+Proved (`previewed` in previews.stet):
 - A preview is the text before the cut, with one █ in place of each stretch or part of one, and then
   … if it was cut. A limit of 0 or less gives "".
 - A comment is cut at the same place for every reader, so the cut takes nothing away from one who

@@ -12,23 +12,26 @@ pub module
 part word_screen, proofs/spoilers, proofs/word_screen
 
 import parallel
-import ./blackout { Matches, covers }
+import ./blackout
 import ./buckets { Buckets, Member }
 import ./characters { character_of, has_sound_characters }
 import ./cues
 import ./damage { damage_to, is_damaged }
 import ./filter { Block, Filter }
 import ./letter_case { has_every_form, is_written_at }
+import ./previews
 import ./sieve { MarkedCue, Sieve }
+import ./stretches { Matches, can_be_drawn, covers, is_union, splits_no_character }
 import ./terms { all_fit, terms_of, wanted_by }
 import ./trie { Partial, Trie }
+import ./widening
 import ./words { Word, word_after, words_from, words_of }
 
 // A large text is searched on several cores, in pieces of this many bytes.
 const piece_size = 256 * 1024
 
 // The bytes of a text from `start` up to, but not including, `end`.
-pub type Stretch = blackout.Stretch
+pub type Stretch = stretches.Stretch
 
 // Some words that give away the plot, and the chapter that reveals them.
 pub data Phrase { text: Text, chapter: Int }
@@ -92,10 +95,10 @@ pub spec fn Screen.should_hide(self, stretches: [Stretch], text: Str, reached: I
     }
   }
 
-  blackout.can_be_drawn(stretches, text)
+  can_be_drawn(stretches, text)
     and (if has_every_form() { hides_each_spoiler })
     and if has_sound_characters(text) {
-      hides_nothing_else and blackout.splits_no_character(stretches, text)
+      hides_nothing_else and splits_no_character(stretches, text)
     }
 }
 
@@ -139,9 +142,9 @@ pub fn Screen.blacked_out(self, text: Str, reached: Int) -> Text {
 // Returns at most `limit` characters, with one █ in place of each hidden stretch. A text that has
 // more than `limit` as it was typed is cut at the same place for every reader, and ends with ….
 pub fn Screen.preview(self, text: Str, reached: Int, limit: Int) -> Text {
-  claim result.bytes == blackout.previewed(text, @hidden(text, reached), limit)
+  claim result.bytes == previews.previewed(text, @hidden(text, reached), limit)
 
-  blackout.preview(text, @hidden(text, reached), limit)
+  previews.preview(text, @hidden(text, reached), limit)
 }
 
 // Like `hidden`, and also counts the candidates.
@@ -213,7 +216,7 @@ inline fn Screen.widen(self, matches: Matches, text: Str, _reached: Int) -> List
 
   claim @should_hide(result, text, _reached)
 
-  blackout.whole_characters(matches, text)
+  widening.whole_characters(matches, text)
 }
 
 fn Screen.find_in_piece(

@@ -26,8 +26,8 @@ spec fn is_in_match(phrases: [Phrase], written: [Word], reached: Int, at: Int) -
 
 // The rules that NOTES.md has for one answer. A fact about the unicode library is a condition.
 pub spec fn WordScreen.should_hide(self, stretches: [Stretch], text: Str, reached: Int) -> Bool {
-  blackout.can_be_drawn(stretches, text)
-    and (if has_sound_characters(text) { blackout.splits_no_character(stretches, text) })
+  can_be_drawn(stretches, text)
+    and (if has_sound_characters(text) { splits_no_character(stretches, text) })
     and every at in 0..text.size {
       covers(stretches, at) == is_in_match(@phrases, words_of(text), reached, at)
     }
@@ -78,9 +78,9 @@ pub fn WordScreen.blacked_out(self, text: Str, reached: Int) -> Text {
 // Returns at most `limit` characters, with one █ in place of each hidden stretch. A text that has
 // more than `limit` as it was typed is cut at the same place for every reader, and ends with ….
 pub fn WordScreen.preview(self, text: Str, reached: Int, limit: Int) -> Text {
-  claim result.bytes == blackout.previewed(text, @hidden(text, reached), limit)
+  claim result.bytes == previews.previewed(text, @hidden(text, reached), limit)
 
-  blackout.preview(text, @hidden(text, reached), limit)
+  previews.preview(text, @hidden(text, reached), limit)
 }
 
 // Like `hidden`, and also counts the candidates, which are the words that could open a phrase.

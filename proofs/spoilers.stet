@@ -106,7 +106,7 @@ proof fn pieces_join(
   require 0 <= middle <= end
   require screen.has_found(first, chosen, text, 0, middle, reached),
     screen.has_found(second, chosen, text, middle, end, reached)
-  require blackout.is_union(both, first, second)
+  require is_union(both, first, second)
   claim screen.has_found(both, chosen, text, 0, end, reached)
 }
 
