@@ -246,7 +246,7 @@ Only tested:
 - The count of candidates, and that it doesn't depend on the reader's chapter.
 
 ### The plain screen
-Proved, from `Screen.new` through the vector loops to the answer (`should_hide` in spoilers.stet):
+Proved, from `Screen.new` through the vector loops to the answer (`should_hide` in plain_screen.stet):
 - Every match of a phrase from a later chapter is hidden, as "What a plain screen matches" defines
   a match. †
 - Nothing else is hidden, apart from the rest of a character that a match is part of. ‡
