@@ -24,7 +24,14 @@ spec fn blacked_out_start(text: Str, stretches: [Stretch]) -> [u8] {
 }
 
 // Returns the text with a block in place of each character in these stretches.
-pub fn with_blocks(text: Str, stretches: [Stretch]) -> Text {
+pub inline fn with_blocks(text: Str, stretches: [Stretch]) -> Text {
+  claim result.bytes == blacked_out(text, stretches)
+
+  // Most comments have nothing to hide, and one copy is quicker than building the same text.
+  if stretches.is_empty() { copy text } else { rebuilt_with_blocks(text, stretches) }
+}
+
+fn rebuilt_with_blocks(text: Str, stretches: [Stretch]) -> Text {
   require stretches.all(each => text.slice(each.start, each.end) is not none)
   claim result.bytes == blacked_out(text, stretches)
 

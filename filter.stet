@@ -158,7 +158,8 @@ simd fn Filter.screen_bytes(self, text: [u8], from: Size, before: u64) -> Block 
   var at = from, matched = before
   while at + block_reach <= text.size {
     text.prefetch(at + read_ahead)
-    candidates = @screen_at(text, at, bank, rows_of(text[at..]), edit matched)
+    candidates =
+      @screen_at(proof_only(text), proof_only(at), bank, rows_of(text[at..]), edit matched)
     at += block_size
     proof block_is_screened(self, text, from, at, candidates, matched)
     if candidates != 0 { return Block { next: at, candidates, matched } }
@@ -167,8 +168,10 @@ simd fn Filter.screen_bytes(self, text: [u8], from: Size, before: u64) -> Block 
   while at < text.size {
     text.prefetch(at + read_ahead)
     rest = text[at..]
-    candidates =
-      lowest_bits(@screen_at(text, at, bank, padded_rows_of(rest), edit matched), rest.size)
+    candidates = lowest_bits(
+      @screen_at(proof_only(text), proof_only(at), bank, padded_rows_of(rest), edit matched),
+      rest.size,
+    )
     at += block_size
     proof block_is_screened(self, text, from, at, candidates, matched)
     if candidates != 0 { return Block { next: at, candidates, matched } }
@@ -196,7 +199,8 @@ simd fn Filter.screen_pairs(self, text: [u8], from: Size, before: u64) -> Block 
 
     text.prefetch(at + read_ahead)
     text.prefetch(at + read_ahead + block_size)
-    candidates = @screen_at(text, at, bank, joined_rows(letters, next), edit matched)
+    candidates =
+      @screen_at(proof_only(text), proof_only(at), bank, joined_rows(letters, next), edit matched)
     at += 2 * block_size
     proof block_is_screened(self, text, from, at, candidates, matched)
     if candidates != 0 { return Block { next: at, candidates, matched } }
@@ -210,8 +214,10 @@ simd fn Filter.screen_pairs(self, text: [u8], from: Size, before: u64) -> Block 
     in_text = (text.size - at).ceil_div(2)
     text.prefetch(at + read_ahead)
     text.prefetch(at + read_ahead + block_size)
-    candidates =
-      lowest_bits(@screen_at(text, at, bank, joined_rows(letters, next), edit matched), in_text)
+    candidates = lowest_bits(
+      @screen_at(proof_only(text), proof_only(at), bank, joined_rows(letters, next), edit matched),
+      in_text,
+    )
     at += 2 * block_size
     proof block_is_screened(self, text, from, at, candidates, matched)
     if candidates != 0 { return Block { next: at, candidates, matched } }
@@ -279,29 +285,29 @@ inline fn letters_of_pairs(first: [u8; block_size], second: [u8; block_size]) ->
 // last block, and is left with this one's.
 inline fn Filter.screen_at(
   self,
-  _text: [u8],
-  _at: Size,
+  text: ProofOnly<List<u8>>,
+  at: ProofOnly<Size>,
   first_bank: Bank,
   rows: Rows,
   edit before: u64,
 ) -> u64 {
-  proved require first_bank == @first_bank, are_rows(rows, _text, _at, @stride)
-  proved require @can_resume(_text, _at, before)
-  claim @can_resume(_text, _at + block_size * @stride, before)
-  claim @has_all_from(_text, _at, result)
+  proved require first_bank == @first_bank, are_rows(rows, text, at, @stride)
+  proved require @can_resume(text, at, before)
+  claim @can_resume(text, at + block_size * @stride, before)
+  claim @has_all_from(text, at, result)
 
-  proof rows_are_windows(rows, _text, _at, @stride)
+  proof rows_are_windows(rows, text, at, @stride)
   groups = @groups_accepting(first_bank, rows)
   matched = @prints.matching(rows)
   in_groups = masks.bitmask_x64(k => groups[k] != 0)
   pairs = prints.paired(matched.any, replace(edit before, matched.any))
   candidates = matched.alone | in_groups | pairs
-  proof prints_are_remembered(self, _text, _at, matched.any)
+  proof prints_are_remembered(self, text, at, matched.any)
 
   prove every k in 0..block_size {
-    if @is_candidate(_text, _at + k * @stride) { has_bit(candidates, k) }
+    if @is_candidate(text, at + k * @stride) { has_bit(candidates, k) }
   } by {
-    prove (_at + k * @stride) / @stride % 4 == k % 4
+    prove (at + k * @stride) / @stride % 4 == k % 4
   }
 
   candidates

@@ -1,4 +1,8 @@
 // A screen that finds each phrase as it's written, apart from its capitals, even inside a word.
+//
+// A search has three stages. A filter picks out the candidates, each candidate is confirmed against
+// the phrases, and the matches are widened to whole characters. The functions whose names start
+// with `search` do all three. sieve.stet explains the terms that the first two use.
 
 part of spoilers
 
@@ -67,15 +71,14 @@ pub fn Screen.new(phrases: [Phrase]) -> Screen fails DamagedPhrase {
 pub fn Screen.hidden(self, text: Str, reached: Int) -> List<Stretch> {
   claim @should_hide(result, text, reached)
 
-  @search_with(@sieve.filter_for(reached), text, reached).hidden
+  @search_with_filter(@sieve.filter_for(reached), text, reached).hidden
 }
 
 // Returns the text with a █ in place of each hidden character.
 pub fn Screen.blacked_out(self, text: Str, reached: Int) -> Text {
   claim result.bytes == blackout.blacked_out(text, @hidden(text, reached))
 
-  stretches = @hidden(text, reached)
-  if stretches.is_empty() { copy text } else { blackout.with_blocks(text, stretches) }
+  blackout.with_blocks(text, @hidden(text, reached))
 }
 
 // Returns at most `limit` characters, with one █ in place of each hidden stretch. A text that has
@@ -91,10 +94,11 @@ pub fn Screen.search(self, text: Str, reached: Int) -> Search {
   claim @should_hide(result.hidden, text, reached)
 
   // The count mustn't depend on the reader's chapter.
-  @search_with(@sieve.full_filter(), text, reached)
+  @search_with_filter(@sieve.full_filter(), text, reached)
 }
 
-inline fn Screen.search_with(self, chosen: Filter, text: Str, reached: Int) -> Search {
+// Chooses whether to search the text in one piece or in several.
+inline fn Screen.search_with_filter(self, chosen: Filter, text: Str, reached: Int) -> Search {
   proved require @sieve.serves(chosen, reached)
   claim @should_hide(result.hidden, text, reached)
 
@@ -104,16 +108,23 @@ inline fn Screen.search_with(self, chosen: Filter, text: Str, reached: Int) -> S
   first = chosen.first_block(text)
   proof spoilers_are_reached(self, chosen, text, reached)
   if first.is_empty() { return Search { hidden: [], candidates: 0 } }
-  @search_from(chosen, first, text, reached)
+  @search_in_one_piece(chosen, first, text, reached)
 }
 
-fn Screen.search_from(self, chosen: Filter, first: Block, text: Str, reached: Int) -> Search {
+// Searches the whole text on this core, given the first block that has a candidate.
+fn Screen.search_in_one_piece(
+  self,
+  chosen: Filter,
+  first: Block,
+  text: Str,
+  reached: Int,
+) -> Search {
   proved require @sieve.serves(chosen, reached), chosen.resumes_at(first, text, 0)
   claim @should_hide(result.hidden, text, reached)
 
-  found = @find(chosen, first, text, 0, text.size, reached)
+  found = @confirm_candidates(chosen, first, text, proof_only(0), text.size, reached)
   proof spoilers_are_reached(self, chosen, text, reached)
-  Search { hidden: @widen(found.matches, text, reached), candidates: found.candidates }
+  Search { hidden: @widen(found.matches, text, proof_only(reached)), candidates: found.candidates }
 }
 
 // Shares the text among the cores, in pieces of this size.
@@ -123,7 +134,7 @@ fn Screen.search_in_pieces(self, chosen: Filter, text: Str, reached: Int, size: 
   claim @should_hide(result.hidden, text, reached)
 
   pieces = parallel.filled_by(text.size.ceil_div(size), k => {
-    @find_in_piece(chosen, text, k * size, min((k + 1) * size, text.size), reached)
+    @matches_in_piece(chosen, text, k * size, min((k + 1) * size, text.size), reached)
   })
 
   var matches = Matches.new()
@@ -142,23 +153,31 @@ fn Screen.search_in_pieces(self, chosen: Filter, text: Str, reached: Int, size: 
   prove pieces.size * size >= text.size
   candidates = pieces.sum(piece => piece.candidates)
   proof spoilers_are_reached(self, chosen, text, reached)
-  Search { hidden: @widen(matches, text, reached), candidates }
+  Search { hidden: @widen(matches, text, proof_only(reached)), candidates }
 }
 
-inline fn Screen.widen(self, matches: Matches, text: Str, _reached: Int) -> List<Stretch> {
-  proved require @has_only_spoilers(matches, text, _reached)
+// Widens all of a text's matches to whole characters. This is a function of its own so that the
+// step from what was matched to `should_hide` is proved once, for both ways to search.
+inline fn Screen.widen(
+  self,
+  matches: Matches,
+  text: Str,
+  reached: ProofOnly<Int>,
+) -> List<Stretch> {
+  proved require @has_only_spoilers(matches, text, reached)
   proved require if has_every_form() {
     every at in 0..text.size {
-      if is_spoiled(@phrases, text, _reached, at) { covers(matches.stretches, at) }
+      if is_spoiled(@phrases, text, reached, at) { covers(matches.stretches, at) }
     }
   }
 
-  claim @should_hide(result, text, _reached)
+  claim @should_hide(result, text, reached)
 
   widening.whole_characters(matches, text)
 }
 
-fn Screen.find_in_piece(
+// Filters the bytes from `start` up to `end`, and confirms their candidates.
+fn Screen.matches_in_piece(
   self,
   chosen: Filter,
   text: Str,
@@ -170,40 +189,41 @@ fn Screen.find_in_piece(
   claim @has_found(result.matches, chosen, text, start, end, reached)
 
   first = chosen.first_block_from(screened_for(text, end), start)
-  @find(chosen, first, text, start, end, reached)
+  @confirm_candidates(chosen, first, text, proof_only(start), end, reached)
 }
 
 // Returns the bytes that a filter has to see, to find the cues that start before `end`.
 fn screened_for(text: Str, end: Size) -> [u8] { text.bytes.first_items(end + filter.cue_reach) }
 
+// Matches that haven't been widened yet, and how many candidates were looked at.
 type Found { matches: Matches, candidates: Int }
 
 // Confirms the candidates from this block up to byte `end`. A match may reach past either.
-fn Screen.find(
+fn Screen.confirm_candidates(
   self,
   chosen: Filter,
   first: Block,
   text: Str,
-  _from: Size,
+  from: ProofOnly<Size>,
   end: Size,
   reached: Int,
 ) -> Found {
   spec screened_size = min(end + filter.cue_reach, text.size)
-  proved require chosen.resumes_at(first, text.bytes[..screened_size], _from)
-  claim @has_found(result.matches, chosen, text, _from, end, reached)
+  proved require chosen.resumes_at(first, text.bytes[..screened_size], from)
+  claim @has_found(result.matches, chosen, text, from, end, reached)
 
   proof filter.reach_is_enough(chosen, text, end)
   screened = screened_for(text, end)
   var matches = Matches.new(), candidates = 0, block = first
-  spec var done: Size = _from
+  spec var done: Size = from
   while not block.is_empty() {
     invariant chosen.resumes_at(block, screened, done)
-    invariant _from <= done, @has_found(matches, chosen, text, _from, min(done, end), reached)
+    invariant from <= done, @has_found(matches, chosen, text, from, min(done, end), reached)
 
     at = chosen.next_candidate(screened, edit block, proof_only(done))
     if at >= end { break }
     candidates += 1
-    @confirm(edit matches, text, at, reached)
+    @confirm_at(edit matches, text, at, reached)
     spec done = at + 1
   }
 
@@ -211,7 +231,7 @@ fn Screen.find(
 }
 
 // Adds the matches whose cues are at this candidate.
-inline fn Screen.confirm(self, edit matches: Matches, text: Str, at: Size, reached: Int) {
+inline fn Screen.confirm_at(self, edit matches: Matches, text: Str, at: Size, reached: Int) {
   proved require every stretch in matches.stretches { stretch.start <= at }
   claim @has_grown(old matches, matches, text, at, reached)
   claim every byte in 0..text.size {
@@ -228,6 +248,7 @@ inline fn Screen.confirm(self, edit matches: Matches, text: Str, at: Size, reach
   @confirm_among(other_cues, window, edit matches, text, at, reached)
 }
 
+// Adds the matches of those cues in `near` that fit the window at this candidate.
 inline fn Screen.confirm_among(
   self,
   near: [MarkedCue],

@@ -114,9 +114,9 @@ pub fn Prints.add(edit self, sign: Sign) -> Bool {
 }
 
 // Adds a sign from the table that this one was emptied from, so there's always room for it.
-internal fn Prints.add_again(edit self, sign: Sign, _full: Prints) {
-  proved require @is_part_of(_full), _full.looks_for(sign)
-  claim @is_part_of(_full), @looks_for(sign)
+internal fn Prints.add_again(edit self, sign: Sign, full: ProofOnly<Prints>) {
+  proved require @is_part_of(full), full.looks_for(sign)
+  claim @is_part_of(full), @looks_for(sign)
   claim every other: Sign {
     if (old self).looks_for(other) { @looks_for(other) }
   }

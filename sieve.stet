@@ -271,7 +271,7 @@ fn filter_of(lookouts: [Lookout], stride: Stride, all_prints: Prints, tally: Tal
     }
 
     match lookout.way {
-      :in_prints(sign) => held.add_again(sign, all_prints)
+      :in_prints(sign) => held.add_again(sign, proof_only(all_prints))
       :in_banks(cue) => { bank_cues.add(cue) }
       :in_crowd(cue) => crowd_cues.push(cue)
     }
