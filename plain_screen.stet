@@ -46,15 +46,12 @@ pub spec fn Screen.should_hide(self, stretches: [Stretch], text: Str, reached: I
 }
 
 pub fn Screen.new(phrases: [Phrase]) -> Screen fails DamagedPhrase {
-  claim fails == phrases.any(phrase => is_damaged(phrase.text))
+  claim fails == phrases.any(phrase => is_damaged(phrase.text, :plain_screen))
   claim if succeeds { result.phrases == phrases }
-  claim if fails DamagedPhrase { index, reason } {
-    reason.is_first_reason_for(phrases[index].text)
-      and not phrases[..index].any(phrase => is_damaged(phrase.text))
-  }
+  claim if fails refusal { refusal.is_earliest_in(phrases, :plain_screen) }
 
   for index, phrase in phrases {
-    if damage_to(phrase.text) is some(reason) { fail DamagedPhrase { index, reason } }
+    if damage_for_plain_screen(phrase.text) is some(reason) { fail DamagedPhrase { index, reason } }
   }
 
   chapters = phrases.map(phrase => phrase.chapter)

@@ -17,7 +17,7 @@ import ./blackout
 import ./buckets { Buckets, Member }
 import ./characters { character_of, has_sound_characters }
 import ./cues
-import ./damage { damage_to, is_damaged }
+import ./damage { ScreenKind, damage_for_plain_screen, damage_for_word_screen, is_damaged }
 import ./filter { Block, Filter }
 import ./letter_case { has_every_form, is_written_at }
 import ./previews
@@ -40,26 +40,21 @@ pub data Phrase { text: Text, chapter: Int }
 // `:contains` has the phrase's first U+0000 or U+FFFD, which are signs of the wrong encoding.
 pub type Damage = damage.Damage
 
-// The earliest of a book's phrases that was damaged on its way in. That's refused, since the
-// spoiler that was meant would get through.
+// The earliest of a book's phrases that has some `Damage`. That's refused, since the spoiler that
+// was meant would get through.
 pub data DamagedPhrase { index: Int, reason: Damage }
 
 DamagedPhrase is Shown {
-  fn text(self) -> Text {
-    complaint = match @reason {
-      :empty => "is empty"
-      :only_whitespace => "is only whitespace"
-      :starts_with_stray(char) => "starts with a stray {code_point_of(char)}"
-      :ends_with_stray(char) => "ends with a stray {code_point_of(char)}"
-      :contains(char) => "contains {code_point_of(char)}"
-      :no_words => "has no words"
-    }
-
-    "the phrase at index {@index} {complaint}"
-  }
+  fn text(self) -> Text { "the phrase at index {@index} {@reason.complaint()}" }
 }
 
-fn code_point_of(char: Char) -> Text { "U+{Int(char).hex(4).upper_ascii()}" }
+// This names the earliest phrase that this kind of screen refuses, and the first reason for that.
+spec fn DamagedPhrase.is_earliest_in(self, phrases: [Phrase], kind: ScreenKind) -> Bool {
+  phrase = phrases.get(@index) else return false
+  is_damaged(phrase.text, kind)
+    and @reason.is_first_reason_for(phrase.text)
+    and not phrases[..@index].any(earlier => is_damaged(earlier.text, kind))
+}
 
 // What a search found, and how many of the text's positions needed a closer look.
 pub data Search { hidden: List<Stretch>, candidates: Int }

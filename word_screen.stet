@@ -33,27 +33,23 @@ pub spec fn WordScreen.should_hide(self, stretches: [Stretch], text: Str, reache
     }
 }
 
-pub spec fn is_damaged_or_wordless(phrase: Str) -> Bool {
-  is_damaged(phrase) or words_of(phrase).size == 0
-}
+// A word screen refuses this phrase. This is for an app's claims, which can't name `is_damaged`.
+pub spec fn is_damaged_or_wordless(phrase: Str) -> Bool { is_damaged(phrase, :word_screen) }
 
 // A `*` straight after a word of a phrase lets it match every word that starts with it. A last word
 // that ends in Hangul does so without one.
 pub fn WordScreen.new(phrases: [Phrase]) -> WordScreen fails DamagedPhrase {
-  claim fails == phrases.any(phrase => is_damaged_or_wordless(phrase.text))
+  claim fails == phrases.any(phrase => is_damaged(phrase.text, :word_screen))
   claim if succeeds { result.phrases == phrases }
-  claim if fails DamagedPhrase { index, reason } {
-    text = phrases[index].text
-    is_damaged_or_wordless(text)
-      and (if is_damaged(text) { reason.is_first_reason_for(text) } else { reason == :no_words })
-      and not phrases[..index].any(phrase => is_damaged_or_wordless(phrase.text))
-  }
+  claim if fails refusal { refusal.is_earliest_in(phrases, :word_screen) }
 
   var book = Trie.new()
   for index, phrase in phrases {
-    if damage_to(phrase.text) is some(reason) { fail DamagedPhrase { index, reason } }
     wanted = terms_of(phrase.text)
-    if wanted.is_empty() { fail DamagedPhrase { index, reason: :no_words } }
+    if damage_for_word_screen(phrase.text, wanted) is some(reason) {
+      fail DamagedPhrase { index, reason }
+    }
+
     book.add(wanted, phrase.chapter)
   }
 
