@@ -1,7 +1,4 @@
-// Chooses the few letters of each phrase that the vector screen looks for, which are its cue.
-//
-// A phrase's opening makes a poor cue, since it's often a name or "the", and comments are full of
-// those. So the cue is the part that seems rarest, and it comes with its distance from the start.
+// A cue is the few letters of a phrase that the vector screen looks for.
 //
 // A letter here is the low five bits of a byte. That ignores ASCII capitals at no cost, and it only
 // adds false candidates, since each one is compared in full afterward.
@@ -194,151 +191,4 @@ inline fn letters_of_pairs(pairs: u64) -> u64 {
   wide = (pairs ^ ((pairs ^ (pairs >> 8)) & (leads * 0xff))) & 0x001f_001f_001f_001f
   halves = (wide | (wide >> 8)) & 0x0000_ffff_0000_ffff
   (halves | (halves >> 16)) & 0xffff_ffff
-}
-
-// The letters that are read from a phrase if the first is at byte `skipped`, and the bits of each
-// that no change of case would alter.
-pub type Spelling {
-  pub readonly phrase: Str,
-  pub readonly skipped: Size,
-  pub readonly stride: Stride,
-  letters: List<u8>,
-  known: List<u8>,
-} where known.size == letters.size
-  claim @letters.size == 0 or @skipped + (@letters.size - 1) * @stride < @phrase.size
-  claim @skipped >= @phrase.size or @letters.size > 0
-  claim every text: List<u8> {
-    if has_every_form() and starts_like(text, @phrase) {
-      has_letters(text, @skipped, @stride, @letters, @known)
-    }
-  }
-
-pub fn Spelling.new(phrase: Str, skipped: Size, stride: Stride) -> Spelling {
-  claim result.phrase == phrase, result.skipped == skipped, result.stride == stride
-
-  fixed = letter_case.fixed_bits(phrase)
-  var letters = List<u8>(), known = List<u8>()
-  while skipped + letters.size * stride < phrase.size {
-    invariant letters.size == 0 or skipped + (letters.size - 1) * stride < phrase.size
-    invariant every text: List<u8> {
-      if letter_case.has_fixed_bits(text, phrase, fixed) {
-        has_letters(text, skipped, stride, letters, known)
-      }
-    }
-
-    at = skipped + letters.size * stride
-    source = if stride == 2 and phrase[at] >= first_lead_byte { at + 1 } else { at }
-    letters.push(phrase[source] & fixed[source] & letter_bits)
-    known.push(fixed[source] & letter_bits)
-    prove every text: List<u8> {
-      if letter_case.has_fixed_bits(text, phrase, fixed) {
-        has_letters(text, skipped, stride, letters, known)
-      }
-    } by {
-      letter_is_fixed(text, phrase, fixed, at, stride, source)
-    }
-  }
-
-  Spelling { phrase, skipped, stride, letters, known }
-}
-
-pub fn Spelling.size(self) -> Size { @letters.size }
-
-// Returns the cue of up to `size` letters that starts at this one.
-pub fn Spelling.cue(self, at: Size, size: Size) -> Cue {
-  require at < @size(), size <= cue_size
-  claim result.is_in(@phrase, @stride), result.distance == @skipped + at * @stride
-
-  end = min(at + size, @letters.size)
-  cue = Cue {
-    letters: word_of(@letters[at..end]),
-    known: word_of(@known[at..end]),
-    distance: @byte_of(at),
-  }
-
-  prove every text: List<u8> {
-    if has_letters(text, @skipped, @stride, @letters, @known) {
-      cue.fits(window_of(text, cue.distance, @stride))
-    }
-  } by {
-    letters_fit(text, @skipped, @stride, @letters, @known, at, end, cue)
-  }
-
-  cue
-}
-
-fn word_of(letters: [u8]) -> u64 {
-  claim is_word_of(result, letters)
-
-  letters.load_le64_padded()
-}
-
-fn Spelling.byte_of(self, letter: Size) -> Size { @skipped + letter * @stride }
-
-fn Spelling.has_space(self, from: Size, to: Size) -> Bool {
-  @phrase.bytes[@byte_of(from)..@byte_of(to)].has(' ')
-}
-
-// Counts what a book's phrases are made of. They're the only sample of its language that we have,
-// and the names and words that recur in them are the ones that recur in comments.
-pub type Tally { letters: [Int; letter_count], runs: List<Int> } where runs.size >= 2
-
-const run_size = 4
-
-pub fn Tally.new(spellings: [Spelling]) -> Tally {
-  total = spellings.sum(spelling => spelling.letters.size)
-  var tally = Tally { letters: [1; letter_count], runs: List.filled(2 * total + 2, 0) }
-  for spelling in spellings {
-    for letter in spelling.letters { tally.letters[letter] += 1 }
-    for at in 0..=spelling.letters.size - run_size {
-      tally.runs[tally.run_number(spelling, at)] += 1
-    }
-  }
-
-  tally
-}
-
-// Runs of four letters are counted by their hashes, since the counts only guide a guess.
-fn Tally.run_number(self, spelling: Spelling, at: Size) -> Int {
-  Int((u64(spelling.letters.load_le32(at)) *% 0x9e37_79b9_7f4a_7c15).mul_high(u64(@runs.size)))
-}
-
-// Returns the share of a text that each letter is expected to make up.
-pub fn Tally.letter_shares(self) -> List<F64> {
-  total = F64(@letters.sum())
-  @letters.map(count => F64(count) / total)
-}
-
-// Some letters in a row from a phrase, and a guess at how often a text will have them.
-pub data Choice { at: Size, size: Size, commonness: F64 }
-
-// Returns each choice of this many letters that the phrase offers.
-pub fn Tally.choices(self, spelling: Spelling, size: Size) -> List<Choice> {
-  require size >= run_size
-  claim every choice in result { choice.size == size and choice.at + size <= spelling.size() }
-
-  counts = List.filled_by(max(spelling.size() - run_size + 1, 0), at => {
-    @runs[@run_number(spelling, at)]
-  })
-
-  List.filled_by(max(spelling.size() - size + 1, 0), at => {
-    by_runs = commonness_of(counts[at..=at + size - run_size])
-    by_size = if size > cue_size { 1.0 } else { 20.0 }
-    Choice { at, size, commonness: by_runs * by_size * spelling.commonness_by_words(at, size) }
-  })
-}
-
-// A cue is no more common than its rarest run. In a pair, both cues have to be rare, since a common
-// one also makes a pair with those of other phrases.
-fn commonness_of(counts: [Int]) -> F64 {
-  runs_per_cue = cue_size - run_size + 1
-  first = counts.first_items(runs_per_cue).min() else 0
-  last = counts.last_items(runs_per_cue).min() else 0
-  F64(max(first, last)) * F64(counts.sum())
-}
-
-// Letters from two words are far rarer together than those of one, which turn up whenever it does.
-fn Spelling.commonness_by_words(self, at: Size, size: Size) -> F64 {
-  if @has_space(at + 2, at + size - 2) { return 1.0 }
-  if @has_space(at + 1, at + size - 1) { 3.0 } else { 6.0 }
 }

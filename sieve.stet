@@ -5,11 +5,13 @@ part proofs/sieve
 
 import ./banks { bank_letters, banks_for }
 import ./crowd { Crowd }
-import ./cues { Choice, Cue, Spelling, Stride, Tally, cue_size, window_bits, window_of }
+import ./cues { Cue, Stride, cue_size, window_bits, window_of }
 import ./filter { Filter, Overflow }
 import ./index { Index }
 import ./letter_case { has_every_form, is_written_at }
 import ./prints { Phase, Prints, Sign, pair_gap }
+import ./spelling { Spelling }
+import ./tally { Choice, Tally }
 
 // Readers who are further on get filters with fewer phrases, which pass fewer candidates.
 const filter_count = 8
