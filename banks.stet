@@ -6,7 +6,8 @@
 
 part proofs/banks
 
-import ./cues { Cue, cue_size, letter_count, letter_in, window_in }
+import ./cues { Cue }
+import ./windows { cue_size, letter_count, letter_in, window_in }
 
 pub const bank_letters = 5
 const groups_per_bank = 8

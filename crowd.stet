@@ -7,7 +7,8 @@
 
 part proofs/crowd
 
-import ./cues { Cue, are_shifted, cue_size, letter_in, variants, window_in }
+import ./cues { Cue, variants }
+import ./windows { are_shifted, cue_size, letter_in, window_in }
 
 const multiplier: u32 = 0x9e37_79b1
 const words_per_entry = 16

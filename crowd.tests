@@ -10,8 +10,8 @@ pub fn accepts(crowd: Crowd, letters: [u8]) -> Bool {
 
 test "a cue is accepted whatever its unknown bits are" (seed: Int) {
   var rng = random.new(seed)
-  known = (cues.window_bits >> (8 * rng.between(1, 5))) & ~(rng.next() & rng.next() & rng.next())
-  window = rng.next() & cues.window_bits
+  known = (windows.window_bits >> (8 * rng.between(1, 5))) & ~(rng.next() & rng.next() & rng.next())
+  window = rng.next() & windows.window_bits
   cue = Cue { letters: window & known, known, distance: 0 }
   if can_take(cue) { expect accepts(Crowd.new([cue]), window.le_bytes()) }
 }

@@ -7,10 +7,11 @@ import cpu/simd
 import cpu/simd512
 import ./banks { Bank }
 import ./crowd { Crowd }
-import ./cues {
-  Cue, Stride, are_shifted, cue_size, first_lead_byte, letter_at, letter_bits, window_in, window_of,
-}
+import ./cues { Cue }
 import ./prints { Phase, Prints, pair_gap }
+import ./windows {
+  Stride, are_shifted, cue_size, first_lead_byte, letter_at, letter_bits, window_in, window_of,
+}
 
 // A block is the positions that are screened together.
 const block_size = 64

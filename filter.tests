@@ -98,7 +98,7 @@ test "the vector screen agrees with its model, where short phrases overflow the 
 test "a window has the letters that the screen reads" (text: List<u8>, stride: Stride) {
   letters = model_letters(text, stride)
   for at in 0..text.size by stride {
-    expect cues.window_at(text, at, stride) == letters.load_le64(at / stride)
+    expect windows.window_at(text, at, stride) == letters.load_le64(at / stride)
   }
 }
 

@@ -235,10 +235,10 @@ inline fn Screen.confirm_at(self, edit matches: Matches, text: Str, at: Size, re
     if @leads_to(text, at, reached, byte) { covers(matches.stretches, byte) }
   }
 
-  window = cues.window_at(text, at, @sieve.stride)
+  window = windows.window_at(text, at, @sieve.stride)
   (print_cues, other_cues) = @sieve.cues_near(window)
   prove every marked: MarkedCue {
-    marked.cue.fits(window) == marked.cue.fits(cues.window_of(text, at, @sieve.stride))
+    marked.cue.fits(window) == marked.cue.fits(windows.window_of(text, at, @sieve.stride))
   }
 
   @confirm_among(print_cues, window, edit matches, text, at, reached)

@@ -10,7 +10,8 @@
 part proofs/prints
 
 import masks
-import ./cues { Cue, are_shifted, cue_bits, cue_size, letter_in, window_in }
+import ./cues { Cue }
+import ./windows { are_shifted, cue_bits, cue_size, letter_in, window_in }
 
 pub const pair_gap = 4
 

@@ -5,13 +5,14 @@ part proofs/sieve
 
 import ./banks { bank_letters, banks_for }
 import ./crowd { Crowd }
-import ./cues { Cue, Stride, cue_size, window_bits, window_of }
+import ./cues { Cue }
 import ./filter { Filter, Overflow }
 import ./index { Index }
 import ./letter_case { has_every_form, is_written_at }
 import ./prints { Phase, Prints, Sign, pair_gap }
 import ./spelling { Spelling }
 import ./tally { Choice, Tally }
+import ./windows { Stride, cue_size, window_bits, window_of }
 
 // Readers who are further on get filters with fewer phrases, which pass fewer candidates.
 const filter_count = 8
@@ -63,7 +64,7 @@ internal fn Sieve.new(phrases: [Str], chapters: [Int]) -> (Sieve, List<List<Mark
   claim result.1.size == phrases.size
   claim every i in 0..phrases.size { result.0.knows(phrases[i], chapters[i], result.1[i]) }
 
-  stride = cues.stride_for(phrases)
+  stride = windows.stride_for(phrases)
   spellings = List.filled_by(phrases.size * stride, i => {
     Spelling.new(phrases[i / stride], i % stride, stride)
   })

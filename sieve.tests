@@ -20,7 +20,7 @@ fn wasted_cues(phrases: [Text]) -> Int {
   text = phrases.first_items(50).join(" ")
   var wasted = 0
   for at in 0..text.size by made.stride {
-    window = cues.window_at(text, at, made.stride)
+    window = windows.window_at(text, at, made.stride)
     (first, second) = made.cues_near(window)
     wasted += (first + second).count(marked => not marked.cue.fits(window))
   }

@@ -2,10 +2,9 @@
 
 part proofs/spelling
 
-import ./cues {
-  Cue, Stride, cue_size, first_lead_byte, letter_at, letter_bits, letter_in, window_of,
-}
+import ./cues { Cue }
 import ./letter_case { has_every_form, starts_like }
+import ./windows { Stride, cue_size, first_lead_byte, letter_at, letter_bits, letter_in, window_of }
 
 // The letters that are read from a phrase if the first is at byte `skipped`, and the bits of each
 // that no change of case would alter.

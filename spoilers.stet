@@ -16,7 +16,6 @@ import parallel
 import ./blackout
 import ./buckets { Buckets, Member }
 import ./characters { character_of, has_sound_characters }
-import ./cues
 import ./damage { ScreenKind, damage_for_plain_screen, damage_for_word_screen, is_damaged }
 import ./filter { Block, Filter }
 import ./letter_case { has_every_form, is_written_at }
@@ -26,6 +25,7 @@ import ./stretches { Matches, can_be_drawn, covers, is_union, splits_no_characte
 import ./terms { all_fit, terms_of, wanted_by }
 import ./trie { Partial, Trie }
 import ./widening
+import ./windows
 import ./words { Word, word_after, words_from, words_of }
 
 // The bytes of a text from `start` up to, but not including, `end`.

@@ -3,8 +3,8 @@
 // A phrase's opening makes a poor cue, since it's often a name or "the", and comments are full of
 // those. A bad guess only adds candidates, and never changes what's hidden.
 
-import ./cues { cue_size, letter_count }
 import ./spelling { Spelling }
+import ./windows { cue_size, letter_count }
 
 // Counts what a book's phrases are made of. They're the only sample of its language that we have,
 // and the names and words that recur in them are the ones that recur in comments.

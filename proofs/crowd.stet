@@ -46,7 +46,7 @@ proof fn lane_is_window(crowd: Crowd, rows: [[u8; 64]; cue_size], k: Int, phase:
   claim crowd.passes(window_in(rows, at)) == (crowd.has(hash, 0) or crowd.has(hash, tail))
 
   window = window_in(rows, at)
-  cues.run_is_in_window(rows, phase, at)
+  windows.run_is_in_window(rows, phase, at)
   same_tail(window, rows[4][at], rows[5][at], rows[6][at])
   same_bit(hash, tail, tail_of(window))
 }

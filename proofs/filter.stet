@@ -42,7 +42,7 @@ proof fn rows_are_windows(rows: Rows, text: [u8], at: Int, stride: Stride) {
   claim every k in 0..block_size {
     window_in(rows, k) == window_of(text, at + k * stride, stride)
   } by {
-    cues.same_letters(window_in(rows, k), window_of(text, at + k * stride, stride))
+    windows.same_letters(window_in(rows, k), window_of(text, at + k * stride, stride))
   }
 }
 

@@ -28,7 +28,7 @@ spec fn Screen.points_to(
 spec fn Screen.leads_to(self, text: Str, at: Int, reached: Int, byte: Int) -> Bool {
   any marked: MarkedCue {
     @sieve.has(marked)
-      and marked.cue.fits(cues.window_of(text, at, @sieve.stride))
+      and marked.cue.fits(windows.window_of(text, at, @sieve.stride))
       and @points_to(marked, text, at, reached, byte)
   }
 }

@@ -56,7 +56,7 @@ proof fn lane_is_window(prints: Prints, rows: [[u8; 64]; cue_size], k: Int, held
   claim (left == passes_alone) == prints.matches_alone(window_in(rows, k), k % 4)
 
   window = window_in(rows, k)
-  cues.run_is_in_window(rows, 3, k)
+  windows.run_is_in_window(rows, 3, k)
   prove left == (held ^ print_of(window))
   flipping_compares(held, print_of(window))
 }
