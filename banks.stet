@@ -7,7 +7,7 @@
 part proofs/banks
 
 import ./cues { Cue }
-import ./windows { cue_size, letter_count, letter_in, window_in }
+import ./windows { Rows, block_size, letter_bits, letter_count, letter_in, window_in }
 
 pub const bank_letters = 5
 const groups_per_bank = 8
@@ -34,7 +34,7 @@ pub spec fn Bank.passes(self, window: u64) -> Bool {
 spec fn Bank.entry(self, window: u64, place: Int) -> u8 {
   require 0 <= place < bank_letters
 
-  @tables[place][letter_in(window, place) & 31]
+  @tables[place][letter_in(window, place) & letter_bits]
 }
 
 pub spec fn Bank.looks_for(self, cue: Cue) -> Bool {
@@ -115,7 +115,7 @@ fn Group.joined(self, other: Group, shares: [F64]) -> Group {
   var sets = @sets
   for place in 0..bank_letters { sets[place] |= other.sets[place] }
   prove every place in 0..bank_letters {
-    every k in 0..32 {
+    every k in 0..letter_count {
       has_bit32(sets[place], k) == (has_bit32(@sets[place], k) or has_bit32(other.sets[place], k))
     }
   }
@@ -191,17 +191,17 @@ pub inline fn Bank.loaded(self) -> Bank {
   Bank { tables }
 }
 
-// Returns the groups that accept each of 64 positions. Row j has the letter that's j further on.
-pub inline fn Bank.accepting(self, rows: [[u8; 64]; cue_size]) -> [u8; 64] {
-  claim every k in 0..64 { (result[k] != 0) == @passes(window_in(rows, k)) }
+// Returns the groups that accept each position of a block.
+pub inline fn Bank.accepting(self, rows: Rows) -> [u8; block_size] {
+  claim every k in 0..block_size { (result[k] != 0) == @passes(window_in(rows, k)) }
 
-  var groups = [u8(0xff); 64]
+  var groups = [u8(0xff); block_size]
   for place in 0..bank_letters {
-    invariant every k in 0..64 { groups[k] == @groups_up_to(window_in(rows, k), place) }
+    invariant every k in 0..block_size { groups[k] == @groups_up_to(window_in(rows, k), place) }
 
     var entries = [u8(0); table_size]
     for k in 0..table_size { entries[k] = @tables[place][k] }
-    for k in 0..64 { groups[k] &= entries[rows[place][k] & (table_size - 1)] }
+    for k in 0..block_size { groups[k] &= entries[rows[place][k] & (table_size - 1)] }
   }
 
   groups

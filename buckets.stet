@@ -8,9 +8,9 @@ part proofs/buckets
 import ./index { Index }
 import ./letter_case { has_every_form, is_written_at, starts_like }
 import ./sieve { Mark }
+import ./windows { letter_bits, letter_count, three_letter_bits }
 
 const bucket_letters = 3
-const bucket_bits: u32 = 0x1f_1f1f
 
 // A phrase is the bytes of `texts` from `start` up to `end`.
 type Entry { key: u64, chapter: Int, start: Size, end: Size }
@@ -134,9 +134,11 @@ fn with_any_letter(buckets: [u32], place: Size) -> List<u32> {
     if buckets.has(bucket_of(text, place)) { result.has(bucket_of(text, place + 1)) }
   }
 
-  longer = buckets.flat_map(start => List.filled_by(32, next => start | u32(next << (8 * place))))
+  longer = buckets.flat_map(
+    start => List.filled_by(letter_count, next => start | u32(next << (8 * place)))
+  )
   prove every start in buckets {
-    every next in 0..32 { longer.has(start | u32(next << (8 * place))) }
+    every next in 0..letter_count { longer.has(start | u32(next << (8 * place))) }
   }
 
   prove every text: List<u8> {
@@ -152,7 +154,7 @@ inline fn bucket_at(text: [u8], at: Size) -> u32 {
   require at <= text.size
   claim result == bucket_of(text[at..], bucket_letters)
 
-  (text.le32(at) else u32.wrap(text[at..].load_le64_padded())) & bucket_bits
+  (text.le32(at) else u32.wrap(text[at..].load_le64_padded())) & three_letter_bits
 }
 
 // A hundred phrases may open with "the", so a bucket's phrases are filed by their marks.

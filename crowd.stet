@@ -2,19 +2,29 @@
 // has hundreds of very short phrases. It hashes every position, so it takes four gathers to a
 // block.
 //
-// A cue's first four letters pick a word of 32 bits. A cue of seven letters sets the bit that the
-// other three pick, and a shorter one sets a bit that depends on the four alone.
+// A cue's first four letters, its head, pick a word of 32 bits. A cue of seven letters sets the bit
+// that the other three, its tail, pick. A shorter one sets a bit that depends on the head alone.
 
 part proofs/crowd
 
 import ./cues { Cue, variants }
-import ./windows { are_shifted, cue_size, letter_in, window_in }
+import ./windows {
+  Rows, are_shifted, block_size, four_letter_bits, letter_bits, letter_in, runs_per_block,
+  three_letter_bits, window_in,
+}
 
 const multiplier: u32 = 0x9e37_79b1
 const words_per_entry = 16
 const max_words_per_cue = 32
-const head_bits: u32 = 0x1f1f_1f1f
-const tail_bits: u32 = 0x1f_1f1f
+
+// It takes this many bits of a hash to pick one bit of a word.
+const bit_number_size = 5
+const bit_number_bits: u32 = (1 << bit_number_size) - 1
+
+// Those bits start here, in the hash of a cue's first four letters. A product's lowest bits depend
+// on only the first letter, and its highest already pick the word. Bits 11 to 15 are the highest
+// that a table of up to 65,536 words leaves unused.
+const bit_number_shift = 11
 
 // A cue is added once for each value of the bits that it doesn't know, so they have to be few.
 const max_unknown_bits = 6
@@ -36,7 +46,7 @@ pub spec fn Crowd.looks_for(self, cue: Cue) -> Bool {
 }
 
 pub fn can_take(cue: Cue) -> Bool {
-  (head_bits & ~u32.wrap(cue.known)).count_ones() <= max_unknown_bits
+  (four_letter_bits & ~u32.wrap(cue.known)).count_ones() <= max_unknown_bits
 }
 
 pub fn Crowd.new(members: [Cue]) -> Crowd {
@@ -71,7 +81,7 @@ fn Crowd.add(edit self, hash: u32, tail: u8) {
 fn entries_for(cue: Cue) -> List<(u32, u8)> {
   claim are_enough(result, cue)
 
-  heads = variants(u32.wrap(cue.letters), head_bits & ~u32.wrap(cue.known))
+  heads = variants(u32.wrap(cue.letters), four_letter_bits & ~u32.wrap(cue.known))
   tails = tail_hashes(cue)
   entries = heads.flat_map(head => tails.map(tail => (hash_of(head), tail)))
   prove every head in heads {
@@ -81,7 +91,7 @@ fn entries_for(cue: Cue) -> List<(u32, u8)> {
   prove every window: u64 {
     if cue.fits(window) { has_entry(entries, window) }
   } by {
-    head = u32.wrap(window) & head_bits
+    head = u32.wrap(window) & four_letter_bits
     prove heads.has(head)
     prove hash_of(head) == hash_of(u32.wrap(window))
   }
@@ -95,14 +105,17 @@ fn tail_hashes(cue: Cue) -> List<u8> {
     if cue.fits(window) { result.has(0) or result.has(tail_of(window)) }
   }
 
-  unknown = tail_bits & ~u32.wrap(cue.known >> 32)
-  if unknown.count_ones() >= 5 { return [0] }
+  unknown = three_letter_bits & ~u32.wrap(cue.known >> 32)
+
+  // With this many unknown bits, as when the cue is a letter short, the tails could take up a whole
+  // word. The one bit for any tail passes no more positions than that would.
+  if unknown.count_ones() >= bit_number_size { return [0] }
   tails = variants(u32.wrap(cue.letters >> 32), unknown)
   hashes = tails.map(tail => hash_of_tail(tail))
   prove every window: u64 {
     if cue.fits(window) { hashes.has(tail_of(window)) }
   } by {
-    tail = u32.wrap(window >> 32) & tail_bits
+    tail = u32.wrap(window >> 32) & three_letter_bits
     prove tails.has(tail)
   }
 
@@ -114,62 +127,70 @@ fn hash_of_tail(tail: u32) -> u8 {
   tail_hash(x, y, z)
 }
 
-inline fn hash_of(head: u32) -> u32 { (head & head_bits) *% multiplier }
+inline fn hash_of(head: u32) -> u32 { (head & four_letter_bits) *% multiplier }
 
 // Only its low five bits are used, and they depend only on those of the letters.
 inline fn tail_hash(x: u8, y: u8, z: u8) -> u8 { x +% (y *% 5) +% (z *% 9) }
 
-inline fn bit_of(hash: u32, tail: u8) -> u32 { ((hash >> 11) +% u32(tail)) & 31 }
+inline fn bit_of(hash: u32, tail: u8) -> u32 {
+  ((hash >> bit_number_shift) +% u32(tail)) & bit_number_bits
+}
 
-// Returns 1 for each of 64 positions where a cue might be. Row j has the letter j further on.
-pub inline fn Crowd.accepting(self, rows: [[u8; 64]; cue_size]) -> [u8; 64] {
+// Returns 1 for each position of a block where a cue might be.
+pub inline fn Crowd.accepting(self, rows: Rows) -> [u8; block_size] {
   claim if are_shifted(rows) {
-    every k in 0..64 { (result[k] != 0) == @passes(window_in(rows, k)) }
+    every k in 0..block_size { (result[k] != 0) == @passes(window_in(rows, k)) }
   }
 
-  var tails = [u8(0); 64], passed = [u32(0); 16], accepted = [u8(0); 64]
-  for k in 0..64 { tails[k] = tail_hash(rows[4][k], rows[5][k], rows[6][k]) }
+  var tails = [u8(0); block_size], passed = [u32(0); runs_per_block], accepted = [u8(0); block_size]
+  for k in 0..block_size { tails[k] = tail_hash(rows[4][k], rows[5][k], rows[6][k]) }
   for phase in 0..4 {
     invariant if are_shifted(rows) {
-      every k in 0..16 { @has_phases(passed[k], rows, k, phase) }
+      every k in 0..runs_per_block { @has_phases(passed[k], rows, k, phase) }
     }
 
     found = @accepting_phase(rows, tails, phase)
     spec before = passed
-    for k in 0..16 { passed[k] |= found[k] << (8 * phase) }
+    for k in 0..runs_per_block { passed[k] |= found[k] << (8 * phase) }
     prove if are_shifted(rows) {
-      every k in 0..16 { @has_phases(passed[k], rows, k, phase + 1) }
+      every k in 0..runs_per_block { @has_phases(passed[k], rows, k, phase + 1) }
     } by {
-      prove every k in 0..16 { @has_phases(passed[k], rows, k, phase + 1) } by {
+      prove every k in 0..runs_per_block { @has_phases(passed[k], rows, k, phase + 1) } by {
         one_more_byte(before[k], found[k], phase)
       }
     }
   }
 
-  for k in 0..16 { accepted.store_le32(4 * k, passed[k]) }
-  prove every k in 0..64 { accepted[k] == letter_in(passed[k / 4], k % 4) }
+  for k in 0..runs_per_block { accepted.store_le32(4 * k, passed[k]) }
+  prove every k in 0..block_size { accepted[k] == letter_in(passed[k / 4], k % 4) }
   accepted
 }
 
 // The same for every fourth position, starting from `phase`.
 inline fn Crowd.accepting_phase(
   self,
-  rows: [[u8; 64]; cue_size],
-  tails: [u8; 64],
+  rows: Rows,
+  tails: [u8; block_size],
   phase: Size,
-) -> [u32; 16] {
+) -> [u32; runs_per_block] {
   require phase < 4
-  proved require every k in 0..64 { tails[k] == tail_hash(rows[4][k], rows[5][k], rows[6][k]) }
-  claim every k in 0..16 { result[k] <= 1 }
-  claim if are_shifted(rows) {
-    every k in 0..16 { (result[k] != 0) == @passes(window_in(rows, 4 * k + phase)) }
+  proved require every k in 0..block_size {
+    tails[k] == tail_hash(rows[4][k], rows[5][k], rows[6][k])
   }
 
-  var hashes = [u32(0); 16], slots = [i32(0); 16], words = [u32(0); 16], found = [u32(0); 16]
-  for k in 0..16 { hashes[k] = hash_of(rows[phase].load_le32(4 * k)) }
-  for k in 0..16 { slots[k] = i32(hashes[k] >> @shift) }
-  for k in 0..16 { words[k] = @words[slots[k]] }
-  for k in 0..16 {
+  claim every k in 0..runs_per_block { result[k] <= 1 }
+  claim if are_shifted(rows) {
+    every k in 0..runs_per_block { (result[k] != 0) == @passes(window_in(rows, 4 * k + phase)) }
+  }
+
+  var hashes = [u32(0); runs_per_block]
+  var slots = [i32(0); runs_per_block]
+  var words = [u32(0); runs_per_block]
+  var found = [u32(0); runs_per_block]
+  for k in 0..runs_per_block { hashes[k] = hash_of(rows[phase].load_le32(4 * k)) }
+  for k in 0..runs_per_block { slots[k] = i32(hashes[k] >> @shift) }
+  for k in 0..runs_per_block { words[k] = @words[slots[k]] }
+  for k in 0..runs_per_block {
     invariant every i in 0..k {
       found[i] <= 1
         and (found[i] != 0) == (@has(hashes[i], 0) or @has(hashes[i], tails[4 * i + phase]))
@@ -182,7 +203,7 @@ inline fn Crowd.accepting_phase(
     found[k] = either & 1
   }
 
-  prove every k in 0..16 {
+  prove every k in 0..runs_per_block {
     if are_shifted(rows) { (found[k] != 0) == @passes(window_in(rows, 4 * k + phase)) }
   } by {
     lane_is_window(self, rows, k, phase)

@@ -3,7 +3,7 @@
 part proofs/cues
 
 import ./letter_case { has_every_form, starts_like }
-import ./windows { Stride, cue_bits, cue_size, letter_at, window_of }
+import ./windows { Stride, cue_bits, cue_size, letter_at, three_letter_bits, window_of }
 
 // A window fits a cue if it equals `letters` in the bits of `known`. The other bits lie past the
 // phrase's end, or depend on its capitals. The phrase starts `distance` bytes before the window.
@@ -12,22 +12,19 @@ pub data Cue { letters: u64, known: u64, distance: Size }
 
 pub inline fn Cue.fits(self, window: u64) -> Bool { (window & @known) == @letters }
 
-// A cue's start is its first three letters.
-const start_bits: u32 = 0x1f_1f1f
-
-// Returns a cue for each way to fill in what this one doesn't know of its start. A window fits one
-// of them if it fits this one.
+// Returns a cue for each way to fill in what this one doesn't know of its start, which is its first
+// three letters. A window fits one of them if it fits this one.
 pub fn Cue.with_each_start(self) -> List<Cue> {
   claim every window: u64 {
     if @fits(window) { result.has(@with_start_of(window)) }
   }
 
-  starts = variants(u32.wrap(@letters) & start_bits, start_bits & ~u32.wrap(@known))
+  starts = variants(u32.wrap(@letters) & three_letter_bits, three_letter_bits & ~u32.wrap(@known))
   filled = starts.map(start => @with_start_of(u64(start)))
   prove every window: u64 {
     if @fits(window) { filled.has(@with_start_of(window)) }
   } by {
-    start = u32.wrap(window) & start_bits
+    start = u32.wrap(window) & three_letter_bits
     prove starts.has(start)
     prove @with_start_of(u64(start)) == @with_start_of(window)
   }
@@ -38,7 +35,11 @@ pub fn Cue.with_each_start(self) -> List<Cue> {
 pub fn Cue.with_start_of(self, window: u64) -> Cue {
   claim result.distance == @distance, not @fits(window) or result.fits(window)
 
-  Cue { ..self, letters: @letters | (window & start_bits), known: @known | start_bits }
+  Cue {
+    ..self,
+    letters: @letters | (window & three_letter_bits),
+    known: @known | three_letter_bits,
+  }
 }
 
 // Returns `letters` with each combination of the `unknown` bits set.

@@ -1,4 +1,5 @@
-// The vector loops, which pick out the candidates in a text, 64 positions at a time.
+// The vector loops, which pick out the candidates in a text, a block of positions at a time.
+// sieve.stet explains the terms.
 
 part proofs/filter
 
@@ -10,11 +11,11 @@ import ./crowd { Crowd }
 import ./cues { Cue }
 import ./prints { Phase, Prints, pair_gap }
 import ./windows {
-  Stride, are_shifted, cue_size, first_lead_byte, letter_at, letter_bits, window_in, window_of,
+  Rows, Stride, are_shifted, block_size, cue_size, first_lead_byte, letter_at, letter_bits,
+  window_in, window_of,
 }
 
-// A block is the positions that are screened together.
-const block_size = 64
+// How many letters the cues at a block's positions cover between them.
 const block_reach = block_size + cue_size - 1
 
 // How many bytes ahead are fetched. Past the end of a comment, that's often a later one.
@@ -22,9 +23,6 @@ const read_ahead = 2048
 
 // No cue covers more bytes than this.
 pub const cue_reach = 2 * cue_size
-
-// Row j has the letter that's j further on than each of a block's positions.
-type Rows = [[u8; block_size]; cue_size]
 
 // Most cues are among the prints. The banks have the rest, such as those of short phrases, unless
 // there are so many that it takes a crowd.
@@ -230,9 +228,9 @@ simd fn Filter.screen_pairs(self, text: [u8], from: Size, before: u64) -> Block 
 
 inline fn lowest_bits(mask: u64, count: Int) -> u64 {
   require count > 0
-  claim every k in 0..64 { has_bit(result, k) == (k < count and has_bit(mask, k)) }
+  claim every k in 0..block_size { has_bit(result, k) == (k < count and has_bit(mask, k)) }
 
-  mask & (u64.max_value() >> max(64 - count, 0))
+  mask & (u64.max_value() >> max(block_size - count, 0))
 }
 
 inline fn joined_rows(letters: [u8; block_size], next: [u8; block_size]) -> Rows {

@@ -1,4 +1,4 @@
-// Looks for any number of seven-letter cues, with one gather for 64 positions.
+// Looks for any number of seven-letter cues, with one gather for a block.
 //
 // Wherever a cue lies, it covers one of the text's aligned runs of four letters, with up to three
 // more before it. So only every fourth position is hashed. That picks a slot of four bytes, one for
@@ -11,7 +11,10 @@ part proofs/prints
 
 import masks
 import ./cues { Cue }
-import ./windows { are_shifted, cue_bits, cue_size, letter_in, window_in }
+import ./windows {
+  Rows, are_shifted, block_size, cue_bits, four_letter_bits, letter_bits, letter_in, runs_per_block,
+  window_in,
+}
 
 pub const pair_gap = 4
 
@@ -179,38 +182,41 @@ fn Prints.free_place(self, cue: Cue, phase: Phase) -> Place? {
 
 // A gather takes signed indexes.
 inline fn Prints.slot_of(self, run: u32) -> i32 {
-  i32(((run & 0x1f1f_1f1f) *% multiplier) >> @shift)
+  i32(((run & four_letter_bits) *% multiplier) >> @shift)
 }
 
 // Flips the bits of `held` that are set in the print of a cue's first three letters and its last
 // three. The run always covers the middle one.
 inline fn flipped(held: u8, a: u8, b: u8, c: u8, x: u8, y: u8, z: u8) -> u8 {
-  (held ^ ((a ^ c ^ y) & 0x1f)) ^ (((b ^ x ^ z) <<% 2) & 0x7c)
+  (held ^ ((a ^ c ^ y) & letter_bits)) ^ (((b ^ x ^ z) <<% 2) & (letter_bits << 2))
 }
 
-// Looks up 64 positions. Row j has the letter that's j further on.
-pub inline fn Prints.matching(self, rows: [[u8; 64]; cue_size]) -> Matched {
+// Looks up each position of a block.
+pub inline fn Prints.matching(self, rows: Rows) -> Matched {
   claim if are_shifted(rows) {
-    every k in 0..64 {
+    every k in 0..block_size {
       has_bit(result.any, k) == @matches(window_in(rows, k), k % 4)
         and has_bit(result.alone, k) == @matches_alone(window_in(rows, k), k % 4)
     }
   }
 
-  var slots = [i32(0); 16], gathered = [u32(0); 16], held = [u8(0); 64], left = [u8(0); 64]
-  for k in 0..16 { slots[k] = @slot_of(rows[3].load_le32(4 * k)) }
-  for k in 0..16 { gathered[k] = @slots[slots[k]] }
-  for k in 0..16 { held.store_le32(4 * k, gathered[k]) }
-  for k in 0..64 {
+  var slots = [i32(0); runs_per_block]
+  var gathered = [u32(0); runs_per_block]
+  var held = [u8(0); block_size]
+  var left = [u8(0); block_size]
+  for k in 0..runs_per_block { slots[k] = @slot_of(rows[3].load_le32(4 * k)) }
+  for k in 0..runs_per_block { gathered[k] = @slots[slots[k]] }
+  for k in 0..runs_per_block { held.store_le32(4 * k, gathered[k]) }
+  for k in 0..block_size {
     left[k] =
       flipped(held[k], rows[0][k], rows[1][k], rows[2][k], rows[4][k], rows[5][k], rows[6][k])
   }
 
-  prove every k in 0..64 {
+  prove every k in 0..block_size {
     held[k] == @byte(@slot_of(rows[3].load_le32(k - k % 4)), k % 4)
   }
 
-  prove every k in 0..64 {
+  prove every k in 0..block_size {
     if are_shifted(rows) {
       ((left[k] & print_bits) == 0 and held[k] != vacant) == @matches(window_in(rows, k), k % 4)
         and (left[k] == passes_alone) == @matches_alone(window_in(rows, k), k % 4)
@@ -227,15 +233,15 @@ pub inline fn Prints.matching(self, rows: [[u8; 64]; cue_size]) -> Matched {
 
 // Returns the positions that end a pair, given the matches in this block and in the one before.
 pub inline fn paired(matched: u64, before: u64) -> u64 {
-  claim every k in 0..64 {
+  claim every k in 0..block_size {
     has_partner = if k >= pair_gap {
       has_bit(matched, k - pair_gap)
     } else {
-      has_bit(before, k + 64 - pair_gap)
+      has_bit(before, k + block_size - pair_gap)
     }
 
     has_bit(result, k) == (has_bit(matched, k) and has_partner)
   }
 
-  matched & ((matched <<% pair_gap) | (before >> (64 - pair_gap)))
+  matched & ((matched <<% pair_gap) | (before >> (block_size - pair_gap)))
 }

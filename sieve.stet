@@ -1,5 +1,25 @@
 // Chooses cues for a book's phrases, builds the filters that look for them, and says which phrases
 // a candidate might belong to.
+//
+// These are the vector screen's terms, from a phrase to a match:
+// - A letter is five bits of a byte, and a window is the letters from one position on. A block is
+//   the positions that are screened together (windows.stet).
+// - A spelling is a phrase read as letters (spelling.stet). A book that's read at every other byte
+//   has two for each phrase, since a phrase can start at an odd byte or an even one.
+// - A cue is up to seven letters of a spelling, with their distance from its start (cues.stet). The
+//   tally guesses which would be rarest (tally.stet).
+// - A print is a seven-bit hash of a cue. Where it's kept depends on the cue's phase, which is how
+//   far its position is past a multiple of four (prints.stet).
+// - A sign is a cue to look for by its print, in one phase. It may have a partner, which is a
+//   second cue that has to start four letters before it. A spelling needs a sign for each phase.
+// - A way is how one cue is looked for: as a sign in the prints, or else in a bank (banks.stet), or
+//   in the crowd if the banks would have too many (crowd.stet).
+// - A lookout is one way together with its phrase. A filter is built from the lookouts of the
+//   phrases that a reader may not have reached, and the positions that pass it are the candidates
+//   (filter.stet).
+// - A mark is a cue's number. A filter doesn't say which cue it saw, so the sieve looks up those
+//   that fit a candidate. Each one's distance says where a phrase would start, and its mark says
+//   which phrases of the bucket there to compare in full (buckets.stet).
 
 part proofs/sieve
 

@@ -12,6 +12,11 @@ pub type Tally { letters: [Int; letter_count], runs: List<Int> } where runs.size
 
 const run_size = 4
 
+// A cue by itself passes far more positions than a pair does, though a rare one still beats a
+// common pair. This weight is a tuned one. On the books of bench/reading_day.stet, 1 gives up to
+// four times the candidates, and always taking a pair gives up to a sixth more.
+const lone_cue_penalty = 20.0
+
 pub fn Tally.new(spellings: [Spelling]) -> Tally {
   total = spellings.sum(spelling => spelling.letters.size)
   var tally = Tally { letters: [1; letter_count], runs: List.filled(2 * total + 2, 0) }
@@ -50,7 +55,7 @@ pub fn Tally.choices(self, spelling: Spelling, size: Size) -> List<Choice> {
 
   List.filled_by(max(spelling.size() - size + 1, 0), at => {
     by_runs = commonness_of(counts[at..=at + size - run_size])
-    by_size = if size > cue_size { 1.0 } else { 20.0 }
+    by_size = if size > cue_size { 1.0 } else { lone_cue_penalty }
     Choice { at, size, commonness: by_runs * by_size * commonness_by_words(spelling, at, size) }
   })
 }

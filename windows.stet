@@ -11,8 +11,21 @@ pub const letter_bits: u8 = letter_count - 1
 pub const cue_size = 7
 
 // A window is eight letters, one in each byte, with the first in the lowest.
-pub const window_bits: u64 = 0x1f1f_1f1f_1f1f_1f1f
+pub const window_bits = u64(letter_bits) * 0x0101_0101_0101_0101
+
+// The bits of a window's first seven, four and three letters.
 pub const cue_bits = window_bits >> 8
+pub const four_letter_bits = u32.wrap(window_bits)
+pub const three_letter_bits = four_letter_bits >> 8
+
+// A block is the positions that are screened together. Each has one bit of a u64.
+pub const block_size = 64
+
+// A gather has a lane for each run of four letters.
+pub const runs_per_block = block_size / 4
+
+// Row j has the letter that's j further on than each of a block's positions.
+pub type Rows = [[u8; block_size]; cue_size]
 
 // How many bytes there are from one letter to the next. Half of the bytes in a script such as
 // Cyrillic say almost nothing, so there only the even positions are read. Each of its characters
@@ -63,11 +76,11 @@ pub spec fn letter_in(window: u64, j: Int) -> u8 {
   if 0 <= j < 8 { u8.wrap(window >> (8 * j)) } else { 0 }
 }
 
-// The window at position k of a block. Row j has the letter that's j further on than each position.
-pub spec fn window_in(rows: [[u8; 64]; cue_size], k: Int) -> u64 {
+// The window at position k of a block.
+pub spec fn window_in(rows: Rows, k: Int) -> u64 {
   opaque
 
-  require 0 <= k < 64
+  require 0 <= k < block_size
   claim (result & ~cue_bits) == 0
   claim every j in 0..cue_size { letter_in(result, j) == (rows[j][k] & letter_bits) }
 
@@ -75,16 +88,17 @@ pub spec fn window_in(rows: [[u8; 64]; cue_size], k: Int) -> u64 {
 }
 
 // Each row is the first one, moved along by its number.
-pub spec fn are_shifted(rows: [[u8; 64]; cue_size]) -> Bool {
+pub spec fn are_shifted(rows: Rows) -> Bool {
   every j in 0..cue_size {
-    every k in 0..64 { (rows[j][k] & letter_bits) == letter_among(rows, j + k) }
+    every k in 0..block_size { (rows[j][k] & letter_bits) == letter_among(rows, j + k) }
   }
 }
 
-pub spec fn letter_among(rows: [[u8; 64]; cue_size], at: Int) -> u8 {
-  require 0 <= at < 63 + cue_size
+pub spec fn letter_among(rows: Rows, at: Int) -> u8 {
+  require 0 <= at < block_size + cue_size - 1
 
-  (if at < 64 { rows[0][at] } else { rows[at - 63][63] }) & letter_bits
+  last = block_size - 1
+  (if at < block_size { rows[0][at] } else { rows[at - last][last] }) & letter_bits
 }
 
 // Returns the window at this byte, with zeros for the letters past the end of the text.
@@ -119,7 +133,8 @@ inline fn letters_of_pairs(pairs: u64) -> u64 {
   }
 
   leads = (pairs >> 7) & (pairs >> 6) & 0x0001_0001_0001_0001
-  wide = (pairs ^ ((pairs ^ (pairs >> 8)) & (leads * 0xff))) & 0x001f_001f_001f_001f
+  kept = window_bits & 0x00ff_00ff_00ff_00ff
+  wide = (pairs ^ ((pairs ^ (pairs >> 8)) & (leads * 0xff))) & kept
   halves = (wide | (wide >> 8)) & 0x0000_ffff_0000_ffff
   (halves | (halves >> 16)) & 0xffff_ffff
 }

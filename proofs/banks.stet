@@ -45,7 +45,7 @@ proof fn group_is_looked_for(bank: Bank, groups: [Group; groups_per_bank], g: In
     if cue.fits(window) { bank.passes(window) }
   } by {
     prove every place in 0..bank_letters { has_bit(bank.entry(window, place), g) } by {
-      letter = letter_in(window, place) & 31
+      letter = letter_in(window, place) & letter_bits
       prove (letter & letter_in(cue.known, place)) == letter_in(cue.letters, place)
       prove is_entry_for(bank.tables[place][letter], groups, place, letter)
     }

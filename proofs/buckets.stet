@@ -1,6 +1,6 @@
 part of buckets
 
-spec fn letter_at(text: [u8], at: Int) -> u32 { u32((text.get(at) else 0) & 0x1f) }
+spec fn letter_at(text: [u8], at: Int) -> u32 { u32((text.get(at) else 0) & letter_bits) }
 
 // The bucket of a text's first `count` letters, with zeros for the others.
 spec fn bucket_of(text: [u8], count: Int) -> u32 {
@@ -12,7 +12,7 @@ spec fn bucket_of(text: [u8], count: Int) -> u32 {
 
 proof fn one_more_letter(text: [u8], place: Int) {
   require 0 <= place < bucket_letters
-  claim letter_at(text, place) < 32
+  claim letter_at(text, place) < letter_count
   claim bucket_of(text, place + 1)
     == (bucket_of(text, place) | u32(Int(letter_at(text, place)) << (8 * place)))
 }

@@ -4,7 +4,7 @@ spec fn Crowd.has(self, hash: u32, tail: u8) -> Bool {
   has_bit32(@words[hash >> @shift], bit_of(hash, tail))
 }
 
-spec fn tail_of(window: u64) -> u8 { hash_of_tail(u32.wrap(window >> 32) & tail_bits) }
+spec fn tail_of(window: u64) -> u8 { hash_of_tail(u32.wrap(window >> 32) & three_letter_bits) }
 
 spec fn has_entry(entries: [(u32, u8)], window: u64) -> Bool {
   hash = hash_of(u32.wrap(window))
@@ -23,8 +23,8 @@ proof fn entries_suffice(crowd: Crowd, entries: [(u32, u8)], cue: Cue) {
 }
 
 // Byte p of the word says whether position 4k + p passes, for the first `count` of them.
-spec fn Crowd.has_phases(self, word: u32, rows: [[u8; 64]; cue_size], k: Int, count: Int) -> Bool {
-  0 <= k < 16 and every p in 0..4 {
+spec fn Crowd.has_phases(self, word: u32, rows: Rows, k: Int, count: Int) -> Bool {
+  0 <= k < runs_per_block and every p in 0..4 {
     (letter_in(word, p) != 0) == (p < count and @passes(window_in(rows, 4 * k + p)))
   }
 }
@@ -37,8 +37,8 @@ proof fn one_more_byte(word: u32, bit: u32, phase: Int) {
   }
 }
 
-proof fn lane_is_window(crowd: Crowd, rows: [[u8; 64]; cue_size], k: Int, phase: Int) {
-  require are_shifted(rows), 0 <= k < 16, 0 <= phase < 4
+proof fn lane_is_window(crowd: Crowd, rows: Rows, k: Int, phase: Int) {
+  require are_shifted(rows), 0 <= k < runs_per_block, 0 <= phase < 4
 
   spec at = 4 * k + phase
   spec hash = hash_of(rows[phase].load_le32(4 * k))
@@ -52,13 +52,13 @@ proof fn lane_is_window(crowd: Crowd, rows: [[u8; 64]; cue_size], k: Int, phase:
 }
 
 proof fn same_tail(window: u64, x: u8, y: u8, z: u8) {
-  require letter_in(window, 4) == (x & 31),
-    letter_in(window, 5) == (y & 31),
-    letter_in(window, 6) == (z & 31)
-  claim (tail_hash(x, y, z) & 31) == (tail_of(window) & 31)
+  require letter_in(window, 4) == (x & letter_bits),
+    letter_in(window, 5) == (y & letter_bits),
+    letter_in(window, 6) == (z & letter_bits)
+  claim (tail_hash(x, y, z) & bit_number_bits) == (tail_of(window) & bit_number_bits)
 }
 
 proof fn same_bit(hash: u32, a: u8, b: u8) {
-  require (a & 31) == (b & 31)
+  require (a & bit_number_bits) == (b & bit_number_bits)
   claim bit_of(hash, a) == bit_of(hash, b)
 }

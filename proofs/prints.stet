@@ -17,7 +17,7 @@ spec fn slot_at(window: u64, phase: Phase, shift: Shift) -> Int {
 
   claim 0 <= result <= u32.max_value() >> shift
 
-  Int(((u32.wrap(window >> (8 * (3 - phase))) & 0x1f1f_1f1f) *% multiplier) >> shift)
+  Int(((u32.wrap(window >> (8 * (3 - phase))) & four_letter_bits) *% multiplier) >> shift)
 }
 
 spec fn print_of(window: u64) -> u8 {
@@ -47,8 +47,8 @@ proof fn signs_stay(part: Prints, full: Prints, sign: Sign) {
   claim full.looks_for(sign)
 }
 
-proof fn lane_is_window(prints: Prints, rows: [[u8; 64]; cue_size], k: Int, held: u8, left: u8) {
-  require are_shifted(rows), 0 <= k < 64
+proof fn lane_is_window(prints: Prints, rows: Rows, k: Int, held: u8, left: u8) {
+  require are_shifted(rows), 0 <= k < block_size
   require held == prints.byte(prints.slot_of(rows[3].load_le32(k - k % 4)), k % 4)
   require left
     == flipped(held, rows[0][k], rows[1][k], rows[2][k], rows[4][k], rows[5][k], rows[6][k])

@@ -14,12 +14,12 @@ pub proof fn same_letters(a: u64, b: u64) {
 }
 
 // Four letters that are side by side in a row are also four of one position's window.
-pub proof fn run_is_in_window(rows: [[u8; 64]; cue_size], row: Int, k: Int) {
-  require are_shifted(rows), 0 <= k < 64, k % 4 <= row < 4
+pub proof fn run_is_in_window(rows: Rows, row: Int, k: Int) {
+  require are_shifted(rows), 0 <= k < block_size, k % 4 <= row < 4
 
   spec skipped = row - k % 4
-  claim (rows[row].load_le32(k - k % 4) & 0x1f1f_1f1f)
-    == (u32.wrap(window_in(rows, k) >> (8 * skipped)) & 0x1f1f_1f1f)
+  claim (rows[row].load_le32(k - k % 4) & four_letter_bits)
+    == (u32.wrap(window_in(rows, k) >> (8 * skipped)) & four_letter_bits)
 
   run = rows[row].load_le32(k - k % 4)
   window = window_in(rows, k)
@@ -39,7 +39,7 @@ proof fn same_run(run: u32, window: u64, skipped: Int) {
     (letter_in(run, i) & letter_bits) == letter_in(window, skipped + i)
   }
 
-  claim (run & 0x1f1f_1f1f) == (u32.wrap(window >> (8 * skipped)) & 0x1f1f_1f1f) by {
+  claim (run & four_letter_bits) == (u32.wrap(window >> (8 * skipped)) & four_letter_bits) by {
     cases skipped
   }
 }
