@@ -1,11 +1,14 @@
 // Finds the characters that a reader sees, with short cuts for those that need no tables.
+//
+// The short cuts are for basic code points, which are ASCII apart from CR, and the Latin, Greek and
+// Cyrillic letters. Two of those never join into one character.
 
 part proofs/characters
 
 import unicode
 
-// Every simple code point is below this.
-pub const simple_limit = 0x480
+// Every basic code point is below this.
+pub const basic_limit = 0x480
 
 // Where the character that has this byte starts, according to the unicode library.
 pub spec fn character_of(text: Str, at: Int) -> Int { unicode.grapheme_start(text, at) }
@@ -30,7 +33,7 @@ pub spec fn is_divided(text: Str) -> Bool {
   every at in 0..=text.size {
     start = character_of(text, at)
     (every inside in start..at { character_of(text, inside) == start })
-      and (start == at or not is_simple_boundary(text, at))
+      and (start == at or not is_basic_boundary(text, at))
       and (start != at or is_one_character(text, at, at + first_character_size(text, at)))
   }
 }
@@ -52,27 +55,26 @@ pub spec fn reads_the_same_from(text: Str, from: Int) -> Bool {
   }
 }
 
-// Returns whether this byte begins a simple code point. Two of those never join into one character.
-// They're ASCII apart from CR, and the Latin, Greek and Cyrillic letters.
-inline fn begins_simple(byte: u8) -> Bool {
+// Returns whether this byte begins a basic code point.
+inline fn begins_basic(byte: u8) -> Bool {
   ((byte < 0x80) & (byte != '\r')) | (byte is 0xc2..=0xcb | 0xce..=0xd1)
 }
 
 inline fn continues(byte: u8) -> Bool { (byte & 0xc0) == 0x80 }
 
-// Returns whether this byte is between two simple code points, or at either end of the text.
-inline fn is_simple_boundary(text: Str, at: Size) -> Bool {
+// Returns whether this byte is between two basic code points, or at either end of the text.
+inline fn is_basic_boundary(text: Str, at: Size) -> Bool {
   require at <= text.size
 
   if at == 0 or at == text.size { return true }
   before = if at >= 2 and continues(text[at - 1]) { text[at - 2] } else { text[at - 1] }
-  begins_simple(before) & begins_simple(text[at])
+  begins_basic(before) & begins_basic(text[at])
 }
 
 pub fn character_count(text: Str) -> Size {
   var count: Size = 0
   for byte in text.bytes {
-    if not (begins_simple(byte) | continues(byte)) { return unicode.grapheme_count(text) }
+    if not (begins_basic(byte) | continues(byte)) { return unicode.grapheme_count(text) }
     count += Int(not continues(byte))
   }
 
@@ -85,7 +87,7 @@ pub inline fn character_start(text: Str, at: Size) -> Size {
   claim result <= at, text.is_boundary(result)
   claim if is_divided(text) { result == character_of(text, at) }
 
-  if is_simple_boundary(text, at) { at } else { unicode.grapheme_start(text, at) }
+  if is_basic_boundary(text, at) { at } else { unicode.grapheme_start(text, at) }
 }
 
 // Returns the first boundary between characters that's at or after `at`.
@@ -112,22 +114,22 @@ pub spec fn steps_to(text: Str, start: Int, end: Int) -> Bool {
     }
 }
 
-// Returns the code point at `start` and where it ends, if it's simple and so is what follows. It's
+// Returns the code point at `start` and where it ends, if it's basic and so is what follows. It's
 // then the last of its character.
-pub inline fn simple_code_at(text: Str, start: Size) -> (Size, Size)? {
+pub inline fn basic_code_at(text: Str, start: Size) -> (Size, Size)? {
   require start < text.size
   claim if result is some((_, end)) { steps_to(text, start, end) }
 
   first = text[start]
-  if not begins_simple(first) { return none }
+  if not begins_basic(first) { return none }
   (code, end) = if first < 0x80 {
     (Int(first), start + 1)
   } else {
     ((Int(first & 0x1f) << 6) | Int(text[start + 1] & 0x3f), start + 2)
   }
 
-  proof simple_codes_are_whole(text, start)
-  if end == text.size or begins_simple(text[end]) { (code, end) } else { none }
+  proof basic_codes_are_whole(text, start)
+  if end == text.size or begins_basic(text[end]) { (code, end) } else { none }
 }
 
 // Returns the end of the character that starts at `start`. It never scans back, so going through a

@@ -1,15 +1,15 @@
 import unicode
 
 // If one could join a neighbor, the short cuts would split a character.
-test "a simple code point is a whole character beside any other" {
-  var simple = List<Char>()
+test "a basic code point is a whole character beside any other" {
+  var basic = List<Char>()
   for code in 0..0x1_1000 {  // The code points from here on all begin with 0xf0 or more.
     char = Char.of(u32(code)) else continue
-    if begins_simple("{char}"[0]) { simple.push(char) }
+    if begins_basic("{char}"[0]) { basic.push(char) }
   }
 
-  expect simple.has('a') and simple.has('é') and simple.has('я') and simple.has('ω')
-  for char in simple {
+  expect basic.has('a') and basic.has('é') and basic.has('я') and basic.has('ω')
+  for char in basic {
     expect unicode.grapheme_count("{char}{char}a{char}\n{char}я{char}©{char}") == 10
   }
 }
@@ -44,7 +44,7 @@ test "the short cuts agree with the unicode library" (picks: List<u8>) {
   var start = 0
   for character in unicode.graphemes(text) {
     expect end_of_character_at(text, start) == start + character.size
-    if simple_code_at(text, start) is some((code, end)) {
+    if basic_code_at(text, start) is some((code, end)) {
       expect character.char_list().map(char => Int(char)) == [code]
         and end == start + character.size
     }

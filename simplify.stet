@@ -2,17 +2,18 @@
 // in a word.
 
 import unicode
-import ./characters { simple_limit }
+import ./characters { basic_limit }
 
 // A `word_part` joins those beside it, and a `whole_word` doesn't.
 pub type Role = skipped | separator | word_part | whole_word
 
-type Known { letters: Text, role: Role }
+// One character once it's simplified, and its role.
+type SimplifiedCharacter { letters: Text, role: Role }
 
-// The answers for each simple code point, when it's a character by itself.
-const known: List<Known> = List.filled_by(simple_limit, code => {
+// Has an entry for each basic code point (see characters.stet), as a character by itself.
+const simplified_basics: List<SimplifiedCharacter> = List.filled_by(basic_limit, code => {
   letters = simplified("{Char.of(u32(code)) else panic("not a character")}")
-  Known { letters, role: role_of(letters) }
+  SimplifiedCharacter { letters, role: role_of(letters) }
 })
 
 // Adds a character's simplified code points to `letters`, and returns its role.
@@ -22,15 +23,15 @@ pub fn add_character(edit letters: List<u8>, character: Str) -> Role {
   role_of(added)
 }
 
-// Does the same much faster, for a character that's one simple code point.
-pub inline fn add_simple(edit letters: List<u8>, code: Size) -> Role {
+// Does the same much faster, for a character that's one basic code point.
+pub inline fn add_basic(edit letters: List<u8>, code: Size) -> Role {
   if code < 0x80 {
     letters.push(u8(code).lower_ascii())
   } else {
-    for byte in known[code].letters.bytes { letters.push(byte) }
+    for byte in simplified_basics[code].letters.bytes { letters.push(byte) }
   }
 
-  known[code].role
+  simplified_basics[code].role
 }
 
 // Returns the code points that a word screen compares, for one character as a reader sees it.
@@ -81,8 +82,9 @@ fn is_letter_or_number(char: Char) -> Bool {
     or unicode.category(char) is :decimal_number | :letter_number | :other_number
 }
 
-// Hiragana and Katakana share the long vowel mark, so Unicode gives it to neither.
+// These scripts put no spaces between words, so each of their characters counts as a word.
 fn is_written_without_spaces(char: Char) -> Bool {
+  // Hiragana and Katakana share the long vowel mark, so Unicode gives it to neither.
   unicode.script(char) is :han | :hiragana | :katakana | :thai | :lao | :khmer | :myanmar
     or char is 'ー' | 'ｰ'
 }

@@ -14,13 +14,13 @@ type Node {
   after_stem: Map<List<u8>, Size> = Map(),
   stem_sizes: List<Size> = [],
   // No stem starts with a lower byte. So Korean phrases cost a Latin or Cyrillic word no lookups.
-  lowest_opening: u8 = 0xff,
+  lowest_stem_byte: u8 = 0xff,
   // The last chapter of any phrase that ends here. If none does, every reader has reached it.
   chapter: Int = Int.min_value(),
 }
   claim every stem: List<u8> {
     if @after_stem.has(stem) {
-      @stem_sizes.has(stem.size) and stem.size > 0 and stem[0] >= @lowest_opening
+      @stem_sizes.has(stem.size) and stem.size > 0 and stem[0] >= @lowest_stem_byte
     }
   }
 
@@ -94,7 +94,7 @@ fn Node.link(edit self, term: Term, child: Size) {
   if term.is_stem {
     @after_stem[term.letters] = child
     @stem_sizes.push_unique(term.letters.size)
-    @lowest_opening = min(@lowest_opening, term.letters[0])
+    @lowest_stem_byte = min(@lowest_stem_byte, term.letters[0])
   } else {
     @after_word[term.letters] = child
   }
@@ -127,7 +127,7 @@ inline fn Trie.follow(self, partial: Partial, word: [u8], edit longer: List<Part
   from = @nodes[partial.node]
   prove from.child(Term { letters: word, is_stem: false }) == from.after_word.get(word)
   if from.after_word.get(word) is some(node) { longer.push(Partial { ..partial, node }) }
-  if word[0] < from.lowest_opening { return }
+  if word[0] < from.lowest_stem_byte { return }
   for i, size in from.stem_sizes {
     invariant every next: Partial {
       longer.has(next)

@@ -1,9 +1,9 @@
 // Reads a text's words, one at a time.
 
 import ./characters {
-  end_of_character_at, is_between_characters, is_divided, simple_code_at, steps_to,
+  basic_code_at, end_of_character_at, is_between_characters, is_divided, steps_to,
 }
-import ./simplify { Role, add_character, add_simple }
+import ./simplify { Role, add_basic, add_character }
 
 // Few words have more bytes than this.
 const usual_size = 32
@@ -77,7 +77,7 @@ pub fn word_after(text: Str, from: Size) -> Word? {
 inline fn read_character(text: Str, at: Size, edit letters: List<u8>) -> (Role, Size) {
   claim steps_to(text, at, result.1)
 
-  if simple_code_at(text, at) is some((code, end)) { return (add_simple(edit letters, code), end) }
+  if basic_code_at(text, at) is some((code, end)) { return (add_basic(edit letters, code), end) }
   end = end_of_character_at(text, at)
   (add_character(edit letters, text[at..end]), end)
 }

@@ -1,11 +1,11 @@
 part of characters
 
-proof fn simple_codes_are_whole(text: Str, start: Int) {
-  require 0 <= start < text.size <= Size.max_items(), begins_simple(text[start])
+proof fn basic_codes_are_whole(text: Str, start: Int) {
+  require 0 <= start < text.size <= Size.max_items(), begins_basic(text[start])
 
   spec end = if text[start] < 0x80 { start + 1 } else { start + 2 }
   claim end <= text.size, text.is_boundary(end)
-  claim if end == text.size or begins_simple(text[end]) { is_simple_boundary(text, end) }
+  claim if end == text.size or begins_basic(text[end]) { is_basic_boundary(text, end) }
 
   utf8_chars_cut(text, start)
   prove utf8_whole(text.bytes[start..], 0)
