@@ -73,9 +73,9 @@ pub fn Screen.hidden(self, text: Str, reached: Int) -> List<Stretch> {
 
 // Returns the text with a █ in place of each hidden character.
 pub fn Screen.blacked_out(self, text: Str, reached: Int) -> Text {
-  claim result.bytes == blackout.blacked_out(text, @hidden(text, reached))
+  claim result.bytes == blocks.blacked_out(text, @hidden(text, reached))
 
-  blackout.with_blocks(text, @hidden(text, reached))
+  blocks.with_blocks(text, @hidden(text, reached))
 }
 
 // Returns at most `limit` characters, with one █ in place of each hidden stretch. A text that has

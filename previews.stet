@@ -3,9 +3,9 @@
 part proofs/previews
 
 import unicode
-import ./blackout { block }
+import ./blackout { Stretch, can_be_drawn, covers, end_of }
+import ./blocks { block }
 import ./characters { size_of_first }
-import ./stretches { Stretch, can_be_drawn, covers, end_of }
 
 const ellipsis = "…"
 

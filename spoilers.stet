@@ -13,15 +13,16 @@ pub module
 part plain_screen, word_screen, proofs/plain_screen, proofs/word_screen
 
 import parallel
-import ./blackout
+import ./blackout { can_be_drawn, covers, splits_no_character }
+import ./blocks
 import ./buckets { Buckets, Member }
 import ./characters { character_of, has_sound_characters }
 import ./damage { ScreenKind, damage_for_plain_screen, damage_for_word_screen, is_damaged }
 import ./filter { Block, Filter }
 import ./letter_case { has_every_form, is_written_at }
+import ./matches { Matches, is_union }
 import ./previews
 import ./sieve { MarkedCue, Sieve }
-import ./stretches { Matches, can_be_drawn, covers, is_union, splits_no_character }
 import ./terms { all_fit, terms_of, wanted_by }
 import ./trie { Partial, Trie }
 import ./widening
@@ -29,7 +30,7 @@ import ./windows
 import ./words { Word, word_after, words_from, words_of }
 
 // The bytes of a text from `start` up to, but not including, `end`.
-pub type Stretch = stretches.Stretch
+pub type Stretch = blackout.Stretch
 
 // Some words that give away the plot, and the chapter that reveals them.
 pub data Phrase { text: Text, chapter: Int }

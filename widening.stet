@@ -1,7 +1,8 @@
 // Widens matches to whole characters as a reader sees them, so that blacking out splits none.
 
+import ./blackout { Stretch, can_be_drawn, covers, splits_no_character }
 import ./characters { character_end, character_of, character_start, has_sound_characters }
-import ./stretches { Matches, Stretch, can_be_drawn, covers, splits_no_character }
+import ./matches { Matches }
 
 // Some byte of the character that has this one is covered.
 spec fn touches_character(stretches: [Stretch], text: Str, at: Int) -> Bool {

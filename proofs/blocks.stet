@@ -1,4 +1,4 @@
-part of blackout
+part of blocks
 
 proof fn repeats_join(a: Int, b: Int) {
   require a >= 0, b >= 0

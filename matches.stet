@@ -1,36 +1,6 @@
-// Stretches of a text, and the joining of those that overlap or touch.
+// Gathers a search's matches, and joins those that overlap or touch.
 
-import ./characters { is_between_characters }
-
-// The bytes from `start` up to, but not including, `end`.
-pub data Stretch { start: Size, end: Size } where start < end
-
-// Each stretch is a valid slice of the text, and some visible text separates it from the next.
-pub spec fn can_be_drawn(stretches: [Stretch], text: Str) -> Bool {
-  are_apart(stretches) and every stretch in stretches {
-    stretch.end <= text.size and text.is_boundary(stretch.start) and text.is_boundary(stretch.end)
-  }
-}
-
-spec fn are_apart(stretches: [Stretch]) -> Bool {
-  every j in 0..stretches.size {
-    every i in 0..j { stretches[i].end < stretches[j].start }
-  }
-}
-
-pub spec fn Stretch.has(self, at: Int) -> Bool { @start <= at < @end }
-
-pub spec fn covers(stretches: [Stretch], at: Int) -> Bool {
-  any stretch in stretches { stretch.has(at) }
-}
-
-pub spec fn splits_no_character(stretches: [Stretch], text: Str) -> Bool {
-  every stretch in stretches {
-    is_between_characters(text, stretch.start) and is_between_characters(text, stretch.end)
-  }
-}
-
-pub spec fn end_of(stretches: [Stretch]) -> Size { stretches.last()?.end else 0 }
+import ./blackout { Stretch, are_apart, covers }
 
 // The bytes that some matches cover, as stretches that are in order and never touch.
 pub type Matches { pub readonly stretches: List<Stretch> }
@@ -51,7 +21,7 @@ internal fn Matches.add(edit self, found: Stretch) {
   }
 
   // Joining makes no new place for a stretch to start or end.
-  claim every stretch in @stretches { stretch.has_ends_of(old @stretches, found) }
+  claim every stretch in @stretches { has_ends_of(stretch, old @stretches, found) }
 
   var start = found.start, end = found.end
   while @stretches.last() is some(last) and start <= last.end {
@@ -84,9 +54,9 @@ pub spec fn is_union(both: Matches, first: Matches, second: Matches) -> Bool {
     }
 }
 
-spec fn Stretch.has_ends_of(self, earlier: [Stretch], found: Stretch) -> Bool {
-  (@start == found.start or any other in earlier { @start == other.start })
-    and (@end == found.end or any other in earlier { @end == other.end })
+spec fn has_ends_of(stretch: Stretch, earlier: [Stretch], found: Stretch) -> Bool {
+  (stretch.start == found.start or any other in earlier { stretch.start == other.start })
+    and (stretch.end == found.end or any other in earlier { stretch.end == other.end })
 }
 
 spec fn holds(stretches: [Stretch], inner: Stretch) -> Bool {
