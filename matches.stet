@@ -23,6 +23,14 @@ internal fn Matches.add(edit self, found: Stretch) {
   // Joining makes no new place for a stretch to start or end.
   claim every stretch in @stretches { has_ends_of(stretch, old @stretches, found) }
 
+  // In a run of matches, each only makes the last stretch longer.
+  if edit @stretches.last() is some(last)
+      and found.start <= last.end
+      and last.start <= found.start {
+    last.end = max(last.end, found.end)
+    return
+  }
+
   var start = found.start, end = found.end
   while @stretches.last() is some(last) and start <= last.end {
     invariant if @stretches.last() is some(top) { top.start <= end }
