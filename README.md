@@ -139,14 +139,16 @@ If a phrase's last word ends in Hangul, once it's simplified, it matches as if i
 "볼드모트" hides all of "볼드모트가", and "마라가 죽는다" all of "마라가 죽는다ㅠㅠ". **The price is that
 "마라" hides "마라톤" too.** The earlier words still need a `*` to take an ending, as in `마라* 죽는다`.
 
-## The demo
+## Speed
+In a native build with vector instructions, the plain screen is usually tens of times faster than
+the word screen. **In JavaScript it can be the slower one.** There it took 0.9 s for 7.8 MB, and the
+word screen took 0.5 s. It also loses its lead on a book whose phrases have no rare letters to look
+for, as in Hindi or Thai. A word screen slows down when many phrases and the text all repeat one
+word. [bench/README.md](bench/README.md) has the times.
+
+To see both screens at work, and a count of the candidates in 32 MB of discussion, run the demo:
 
     stet build demo/main.stet -o tmp/demo && tmp/demo
-
-It blacks out one comment for three readers, and shows another through both screens. Then a plain
-screen searches 32 MB of invented discussion for 500 phrases, and reports the candidates: about
-177,000, or 0.55% of the positions. On four cores of a 2.1 GHz Xeon that takes 5 to 8 ms, where
-searching for each phrase in turn takes about 700 ms on one.
 
 ## How it works
 On a plain screen:
@@ -163,59 +165,6 @@ A text of over 512 KB is shared among the cores. `STET_CORES=1` keeps it on one.
 A word screen reads the text once, on one core, and holds one word at a time (words.stet). Its
 phrases are filed word by word in a tree, and each word of the text moves every partial match along
 that (trie.stet). Its candidates are the words that fit the first word of some phrase.
-
-## The plain screen's speed
-
-    stet build bench/reading_day.stet -o tmp/day && tmp/day
-
-That's five books, one of them in Russian, with 32 MB of comments each. For five readers it asks for
-every comment's stretches and blacked-out text, and searches each discussion whole.
-
-| On a 2.1 GHz Xeon | The whole day | `hidden`, for a comment | `blacked_out` | `search`, for 32 MB |
-|-|-|-|-|-|
-| With AVX-512 | 0.47 s | 90 ns | 110 ns | 2 ms |
-
-With only AVX2 the day takes 1.5 s. Other processors run the same source, but haven't been tested
-or timed.
-A screen of 500 phrases takes 1 to 3 ms to build, and 0.4 MB in English or 0.9 MB in Russian.
-
-bench/odd_inputs.stet times tiny texts and unusual books. A book is slower to screen if its phrases
-have no good cues. These are rough times on one core, for 500 invented phrases:
-
-| Book | ns a byte |
-|-|-|
-| Greek, Czech, Armenian or DNA | 1 to 10 |
-| A script of three bytes a letter and few letters, such as Hindi, Thai, Georgian or kana | 8 to 35 |
-| Russian, Greek or Armenian, if any phrase is a single byte, such as "Q" | 10 to 30 |
-| A script of four bytes a letter, such as Adlam | 80 |
-
-## The word screen's speed
-
-    stet build bench/by_words.stet -o tmp/words && tmp/words
-
-These are the middle times of three runs on the same Xeon, for 500 phrases and 32 MB of comments.
-Building the screen takes about 0.5 ms, or 1.5 ms in Korean.
-
-| Book | `search`, whole | `hidden`, one by one | `blacked_out`, one by one |
-|-|-|-|-|
-| English | 0.47 s | 0.49 s | 0.48 s |
-| English, with a `*` after every word | 0.82 s | 0.83 s | 0.82 s |
-| Russian | 0.32 s | 0.31 s | 0.32 s |
-| Russian, with a `*` after every word | 0.53 s | 0.55 s | 0.55 s |
-| Korean | 2.3 s | 2.4 s | 2.4 s |
-| English, with 500 Korean phrases too | 0.48 s | 0.47 s | 0.48 s |
-
-The time grows in step with the text. Each word costs more when many partial matches are open, as
-when a long phrase and the text both repeat one word. These are for a book of three phrases:
-
-| Text | 8 MB | 32 MB |
-|-|-|-|
-| One word, or one run of spaces | 0.03 s | 0.12 s |
-| One run of dashes | 0.2 s | 1.0 s |
-| One character, with millions of accents | 0.45 s | 2.3 s |
-| A match at every word | 0.4 s | 1.4 s |
-| Hindi | 0.26 s | 0.9 s |
-| Japanese | 0.2 s | 1.0 s |
 
 ## What's proved, and what's tested
 The proofs cover every book, text, reader and limit. What they say of `hidden`'s stretches holds for
