@@ -25,6 +25,7 @@ spec fn blacked_out_start(text: Str, stretches: [Stretch]) -> [u8] {
 
 // Returns the text with a block in place of each character in these stretches.
 pub inline fn with_blocks(text: Str, stretches: [Stretch]) -> Text {
+  require stretches.all(each => text.slice(each.start, each.end) is not none)
   claim result.bytes == blacked_out(text, stretches)
 
   // Most comments have nothing to hide, and one copy is quicker than building the same text.
@@ -32,7 +33,7 @@ pub inline fn with_blocks(text: Str, stretches: [Stretch]) -> Text {
 }
 
 fn rebuilt_with_blocks(text: Str, stretches: [Stretch]) -> Text {
-  require stretches.all(each => text.slice(each.start, each.end) is not none)
+  proved require stretches.all(each => text.slice(each.start, each.end) is not none)
   claim result.bytes == blacked_out(text, stretches)
 
   var shown = "", at: Size = 0
